@@ -1,0 +1,22 @@
+# Notes
+
+## Open questions about the spec
+- **Is incompatibility per dish?** The spec only says that the menu declares it. Here it holds on
+  every dish, and in both directions. A modifier that should clash on one dish alone needs a number
+  of its own for that dish.
+- **Does an item wait while it's still being entered?** Here it counts from `open` until `close`. A
+  till that shouldn't show half-entered items collects the choices, and passes them all to `open`.
+- **Can the menu change during service?** Here a table keeps the menu that it was made with, since
+  a new rule could make an open item's modifiers clash, and nothing says which should then go.
+
+## Rules that must always hold
+1. The same dish with the same final modifications has one number, however it was entered, and
+   different ones never share a number.
+2. Choosing a modifier replaces those that the menu declares incompatible with it, and no others. So
+   no cook is asked for two that clash.
+3. Each waiting count equals the open items of that variation. No item is lost or counted twice.
+4. A remembered transition never leads to a reclaimed variation, and remembering never changes what
+   an edit does.
+5. A variation that someone is waiting for is never reclaimed, and an old number never comes to mean
+   another variation or another item.
+6. Memory depends on the busiest moment, and not on how long the kitchen has been open.

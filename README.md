@@ -1,0 +1,3 @@
+# variations
+A table that gives each dish and set of modifications one number, so that kitchen screens can total
+identical items.
