@@ -1,0 +1,59 @@
+// A dish and its modifiers in the one form that the table compares: sorted, without repeats, and
+// with a hash that doesn't depend on the order of the edits.
+
+import ./menu { Dish, Menu, Modifier }
+
+// The hash is a wrapping sum of one term for the dish and one for each modifier, so an edit only
+// has to add or subtract the terms that it changes.
+pub data Recipe { dish: Dish = 0, modifiers: List<Modifier> = [], hash: u32 = 0 }
+
+// Starts again from the plain dish, keeping the list's memory, and makes each choice in turn.
+pub fn Recipe.enter(edit self, menu: Menu, dish: Dish, choices: [Modifier]) {
+  @dish = dish
+  @modifiers.clear()
+  @hash = dish_term(dish)
+  for modifier in choices { @choose(modifier, menu.rivals_of(modifier)) }
+}
+
+// Adds a modifier in place of any of its rivals, which have to be sorted.
+pub fn Recipe.choose(edit self, modifier: Modifier, rivals: [Modifier]) {
+  if not rivals.is_empty() {
+    @modifiers.retain(held => {
+      is_rival = is_among(rivals, held)
+      if is_rival { @hash -%= modifier_term(held) }
+      not is_rival
+    })
+  }
+
+  at = position_for(@modifiers, modifier)
+  if @modifiers.get(at) == modifier { return }
+  @modifiers.insert(at, modifier)
+  @hash +%= modifier_term(modifier)
+}
+
+pub fn Recipe.remove(edit self, modifier: Modifier) {
+  at = position_for(@modifiers, modifier)
+  if @modifiers.get(at) != modifier { return }
+  @modifiers.remove(at)
+  @hash -%= modifier_term(modifier)
+}
+
+fn position_for(sorted: [Modifier], modifier: Modifier) -> Int {
+  sorted.partition_point(other => other < modifier)
+}
+
+fn is_among(sorted: [Modifier], modifier: Modifier) -> Bool {
+  sorted.get(position_for(sorted, modifier)) == modifier
+}
+
+// A dish and a modifier may have the same number, so their terms come from different ranges.
+fn dish_term(dish: Dish) -> u32 { scramble(u64(dish) | (2 << 32)) }
+fn modifier_term(modifier: Modifier) -> u32 { scramble(u64(modifier) | (1 << 32)) }
+
+// This is SplitMix64's mixer. A multiplication alone wouldn't do, since the terms of 1 and 4 would
+// then add up to about the same as those of 2 and 3.
+fn scramble(n: u64) -> u32 {
+  a = (n ^ (n >> 30)) *% 0xbf58_476d_1ce4_e5b9
+  b = (a ^ (a >> 27)) *% 0x94d0_49bb_1331_11eb
+  u32(b >> 32)
+}

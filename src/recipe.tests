@@ -1,0 +1,42 @@
+import random
+
+fn entered(dish: Dish, choices: [Modifier], menu: Menu = Menu.new()) -> Recipe {
+  var recipe = Recipe {}
+  recipe.enter(menu, dish, choices)
+  recipe
+}
+
+test "the order of entry changes nothing" (dish: Dish, choices: List<Modifier>, seed: u8) {
+  var shuffled = choices + choices, rng = random.new(seed)
+  rng.shuffle(edit shuffled)
+  expect entered(dish, shuffled) == entered(dish, choices)
+  expect entered(dish, choices).modifiers == Set.of(choices).keys().sorted()
+}
+
+test "a choice replaces all of its rivals, and they leave no trace in the hash" {
+  var menu = Menu.new()
+  menu.declare_incompatible([5, 1])
+  menu.declare_incompatible([5, 9])
+  expect entered(0, [9, 3, 1], menu).modifiers == [1, 3, 9]
+  expect entered(0, [9, 3, 1, 5], menu) == entered(0, [3, 5])
+}
+
+test "a removed modifier leaves no trace in the hash" (choices: List<Modifier>, gone: Modifier) {
+  var recipe = entered(0, choices)
+  recipe.remove(gone)
+  expect recipe == entered(0, choices.filter(modifier => modifier != gone))
+}
+
+test "sets of small numbers spread evenly over the hash's low bits" {
+  var buckets = [0; 256]
+  for bits in 0..4096 {
+    var choices = List<Modifier>()
+    for n in 0..12 {
+      if ((bits >> n) & 1) == 1 { choices.push(Modifier(n)) }
+    }
+
+    buckets[entered(0, choices).hash % 256] += 1
+  }
+
+  expect buckets.all(count => 4 <= count <= 32)  // The mean is 16.
+}
