@@ -1,0 +1,60 @@
+// A list whose places are reused, but whose numbers never are. Items and variations both live in
+// one, which is how an old number is kept from meaning something new.
+
+// A number has its slot in the low 32 bits, and that slot's generation in the high 32.
+pub type Number = u64
+pub type Slot = u32
+
+// A slot's generation goes up when it's filled and when it's emptied, so it's odd while it's in
+// use.
+type Cell<T: Plain> { generation: u32, value: T }
+
+// A slot that's emptied into this generation is retired, since it would otherwise wrap around.
+const last_generation: u32 = 0xffff_fffe
+
+pub type Slots<T: Plain> { cells: List<Cell<T>>, vacant: List<Slot>, pub readonly size: Size }
+
+pub fn slot_of(number: Number) -> Slot { u32.wrap(number) }
+fn generation_of(number: Number) -> u32 { u32(number >> 32) }
+
+pub fn Slots.new() -> Slots<T> { Slots { cells: [], vacant: [], size: 0 } }
+
+// How many slots have ever been needed, which is more than any slot in use.
+pub fn Slots.span(self) -> Size { @cells.size }
+
+// Whether this number was given out and hasn't been removed since. Any number may be asked about.
+pub fn Slots.has(self, number: Number) -> Bool {
+  cell = @cells.get(slot_of(number)) else return false
+  cell.generation == generation_of(number) and cell.generation % 2 == 1
+}
+
+pub fn Slots.is_used(self, slot: Slot) -> Bool { @cells[slot].generation % 2 == 1 }
+
+// The next three take a slot that's known to be in use.
+
+pub fn Slots.at(self, slot: Slot) -> edit T { @cells[slot].value }
+
+pub fn Slots.number_at(self, slot: Slot) -> Number {
+  (u64(@cells[slot].generation) << 32) | u64(slot)
+}
+
+pub fn Slots.remove(edit self, slot: Slot) {
+  require @is_used(slot)
+
+  edit cell = @cells[slot]
+  cell.generation += 1
+  if cell.generation < last_generation { @vacant.push(slot) }
+  @size -= 1
+}
+
+pub fn Slots.insert(edit self, value: T) -> Slot {
+  @size += 1
+  if @vacant.pop() is some(slot) {
+    @cells[slot] = Cell { generation: @cells[slot].generation + 1, value }
+    return slot
+  }
+
+  slot = u32.of(@cells.size) else panic("all 2^32 slots are in use")
+  @cells.push(Cell { generation: 1, value })
+  slot
+}
