@@ -3,8 +3,104 @@
 
 pub module
 
+import ./src/counts { Counts }
+import ./src/interner { Interner }
 import ./src/menu
+import ./src/recipe { Recipe }
+import ./src/slots { Slot, Slots, slot_of }
 
 pub type Dish = menu.Dish
 pub type Modifier = menu.Modifier
 pub type Menu = menu.Menu
+
+// The number of a dish with a set of modifiers. It only means something to the table that gave it.
+pub type Variation = distinct u64
+
+// The number of one thing that was ordered, such as a single burger. A table never gives it twice.
+pub type Item = distinct u64
+
+// One line of a kitchen screen. Its modifiers are in ascending order, and borrowed from the table.
+pub data Total { variation: Variation, dish: Dish, modifiers: [Modifier], waiting: Size }
+
+// The item has been closed, or was never opened. The call changed nothing.
+pub data NotOpen { item: Item }
+
+NotOpen is Shown {
+  fn text(self) -> Text { "item {@item} isn't open" }
+}
+
+pub type Table {
+  menu: Menu,
+  items: Slots<Slot>,  // Each open item holds its variation's slot.
+  variations: Interner,
+  counts: Counts,
+  scratch: Recipe,  // This is only kept so that a call needn't allocate one.
+}
+
+pub fn Table.new(take menu: Menu) -> Table {
+  Table {
+    menu,
+    items: Slots.new(),
+    variations: Interner.new(),
+    counts: Counts.new(),
+    scratch: Recipe {},
+  }
+}
+
+// Opens an item, which waits until it's closed. The choices are made in order, so of two that are
+// incompatible, the later one stays.
+pub fn Table.open(edit self, dish: Dish, choices: [Modifier] = []) -> Item {
+  @scratch.enter(@menu, dish, choices)
+  slot = @variations.intern(@scratch)
+  @counts.hold(slot)
+  Item(@items.number_at(@items.insert(slot)))
+}
+
+// Closes an item that has been served or canceled.
+pub fn Table.close(edit self, item: Item) fails NotOpen {
+  slot = @slot_held_by(item) else fail NotOpen { item }
+  @items.remove(slot_of(u64(item)))
+  @counts.release(slot)
+}
+
+// Returns none if the item isn't open.
+pub fn Table.variation_of(self, item: Item) -> Variation? { @variation_at(try @slot_held_by(item)) }
+
+// Returns the variation that `open` would give these choices, if the table has it.
+pub fn Table.find(self, dish: Dish, choices: [Modifier] = []) -> Variation? {
+  var recipe = Recipe {}
+  recipe.enter(@menu, dish, choices)
+  @variation_at(try @variations.find(recipe))
+}
+
+// Returns what a variation is and how many are waiting, or none if the table doesn't have it.
+pub fn Table.total(self, variation: Variation) -> Total? {
+  if @variations.has(u64(variation)) { @total_at(slot_of(u64(variation))) } else { none }
+}
+
+// Returns a line for each variation that has open items, in no particular order.
+pub fn Table.totals(self) -> List<Total> {
+  var totals = List<Total>()
+  totals.reserve(@counts.in_use)
+  for n in 0..@counts.span() {
+    slot = u32(n)
+    if @counts.waiting_at(slot) > 0 { totals.push(@total_at(slot)) }
+  }
+
+  totals
+}
+
+fn Table.slot_held_by(self, item: Item) -> Slot? {
+  if @items.has(u64(item)) { @items.at(slot_of(u64(item))) } else { none }
+}
+
+fn Table.variation_at(self, slot: Slot) -> Variation { Variation(@variations.number_at(slot)) }
+
+fn Table.total_at(self, slot: Slot) -> Total {
+  Total {
+    variation: @variation_at(slot),
+    dish: @variations.dish_at(slot),
+    modifiers: @variations.modifiers_at(slot),
+    waiting: @counts.waiting_at(slot),
+  }
+}

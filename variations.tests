@@ -1,0 +1,69 @@
+const burger = Dish(1)
+const steak = Dish(2)
+
+const no_onion = Modifier(1)
+const extra_onion = Modifier(2)
+const extra_cheese = Modifier(3)
+const no_cheese = Modifier(4)
+const vegan = Modifier(5)
+const bacon = Modifier(6)
+
+// Bacon and extra cheese are both incompatible with vegan, but not with each other.
+fn diner_menu() -> Menu {
+  var diner = Menu.new()
+  diner.declare_incompatible([no_onion, extra_onion])
+  diner.declare_incompatible([extra_cheese, no_cheese])
+  diner.declare_incompatible([vegan, extra_cheese])
+  diner.declare_incompatible([vegan, bacon])
+  diner
+}
+
+fn Table.total_for(self, item: Item) -> Total {
+  variation = @variation_of(item) else panic("the item is open")
+  @total(variation) else panic("an open item's variation is in the table")
+}
+
+test "identical items make one line, however they were entered" {
+  var kitchen = Table(diner_menu())
+  first = kitchen.open(burger, [no_onion, extra_cheese])
+  _ = kitchen.open(burger, [extra_cheese, no_onion, extra_cheese])
+  _ = kitchen.open(burger, [extra_onion, vegan, no_onion, extra_cheese])
+
+  variation = try kitchen.variation_of(first)
+  expect kitchen.find(burger, [extra_cheese, no_onion]) == variation
+  expect kitchen.totals()
+    == [Total { variation, dish: burger, modifiers: [no_onion, extra_cheese], waiting: 3 }]
+}
+
+test "another dish with the same modifiers is another variation" {
+  var kitchen = Table(diner_menu())
+  a = kitchen.open(burger, [bacon])
+  b = kitchen.open(steak, [bacon])
+  expect kitchen.variation_of(a) != kitchen.variation_of(b)
+}
+
+test "closing an item twice doesn't close the one that took its place" {
+  var kitchen = Table(diner_menu())
+  served = kitchen.open(burger)
+  kitchen.close(served)
+  expect kitchen.totals().is_empty()
+
+  next = kitchen.open(burger)
+  expect kitchen.close(served) fails NotOpen { item: served }
+  expect kitchen.variation_of(served) is none and kitchen.total_for(next).waiting == 1
+}
+
+test "an empty table knows no numbers" (number: u64) {
+  var kitchen = Table(diner_menu())
+  expect kitchen.total(Variation(number)) is none and kitchen.find(burger) is none
+  expect kitchen.close(Item(number)) fails NotOpen { .. }
+}
+
+test "dishes and modifiers can have any number" {
+  var kitchen = Table(Menu.new())
+  item = kitchen.open(0xffff_ffff, [0xffff_ffff, 0])
+  expect kitchen.total_for(item).dish == 0xffff_ffff
+  expect kitchen.total_for(item).modifiers == [0, 0xffff_ffff]
+}
+
+expect "{NotOpen { item: 7 }}" == "item 7 isn't open"
