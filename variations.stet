@@ -6,7 +6,7 @@ pub module
 import ./src/counts { Counts }
 import ./src/interner { Interner }
 import ./src/menu
-import ./src/recipe { Recipe }
+import ./src/recipe { Edit, Recipe }
 import ./src/slots { Slot, Slots, slot_of }
 
 pub type Dish = menu.Dish
@@ -56,6 +56,19 @@ pub fn Table.open(edit self, dish: Dish, choices: [Modifier] = []) -> Item {
   Item(@items.number_at(@items.insert(slot)))
 }
 
+// Adds a modifier to an open item, in place of any that are incompatible with it. Returns the
+// item's variation after that.
+pub fn Table.choose(edit self, item: Item, modifier: Modifier) -> ignorable Variation
+    fails NotOpen {
+  @apply(item, :choose(modifier))
+}
+
+// Takes a modifier off an open item, if it has it. Any that it had replaced don't come back.
+pub fn Table.remove(edit self, item: Item, modifier: Modifier) -> ignorable Variation
+    fails NotOpen {
+  @apply(item, :remove(modifier))
+}
+
 // Closes an item that has been served or canceled.
 pub fn Table.close(edit self, item: Item) fails NotOpen {
   slot = @slot_held_by(item) else fail NotOpen { item }
@@ -88,6 +101,25 @@ pub fn Table.totals(self) -> List<Total> {
   }
 
   totals
+}
+
+fn Table.apply(edit self, item: Item, change: Edit) -> Variation {
+  source = @slot_held_by(item) else fail NotOpen { item }
+  target = @work_out(source, change)
+  @items.at(slot_of(u64(item))) = target
+  @counts.hold(target)
+  @counts.release(source)
+  @variation_at(target)
+}
+
+fn Table.work_out(edit self, source: Slot, change: Edit) -> Slot {
+  @variations.load(source, edit @scratch)
+  match change {
+    :choose(modifier) => @scratch.choose(modifier, @menu.rivals_of(modifier))
+    :remove(modifier) => @scratch.remove(modifier)
+  }
+
+  @variations.intern(@scratch)
 }
 
 fn Table.slot_held_by(self, item: Item) -> Slot? {

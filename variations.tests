@@ -42,6 +42,34 @@ test "another dish with the same modifiers is another variation" {
   expect kitchen.variation_of(a) != kitchen.variation_of(b)
 }
 
+test "an edit moves one item to another line" {
+  var kitchen = Table(diner_menu())
+  a = kitchen.open(burger, [bacon])
+  b = kitchen.open(burger, [bacon])
+  expect kitchen.choose(b, no_onion) == kitchen.find(burger, [no_onion, bacon])
+  expect kitchen.total_for(a).waiting == 1 and kitchen.total_for(b).waiting == 1
+
+  expect kitchen.remove(b, no_onion) == kitchen.variation_of(a)
+  expect kitchen.total_for(a).waiting == 2 and kitchen.totals().size == 1
+}
+
+test "a choice replaces all that clash with it, and removing it doesn't bring them back" {
+  var kitchen = Table(diner_menu())
+  item = kitchen.open(burger, [bacon, no_onion, extra_cheese])
+  kitchen.choose(item, vegan)
+  expect kitchen.total_for(item).modifiers == [no_onion, vegan]
+  kitchen.remove(item, vegan)
+  expect kitchen.total_for(item).modifiers == [no_onion]
+}
+
+test "choosing what an item has, or removing what it lacks, changes nothing" {
+  var kitchen = Table(diner_menu())
+  item = kitchen.open(burger, [bacon])
+  before = try kitchen.variation_of(item)
+  expect kitchen.choose(item, bacon) == before and kitchen.remove(item, vegan) == before
+  expect kitchen.total_for(item).waiting == 1
+}
+
 test "closing an item twice doesn't close the one that took its place" {
   var kitchen = Table(diner_menu())
   served = kitchen.open(burger)

@@ -3,6 +3,8 @@
 
 import ./menu { Dish, Menu, Modifier }
 
+pub type Edit = choose(Modifier) | remove(Modifier)
+
 // The hash is a wrapping sum of one term for the dish and one for each modifier, so an edit only
 // has to add or subtract the terms that it changes.
 pub data Recipe { dish: Dish = 0, modifiers: List<Modifier> = [], hash: u32 = 0 }

@@ -1,0 +1,153 @@
+// Runs the package beside a plain model of the spec, which keeps a set of modifiers for each open
+// item and counts them when it's asked. It shares no code with the package.
+
+import random
+import variations { Dish, Item, Menu, Modifier, NotOpen, Table, Variation }
+
+// With so few numbers, steps often meet at the same variation.
+type Few = u32 where it < 5
+
+// A step's u8 picks one of the items that have been opened, even one that has since been closed.
+type Step = open(Bool, List<Few>) | choose(u8, Few) | remove(u8, Few) | close(u8)
+
+data Order { dish: Dish, modifiers: Set<Modifier> }
+
+type Model { groups: List<List<Modifier>>, open: Map<Item, Order> = Map() }
+
+fn Model.clash(self, a: Modifier, b: Modifier) -> Bool {
+  a != b and @groups.any(group => group.has(a) and group.has(b))
+}
+
+fn Model.with_choice(self, take order: Order, modifier: Modifier) -> Order {
+  order.modifiers.retain(held => not @clash(held, modifier))
+  order.modifiers.add(modifier)
+  order
+}
+
+type Trial {
+  kitchen: Table,
+  model: Model,
+  items: List<Item> = [],
+  meanings: Map<Variation, Order> = Map(),  // What each number has ever stood for.
+}
+
+fn Trial.new(groups: [List<Few>]) -> Trial {
+  model = Model { groups: groups.map(group => group.map(n => Modifier(n))) }
+  var menu = Menu.new()
+  for group in model.groups { menu.declare_incompatible(group) }
+  Trial { kitchen: Table(menu), model }
+}
+
+fn Trial.pick(self, n: u8) -> Item {
+  if @items.is_empty() { Item(n) } else { @items[@items.size - 1 - Int(n) % @items.size] }
+}
+
+fn Trial.run(edit self, step: Step) {
+  before = Map.of(@model.open.keys(), item => (item, @kitchen.variation_of(item)))
+  orders_before = copy @model.open
+  match step {
+    :open(is_steak, choices) => @open(Dish(Int(is_steak)), choices.map(n => Modifier(n)))
+    :choose(n, modifier) => @choose(@pick(n), Modifier(modifier))
+    :remove(n, modifier) => @remove(@pick(n), Modifier(modifier))
+    :close(n) => @close(@pick(n))
+  }
+
+  // An item that didn't change keeps its variation's number.
+  for item, order in @model.open {
+    if orders_before.get(item) == order { expect @kitchen.variation_of(item) == before[item] }
+  }
+
+  @check_items()
+  @check_totals()
+  @check_old_numbers()
+}
+
+fn Trial.open(edit self, dish: Dish, choices: [Modifier]) {
+  item = @kitchen.open(dish, choices)
+  expect not @items.has(item)
+  expect @kitchen.find(dish, choices) == @kitchen.variation_of(item)
+  @items.push(item)
+
+  var order = Order { dish, modifiers: Set() }
+  for modifier in choices { order = @model.with_choice(order, modifier) }
+  @model.open[item] = order
+}
+
+fn Trial.choose(edit self, item: Item, modifier: Modifier) {
+  if @model.open.get(item) is some(order) {
+    @model.open[item] = @model.with_choice(order, modifier)
+    expect @kitchen.choose(item, modifier) == @kitchen.variation_of(item)
+  } else {
+    expect @kitchen.choose(item, modifier) fails NotOpen { .. }
+  }
+}
+
+fn Trial.remove(edit self, item: Item, modifier: Modifier) {
+  if edit @model.open.get(item) is some(order) {
+    order.modifiers.retain(held => held != modifier)
+    expect @kitchen.remove(item, modifier) == @kitchen.variation_of(item)
+  } else {
+    expect @kitchen.remove(item, modifier) fails NotOpen { .. }
+  }
+}
+
+fn Trial.close(edit self, item: Item) {
+  if @model.open.swap_remove(item) is not none {
+    @kitchen.close(item)
+  } else {
+    expect @kitchen.close(item) fails NotOpen { .. }
+  }
+}
+
+// Items share a number exactly when they're the same, and no number has ever meant anything else.
+fn Trial.check_items(edit self) {
+  expect @items.all(item => (@kitchen.variation_of(item) is not none) == @model.open.has(item))
+  for item, order in @model.open {
+    variation = @kitchen.variation_of(item) else panic("the item is open")
+    expect @meanings.get_or_insert(variation, order) == order
+    for other, other_order in @model.open {
+      expect (@kitchen.variation_of(other) == variation) == (other_order == order)
+    }
+  }
+}
+
+// Each open item is on exactly one line, and no line asks for two things that clash.
+fn Trial.check_totals(self) {
+  totals = @kitchen.totals()
+  expect totals.sum(total => Int(total.waiting)) == @model.open.size
+  expect Set.of(totals.map(total => total.variation)).size == totals.size
+  for total in totals {
+    expect total.waiting > 0 and @kitchen.total(total.variation) == total
+    expect total.modifiers.all(a => total.modifiers.all(b => not @model.clash(a, b)))
+  }
+}
+
+// A number that's still known means what it always did, and counts the open items that match.
+fn Trial.check_old_numbers(self) {
+  for variation, order in @meanings {
+    waiting = @model.open.count((_, other) => other == order)
+    total = @kitchen.total(variation) else panic("no variation is forgotten")
+    expect total.dish == order.dish and total.modifiers == order.modifiers.keys().sorted()
+    expect total.waiting == waiting
+  }
+}
+
+test "the table agrees with the model" (groups: List<List<Few>>, steps: List<Step>) {
+  var trial = Trial(groups)
+  for step in steps { trial.run(step) }
+}
+
+// Generated lists are short, and often stop before an item has been edited twice.
+test "the table agrees with the model through a long service" {
+  var trial = Trial([[0, 1], [1, 2, 3]]), rng = random.new(each(0..4))
+  for _ in 0..400 {
+    n = u8(rng.below(6))
+    modifier = Few(rng.below(5))
+    trial.run(match rng.below(8) {
+      0 => :open(rng.chance(0.5), List.filled_by(rng.below(4), _ => Few(rng.below(5))))
+      1..=3 => :choose(n, modifier)
+      4 | 5 => :remove(n, modifier)
+      else => :close(n)
+    })
+  }
+}
