@@ -7,7 +7,8 @@ import ./src/counts { Counts }
 import ./src/interner { Interner }
 import ./src/menu
 import ./src/recipe { Edit, Recipe }
-import ./src/slots { Slot, Slots, slot_of }
+import ./src/slots { Number, Slot, Slots, slot_of }
+import ./src/transitions { Transitions }
 
 pub type Dish = menu.Dish
 pub type Modifier = menu.Modifier
@@ -29,20 +30,35 @@ NotOpen is Shown {
   fn text(self) -> Text { "item {@item} isn't open" }
 }
 
+// How much memory to spend on making edits fast.
+pub data Options {
+  transitions: Size = 16_384,  // The size of the table of transitions, at 24 bytes each.
+} where transitions > 0
+
+pub data Stats {
+  open_items: Size,
+  variations: Size,
+  misses: Int,  // How many edits have had to be worked out, for want of a remembered transition.
+}
+
 pub type Table {
   menu: Menu,
   items: Slots<Slot>,  // Each open item holds its variation's slot.
   variations: Interner,
   counts: Counts,
+  transitions: Transitions,
+  misses: Int,
   scratch: Recipe,  // This is only kept so that a call needn't allocate one.
 }
 
-pub fn Table.new(take menu: Menu) -> Table {
+pub fn Table.new(take menu: Menu, options: Options = Options {}) -> Table {
   Table {
     menu,
     items: Slots.new(),
     variations: Interner.new(),
     counts: Counts.new(),
+    transitions: Transitions(options.transitions),
+    misses: 0,
     scratch: Recipe {},
   }
 }
@@ -103,23 +119,33 @@ pub fn Table.totals(self) -> List<Total> {
   totals
 }
 
-fn Table.apply(edit self, item: Item, change: Edit) -> Variation {
-  source = @slot_held_by(item) else fail NotOpen { item }
-  target = @work_out(source, change)
-  @items.at(slot_of(u64(item))) = target
-  @counts.hold(target)
-  @counts.release(source)
-  @variation_at(target)
+pub fn Table.stats(self) -> Stats {
+  Stats { open_items: @items.size, variations: @variations.size(), misses: @misses }
 }
 
-fn Table.work_out(edit self, source: Slot, change: Edit) -> Slot {
+fn Table.apply(edit self, item: Item, change: Edit) -> Variation {
+  source = @slot_held_by(item) else fail NotOpen { item }
+  remembered = @transitions.recall(@variations.number_at(source), change, @variations)
+  target = remembered else { @work_out(source, change) }
+
+  @items.at(slot_of(u64(item))) = slot_of(target)
+  @counts.hold(slot_of(target))
+  @counts.release(source)
+  Variation(target)
+}
+
+// Finds where an edit leads by making it on a copy of the recipe, and remembers the answer.
+fn Table.work_out(edit self, source: Slot, change: Edit) -> Number {
+  @misses += 1
   @variations.load(source, edit @scratch)
   match change {
     :choose(modifier) => @scratch.choose(modifier, @menu.rivals_of(modifier))
     :remove(modifier) => @scratch.remove(modifier)
   }
 
-  @variations.intern(@scratch)
+  target = @variations.number_at(@variations.intern(@scratch))
+  @transitions.remember(@variations.number_at(source), change, target)
+  target
 }
 
 fn Table.slot_held_by(self, item: Item) -> Slot? {

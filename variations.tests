@@ -70,6 +70,18 @@ test "choosing what an item has, or removing what it lacks, changes nothing" {
   expect kitchen.total_for(item).waiting == 1
 }
 
+test "an edit is only worked out the first time" {
+  var kitchen = Table(diner_menu())
+  for _ in 0..7 {
+    item = kitchen.open(burger, [bacon])
+    kitchen.choose(item, no_onion)
+    kitchen.remove(item, bacon)
+  }
+
+  expect kitchen.stats().misses == 2
+  expect kitchen.totals().map(total => total.waiting) == [7]
+}
+
 test "closing an item twice doesn't close the one that took its place" {
   var kitchen = Table(diner_menu())
   served = kitchen.open(burger)

@@ -2,7 +2,7 @@
 // item and counts them when it's asked. It shares no code with the package.
 
 import random
-import variations { Dish, Item, Menu, Modifier, NotOpen, Table, Variation }
+import variations { Dish, Item, Menu, Modifier, NotOpen, Options, Table, Variation }
 
 // With so few numbers, steps often meet at the same variation.
 type Few = u32 where it < 5
@@ -31,11 +31,11 @@ type Trial {
   meanings: Map<Variation, Order> = Map(),  // What each number has ever stood for.
 }
 
-fn Trial.new(groups: [List<Few>]) -> Trial {
+fn Trial.new(groups: [List<Few>], options: Options) -> Trial {
   model = Model { groups: groups.map(group => group.map(n => Modifier(n))) }
   var menu = Menu.new()
   for group in model.groups { menu.declare_incompatible(group) }
-  Trial { kitchen: Table(menu), model }
+  Trial { kitchen: Table(menu, options), model }
 }
 
 fn Trial.pick(self, n: u8) -> Item {
@@ -132,14 +132,15 @@ fn Trial.check_old_numbers(self) {
   }
 }
 
-test "the table agrees with the model" (groups: List<List<Few>>, steps: List<Step>) {
-  var trial = Trial(groups)
+test "the table agrees with the model" (groups: List<List<Few>>, steps: List<Step>, room: Few) {
+  var trial = Trial(groups, Options { transitions: Int(room) + 1 })
   for step in steps { trial.run(step) }
 }
 
 // Generated lists are short, and often stop before an item has been edited twice.
 test "the table agrees with the model through a long service" {
-  var trial = Trial([[0, 1], [1, 2, 3]]), rng = random.new(each(0..4))
+  options = Options { transitions: each(1, 1000) }
+  var trial = Trial([[0, 1], [1, 2, 3]], options), rng = random.new(each(0..4))
   for _ in 0..400 {
     n = u8(rng.below(6))
     modifier = Few(rng.below(5))
