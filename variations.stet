@@ -15,6 +15,7 @@ pub type Modifier = menu.Modifier
 pub type Menu = menu.Menu
 
 // The number of a dish with a set of modifiers. It only means something to the table that gave it.
+// It lasts while any item has it, and once it has been reclaimed, it's never given again.
 pub type Variation = distinct u64
 
 // The number of one thing that was ordered, such as a single burger. A table never gives it twice.
@@ -32,12 +33,13 @@ NotOpen is Shown {
 
 // How much memory to spend on making edits fast.
 pub data Options {
-  transitions: Size = 16_384,  // The size of the table of transitions, at 24 bytes each.
+  transitions: Size = 16_384,     // The size of the table of transitions, at 24 bytes each.
+  spare_variations: Size = 1024,  // How many to keep that no open item has.
 } where transitions > 0
 
 pub data Stats {
   open_items: Size,
-  variations: Size,
+  variations: Size,  // This includes the spare ones.
   misses: Int,  // How many edits have had to be worked out, for want of a remembered transition.
 }
 
@@ -47,6 +49,7 @@ pub type Table {
   variations: Interner,
   counts: Counts,
   transitions: Transitions,
+  spare_variations: Size,
   misses: Int,
   scratch: Recipe,  // This is only kept so that a call needn't allocate one.
 }
@@ -58,6 +61,7 @@ pub fn Table.new(take menu: Menu, options: Options = Options {}) -> Table {
     variations: Interner.new(),
     counts: Counts.new(),
     transitions: Transitions(options.transitions),
+    spare_variations: options.spare_variations,
     misses: 0,
     scratch: Recipe {},
   }
@@ -89,7 +93,7 @@ pub fn Table.remove(edit self, item: Item, modifier: Modifier) -> ignorable Vari
 pub fn Table.close(edit self, item: Item) fails NotOpen {
   slot = @slot_held_by(item) else fail NotOpen { item }
   @items.remove(slot_of(u64(item)))
-  @counts.release(slot)
+  @release(slot)
 }
 
 // Returns none if the item isn't open.
@@ -102,7 +106,7 @@ pub fn Table.find(self, dish: Dish, choices: [Modifier] = []) -> Variation? {
   @variation_at(try @variations.find(recipe))
 }
 
-// Returns what a variation is and how many are waiting, or none if the table doesn't have it.
+// Returns what a variation is and how many are waiting, or none if it has been reclaimed.
 pub fn Table.total(self, variation: Variation) -> Total? {
   if @variations.has(u64(variation)) { @total_at(slot_of(u64(variation))) } else { none }
 }
@@ -130,7 +134,7 @@ fn Table.apply(edit self, item: Item, change: Edit) -> Variation {
 
   @items.at(slot_of(u64(item))) = slot_of(target)
   @counts.hold(slot_of(target))
-  @counts.release(source)
+  @release(source)
   Variation(target)
 }
 
@@ -146,6 +150,16 @@ fn Table.work_out(edit self, source: Slot, change: Edit) -> Number {
   target = @variations.number_at(@variations.intern(@scratch))
   @transitions.remember(@variations.number_at(source), change, target)
   target
+}
+
+// Takes one item off a variation's count. That leaves at most one spare variation too many.
+fn Table.release(edit self, slot: Slot) {
+  @counts.release(slot)
+  if @variations.size() - @counts.in_use > @spare_variations { @reclaim_one() }
+}
+
+fn Table.reclaim_one(edit self) {
+  @variations.remove(@counts.take_unused() else panic("every unused variation is queued"))
 }
 
 fn Table.slot_held_by(self, item: Item) -> Slot? {

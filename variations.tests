@@ -82,6 +82,50 @@ test "an edit is only worked out the first time" {
   expect kitchen.totals().map(total => total.waiting) == [7]
 }
 
+test "a remembered edit doesn't lead to whatever took a reclaimed variation's slot" {
+  var kitchen = Table(diner_menu(), Options { spare_variations: 0 })
+  patient = kitchen.open(burger)
+  served = kitchen.open(burger)
+  reclaimed = kitchen.choose(served, bacon)
+  kitchen.close(served)
+
+  newcomer = try kitchen.variation_of(kitchen.open(steak, [vegan]))
+  expect slot_of(u64(newcomer)) == slot_of(u64(reclaimed))
+  expect kitchen.total(reclaimed) is none
+
+  expect kitchen.choose(patient, bacon) != reclaimed
+  expect kitchen.total_for(patient).dish == burger
+  expect kitchen.total_for(patient).modifiers == [bacon]
+}
+
+test "a variation doesn't inherit the transitions of the one whose slot it took" {
+  var kitchen = Table(diner_menu(), Options { spare_variations: 0 })
+  first = kitchen.open(burger)
+  reclaimed = try kitchen.variation_of(first)
+  kitchen.choose(first, bacon)
+
+  second = kitchen.open(steak)
+  expect slot_of(u64(try kitchen.variation_of(second))) == slot_of(u64(reclaimed))
+  kitchen.choose(second, bacon)
+  expect kitchen.total_for(second).dish == steak
+}
+
+test "one-off orders are reclaimed, while a waiting one and a popular one stay" {
+  var kitchen = Table(diner_menu(), Options { spare_variations: 8 })
+  slow = kitchen.open(steak, [bacon])
+  slow_variation = try kitchen.variation_of(slow)
+  kitchen.close(kitchen.open(burger))
+  popular = try kitchen.find(burger)
+
+  for n in 0..1000 {
+    kitchen.close(kitchen.open(burger, [Modifier(100 + n)]))
+    if n % 3 == 0 { kitchen.close(kitchen.open(burger)) }
+  }
+
+  expect kitchen.stats().variations == 9 and kitchen.counts.span() == 10
+  expect kitchen.variation_of(slow) == slow_variation and kitchen.find(burger) == popular
+}
+
 test "closing an item twice doesn't close the one that took its place" {
   var kitchen = Table(diner_menu())
   served = kitchen.open(burger)

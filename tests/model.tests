@@ -26,6 +26,7 @@ fn Model.with_choice(self, take order: Order, modifier: Modifier) -> Order {
 
 type Trial {
   kitchen: Table,
+  options: Options,
   model: Model,
   items: List<Item> = [],
   meanings: Map<Variation, Order> = Map(),  // What each number has ever stood for.
@@ -35,7 +36,7 @@ fn Trial.new(groups: [List<Few>], options: Options) -> Trial {
   model = Model { groups: groups.map(group => group.map(n => Modifier(n))) }
   var menu = Menu.new()
   for group in model.groups { menu.declare_incompatible(group) }
-  Trial { kitchen: Table(menu, options), model }
+  Trial { kitchen: Table(menu, options), options, model }
 }
 
 fn Trial.pick(self, n: u8) -> Item {
@@ -104,6 +105,7 @@ fn Trial.check_items(edit self) {
   expect @items.all(item => (@kitchen.variation_of(item) is not none) == @model.open.has(item))
   for item, order in @model.open {
     variation = @kitchen.variation_of(item) else panic("the item is open")
+    expect @kitchen.total(variation) is not none
     expect @meanings.get_or_insert(variation, order) == order
     for other, other_order in @model.open {
       expect (@kitchen.variation_of(other) == variation) == (other_order == order)
@@ -122,24 +124,37 @@ fn Trial.check_totals(self) {
   }
 }
 
-// A number that's still known means what it always did, and counts the open items that match.
+// A number that's still known means what it always did, and counts the open items that match. Of
+// those that have none, no more are kept than there's room for.
 fn Trial.check_old_numbers(self) {
+  var known = 0
   for variation, order in @meanings {
     waiting = @model.open.count((_, other) => other == order)
-    total = @kitchen.total(variation) else panic("no variation is forgotten")
+    total = @kitchen.total(variation) else continue
+    known += 1
     expect total.dish == order.dish and total.modifiers == order.modifiers.keys().sorted()
     expect total.waiting == waiting
   }
+
+  stats = @kitchen.stats()
+  spare = known - @kitchen.totals().size
+  expect stats.variations == known and stats.open_items == @model.open.size
+  expect spare <= @options.spare_variations
+  if @meanings.size <= @options.spare_variations { expect known == @meanings.size }
 }
 
-test "the table agrees with the model" (groups: List<List<Few>>, steps: List<Step>, room: Few) {
-  var trial = Trial(groups, Options { transitions: Int(room) + 1 })
+test "the table agrees with the model" (
+  groups: List<List<Few>>,
+  steps: List<Step>,
+  room: (Few, Few),
+) {
+  var trial = Trial(groups, Options { transitions: Int(room.0) + 1, spare_variations: room.1 })
   for step in steps { trial.run(step) }
 }
 
 // Generated lists are short, and often stop before an item has been edited twice.
 test "the table agrees with the model through a long service" {
-  options = Options { transitions: each(1, 1000) }
+  options = Options { transitions: each(1, 1000), spare_variations: each(0, 3, 1000) }
   var trial = Trial([[0, 1], [1, 2, 3]], options), rng = random.new(each(0..4))
   for _ in 0..400 {
     n = u8(rng.below(6))
