@@ -3,6 +3,7 @@
 
 pub module
 
+import hint
 import ./src/counts { Counts }
 import ./src/interner { Interner }
 import ./src/menu
@@ -140,6 +141,7 @@ fn Table.apply(edit self, item: Item, change: Edit) -> Variation {
 
 // Finds where an edit leads by making it on a copy of the recipe, and remembers the answer.
 fn Table.work_out(edit self, source: Slot, change: Edit) -> Number {
+  hint.no_inline()
   @misses += 1
   @variations.load(source, edit @scratch)
   match change {
@@ -153,12 +155,13 @@ fn Table.work_out(edit self, source: Slot, change: Edit) -> Number {
 }
 
 // Takes one item off a variation's count. That leaves at most one spare variation too many.
-fn Table.release(edit self, slot: Slot) {
+inline fn Table.release(edit self, slot: Slot) {
   @counts.release(slot)
   if @variations.size() - @counts.in_use > @spare_variations { @reclaim_one() }
 }
 
 fn Table.reclaim_one(edit self) {
+  hint.no_inline()
   @variations.remove(@counts.take_unused() else panic("every unused variation is queued"))
 }
 

@@ -5,10 +5,11 @@
 
 import ./slots { Slot }
 
-// `reused` is in the queue too, and has been used and let go again since it joined.
-type Standing = not_queued | queued | reused
-
-type Tally { waiting: u32 = 0, standing: Standing = :not_queued }
+type Tally {
+  waiting: u32 = 0,
+  is_queued: Bool = false,
+  was_reused: Bool = false,  // Whether an item has come to it since it joined the queue.
+}
 
 pub type Counts {
   tallies: List<Tally>,
@@ -23,22 +24,23 @@ pub fn Counts.span(self) -> Size { @tallies.size }
 
 pub fn Counts.waiting_at(self, slot: Slot) -> Size { @tallies[slot].waiting }
 
-pub fn Counts.hold(edit self, slot: Slot) {
+pub inline fn Counts.hold(edit self, slot: Slot) {
   if slot >= @tallies.size { @tallies.grow_to(Int(slot) + 1, Tally {}) }
-  @in_use += Int(@tallies[slot].waiting == 0)
-  @tallies[slot].waiting += 1
+  edit tally = @tallies[slot]
+  @in_use += Int(tally.waiting == 0)
+  tally.waiting += 1
+  tally.was_reused = tally.is_queued
 }
 
-pub fn Counts.release(edit self, slot: Slot) {
+pub inline fn Counts.release(edit self, slot: Slot) {
   edit tally = @tallies[slot]
   tally.waiting -= 1
-  if tally.waiting > 0 { return }
-  @in_use -= 1
-  if tally.standing == :not_queued {
-    tally.standing = :queued
+  @in_use -= Int(tally.waiting == 0)
+
+  // Whether a count reaches 0 is hard to predict, so that doesn't get a branch of its own.
+  if (tally.waiting == 0) & (not tally.is_queued) {
+    tally.is_queued = true
     @queue.push_back(slot)
-  } else {
-    tally.standing = :reused
   }
 }
 
@@ -48,12 +50,8 @@ pub fn Counts.take_unused(edit self) -> Slot? {
   loop {
     slot = try @queue.pop_front()
     edit tally = @tallies[slot]
-    if tally.waiting == 0 and tally.standing == :reused {
-      tally.standing = :queued
-      @queue.push_back(slot)
-    } else {
-      tally.standing = :not_queued
-      if tally.waiting == 0 { return slot }
-    }
+    tally.is_queued = tally.waiting == 0 and tally.was_reused
+    tally.was_reused = false
+    if tally.is_queued { @queue.push_back(slot) } else if tally.waiting == 0 { return slot }
   }
 }
