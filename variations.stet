@@ -81,21 +81,32 @@ pub fn Table.open(edit self, dish: Dish, choices: [Modifier] = []) -> Item {
 // item's variation after that.
 pub fn Table.choose(edit self, item: Item, modifier: Modifier) -> ignorable Variation
     fails NotOpen {
+  claim fails == not (old self).is_open(item)
+  claim if fails { identical(self, old self) }
+
   @apply(item, :choose(modifier))
 }
 
 // Takes a modifier off an open item, if it has it. Any that it had replaced don't come back.
 pub fn Table.remove(edit self, item: Item, modifier: Modifier) -> ignorable Variation
     fails NotOpen {
+  claim fails == not (old self).is_open(item)
+  claim if fails { identical(self, old self) }
+
   @apply(item, :remove(modifier))
 }
 
 // Closes an item that has been served or canceled.
 pub fn Table.close(edit self, item: Item) fails NotOpen {
+  claim fails == not (old self).is_open(item)
+  claim if fails { identical(self, old self) } else { not @is_open(item) }
+
   slot = @slot_held_by(item) else fail NotOpen { item }
   @items.remove(slot_of(u64(item)))
   @release(slot)
 }
+
+pub fn Table.is_open(self, item: Item) -> Bool { @items.has(u64(item)) }
 
 // Returns none if the item isn't open.
 pub fn Table.variation_of(self, item: Item) -> Variation? { @variation_at(try @slot_held_by(item)) }
@@ -166,7 +177,7 @@ fn Table.reclaim_one(edit self) {
 }
 
 fn Table.slot_held_by(self, item: Item) -> Slot? {
-  if @items.has(u64(item)) { @items.at(slot_of(u64(item))) } else { none }
+  if @is_open(item) { @items.at(slot_of(u64(item))) } else { none }
 }
 
 fn Table.variation_at(self, slot: Slot) -> Variation { Variation(@variations.number_at(slot)) }

@@ -19,6 +19,13 @@ pub fn Recipe.enter(edit self, menu: Menu, dish: Dish, choices: [Modifier]) {
 
 // Adds a modifier in place of any of its rivals, which have to be sorted.
 pub fn Recipe.choose(edit self, modifier: Modifier, rivals: [Modifier]) {
+  claim if is_ascending(old @modifiers) and is_ascending(rivals) {
+    is_ascending(@modifiers) and every other: Modifier {
+      @modifiers.has(other)
+        == (other == modifier or ((old @modifiers).has(other) and not rivals.has(other)))
+    }
+  }
+
   if not rivals.is_empty() {
     @modifiers.retain(held => {
       is_rival = is_among(rivals, held)
@@ -34,17 +41,36 @@ pub fn Recipe.choose(edit self, modifier: Modifier, rivals: [Modifier]) {
 }
 
 pub fn Recipe.remove(edit self, modifier: Modifier) {
+  claim if is_ascending(old @modifiers) {
+    is_ascending(@modifiers) and every other: Modifier {
+      @modifiers.has(other) == (other != modifier and (old @modifiers).has(other))
+    }
+  }
+
   at = position_for(@modifiers, modifier)
   if @modifiers.get(at) != modifier { return }
   @modifiers.remove(at)
   @hash -%= modifier_term(modifier)
 }
 
+spec fn is_ascending(modifiers: [Modifier]) -> Bool {
+  every i in 0..modifiers.size {
+    every j in 0..i { modifiers[j] < modifiers[i] }
+  }
+}
+
 fn position_for(sorted: [Modifier], modifier: Modifier) -> Int {
+  claim 0 <= result <= sorted.size
+  claim if is_ascending(sorted) {
+    every i, other in sorted { (i < result) == (other < modifier) }
+  }
+
   sorted.partition_point(other => other < modifier)
 }
 
 fn is_among(sorted: [Modifier], modifier: Modifier) -> Bool {
+  claim if is_ascending(sorted) { result == sorted.has(modifier) }
+
   sorted.get(position_for(sorted, modifier)) == modifier
 }
 

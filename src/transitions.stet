@@ -21,6 +21,8 @@ pub fn Transitions.new(capacity: Size) -> Transitions {
 }
 
 pub fn Transitions.recall(self, source: Number, change: Edit, variations: Interner) -> Number? {
+  claim if result is some(target) { variations.has(target) }
+
   found = @places[@place_of(source, change)]
   is_match = found.source == source and found.change == code_of(change)
   if is_match and variations.has(found.target) { found.target } else { none }

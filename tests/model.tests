@@ -102,6 +102,7 @@ fn Trial.close(edit self, item: Item) {
 
 // Items share a number exactly when they're the same, and no number has ever meant anything else.
 fn Trial.check_items(edit self) {
+  expect @items.all(item => @kitchen.is_open(item) == @model.open.has(item))
   expect @items.all(item => (@kitchen.variation_of(item) is not none) == @model.open.has(item))
   for item, order in @model.open {
     variation = @kitchen.variation_of(item) else panic("the item is open")
