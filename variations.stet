@@ -54,6 +54,12 @@ pub type Table {
   misses: Int,
   scratch: Recipe,  // This is only kept so that a call needn't allocate one.
 }
+  // A closed item stays closed.
+  claim every pub method {
+    every item: Item {
+      if (old self).was_closed(item) { @was_closed(item) }
+    }
+  }
 
 pub fn Table.new(take menu: Menu, options: Options = Options {}) -> Table {
   Table {
@@ -99,14 +105,18 @@ pub fn Table.remove(edit self, item: Item, modifier: Modifier) -> ignorable Vari
 // Closes an item that has been served or canceled.
 pub fn Table.close(edit self, item: Item) fails NotOpen {
   claim fails == not (old self).is_open(item)
-  claim if fails { identical(self, old self) } else { not @is_open(item) }
+  claim if fails { identical(self, old self) } else { @was_closed(item) }
 
   slot = @slot_held_by(item) else fail NotOpen { item }
   @items.remove(slot_of(u64(item)))
   @release(slot)
 }
 
-pub fn Table.is_open(self, item: Item) -> Bool { @items.has(u64(item)) }
+pub fn Table.is_open(self, item: Item) -> Bool {
+  claim if @was_closed(item) { not result }
+
+  @items.has(u64(item))
+}
 
 // Returns none if the item isn't open.
 pub fn Table.variation_of(self, item: Item) -> Variation? { @variation_at(try @slot_held_by(item)) }
@@ -190,3 +200,6 @@ fn Table.total_at(self, slot: Slot) -> Total {
     waiting: @counts.waiting_at(slot),
   }
 }
+
+// Whether an item's number has been used up, so that it can't be given out again.
+pub spec fn Table.was_closed(self, item: Item) -> Bool { @items.has_expired(u64(item)) }

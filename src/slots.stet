@@ -13,6 +13,11 @@ type Cell<T: Plain> { generation: u32, value: T }
 const last_generation: u32 = 0xffff_fffe
 
 pub type Slots<T: Plain> { cells: List<Cell<T>>, vacant: List<Slot>, pub readonly size: Size }
+  claim every pub method except [at] {
+    every number: Number {
+      if (old self).has_expired(number) { @has_expired(number) }
+    }
+  }
 
 pub fn slot_of(number: Number) -> Slot { u32.wrap(number) }
 fn generation_of(number: Number) -> u32 { u32(number >> 32) }
@@ -24,8 +29,15 @@ pub fn Slots.span(self) -> Size { @cells.size }
 
 // Whether this number was given out and hasn't been removed since. Any number may be asked about.
 pub fn Slots.has(self, number: Number) -> Bool {
+  claim if @has_expired(number) { not result }
+
   cell = @cells.get(slot_of(number)) else return false
   cell.generation == generation_of(number) and cell.generation % 2 == 1
+}
+
+// Whether a number's slot has moved on to a later generation.
+pub spec fn Slots.has_expired(self, number: Number) -> Bool {
+  slot_of(number) < @cells.size and generation_of(number) < @cells[slot_of(number)].generation
 }
 
 pub fn Slots.is_used(self, slot: Slot) -> Bool { @cells[slot].generation % 2 == 1 }
@@ -40,6 +52,10 @@ pub fn Slots.number_at(self, slot: Slot) -> Number {
 
 pub fn Slots.remove(edit self, slot: Slot) {
   require @is_used(slot)
+
+  claim every number: Number {
+    if (old self).has(number) and slot_of(number) == slot { @has_expired(number) }
+  }
 
   edit cell = @cells[slot]
   cell.generation += 1
