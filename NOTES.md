@@ -20,3 +20,10 @@
 5. A variation that someone is waiting for is never reclaimed, and an old number never comes to mean
    another variation or another item.
 6. Memory depends on the busiest moment, and not on how long the kitchen has been open.
+
+## Other rules
+- Incompatibility isn't transitive. Bacon and cheese can each clash with vegan, and still go together.
+- Removing a modifier doesn't bring back those that it replaced.
+- Choosing a modifier that an item has, or removing one that it lacks, succeeds and changes nothing.
+- A modifier is either on an item or not. Double cheese is a modifier of its own.
+- Any modifier can go on any dish, and one that the menu doesn't mention clashes with nothing.
