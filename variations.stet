@@ -3,7 +3,6 @@
 
 pub module
 
-import hint
 import ./src/counts { Counts }
 import ./src/interner { Interner }
 import ./src/menu
@@ -162,7 +161,6 @@ fn Table.apply(edit self, item: Item, change: Edit) -> Variation {
 
 // Finds where an edit leads by making it on a copy of the recipe, and remembers the answer.
 fn Table.work_out(edit self, source: Slot, change: Edit) -> Number {
-  hint.no_inline()
   @misses += 1
   @variations.load(source, edit @scratch)
   match change {
@@ -182,7 +180,6 @@ inline fn Table.release(edit self, slot: Slot) {
 }
 
 fn Table.reclaim_one(edit self) {
-  hint.no_inline()
   @variations.remove(@counts.take_unused() else panic("every unused variation is queued"))
 }
 
