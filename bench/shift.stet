@@ -51,9 +51,7 @@ pub fn Shift.new(order_count: Int, extra: Int = 0, spacing: Int = 1) -> Shift {
     choices.extend(rng.sample(all, extra))
 
     // An unusual one needs an item with a modifier to replace, and 83% have one.
-    if not choices.is_empty() and rng.chance(0.05 / 0.83) {
-      choices[0] = all[rng.below(all.size)]
-    }
+    if not choices.is_empty() and rng.chance(0.05 / 0.83) { choices[0] = all[rng.below(all.size)] }
 
     rng.shuffle(edit choices)
     start = shift.modifiers.size

@@ -44,14 +44,18 @@ fn Trial.pick(self, n: u8) -> Item {
 }
 
 fn Trial.run(edit self, step: Step) {
+  @check((edit trial) => match step {
+    :open(is_steak, choices) => trial.open(Dish(Int(is_steak)), choices.map(n => Modifier(n)))
+    :choose(n, modifier) => trial.choose(trial.pick(n), Modifier(modifier))
+    :remove(n, modifier) => trial.remove(trial.pick(n), Modifier(modifier))
+    :close(n) => trial.close(trial.pick(n))
+  })
+}
+
+fn Trial.check(edit self, act: fn(edit Trial) fails NotOpen) {
   before = Map.of(@model.open.keys(), item => (item, @kitchen.variation_of(item)))
   orders_before = copy @model.open
-  match step {
-    :open(is_steak, choices) => @open(Dish(Int(is_steak)), choices.map(n => Modifier(n)))
-    :choose(n, modifier) => @choose(@pick(n), Modifier(modifier))
-    :remove(n, modifier) => @remove(@pick(n), Modifier(modifier))
-    :close(n) => @close(@pick(n))
-  }
+  act(edit self)
 
   // An item that didn't change keeps its variation's number.
   for item, order in @model.open {
@@ -165,6 +169,25 @@ test "the table agrees with the model through a long service" {
       1..=3 => :choose(n, modifier)
       4 | 5 => :remove(n, modifier)
       else => :close(n)
+    })
+  }
+}
+
+// Items grow past ten modifiers and shrink again. The numbers include both ends of their range.
+test "the table agrees with the model on long items" {
+  options = Options { transitions: 50, spare_variations: each(0, 5) }
+  var trial = Trial([[0, 1], [1, 2, 3]], options), rng = random.new(each(0..3))
+  numbers = List.filled_by(14, n => Modifier(u32.wrap(n - 7)))
+  for _ in 0..300 {
+    item = trial.pick(u8(rng.below(3)))
+    modifier = numbers[rng.below(numbers.size)]
+    choices = List.filled_by(rng.below(16), _ => numbers[rng.below(numbers.size)])
+    kind = rng.below(8)
+    trial.check((edit it) => match kind {
+      0 => it.open(0xffff_ffff, choices)
+      1..=3 => it.choose(item, modifier)
+      4..=6 => it.remove(item, modifier)
+      else => it.close(item)
     })
   }
 }
