@@ -77,7 +77,7 @@ pub fn Table.new(take menu: Menu, options: Options = Options {}) -> Table {
 // incompatible, the later one stays.
 pub fn Table.open(edit self, dish: Dish, choices: [Modifier] = []) -> Item {
   @scratch.enter(@menu, dish, choices)
-  slot = @variations.intern(@scratch)
+  slot = @intern_scratch()
   @counts.hold(slot)
   Item(@items.number_at(@items.insert(slot)))
 }
@@ -136,11 +136,7 @@ pub fn Table.total(self, variation: Variation) -> Total? {
 pub fn Table.totals(self) -> List<Total> {
   var totals = List<Total>()
   totals.reserve(@counts.in_use)
-  for n in 0..@counts.span() {
-    slot = u32(n)
-    if @counts.waiting_at(slot) > 0 { totals.push(@total_at(slot)) }
-  }
-
+  @counts.each_waiting(slot => totals.push(@total_at(slot)))
   totals
 }
 
@@ -168,9 +164,15 @@ fn Table.work_out(edit self, source: Slot, change: Edit) -> Number {
     :remove(modifier) => @scratch.remove(modifier)
   }
 
-  target = @variations.number_at(@variations.intern(@scratch))
+  target = @variations.number_at(@intern_scratch())
   @transitions.remember(@variations.number_at(source), change, target)
   target
+}
+
+fn Table.intern_scratch(edit self) -> Slot {
+  slot = @variations.intern(@scratch)
+  @counts.describe(slot, @scratch.modifiers.size)
+  slot
 }
 
 // Takes one item off a variation's count. That leaves at most one spare variation too many.

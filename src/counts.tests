@@ -1,4 +1,5 @@
 fn Counts.use_once(edit self, slot: Slot) {
+  @describe(slot, 0)
   @hold(slot)
   @release(slot)
 }
@@ -17,4 +18,17 @@ test "a slot that's used over and over is only queued once" {
   var counts = Counts.new()
   for _ in 0..100 { counts.use_once(0) }
   expect counts.queue.size == 1
+}
+
+test "the slots that have open items are listed once each, shortest first" {
+  var counts = Counts.new(), listed = List<Slot>()
+  for slot, size in [20, 2, 2, 0, 2, 1] {
+    counts.describe(u32(slot), size)
+    counts.hold(u32(slot))
+  }
+
+  counts.hold(2)
+  for slot in [1, 2, 5] { counts.release(u32(slot)) }
+  counts.each_waiting(slot => listed.push(slot))
+  expect listed == [3, 4, 2, 0]
 }
