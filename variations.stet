@@ -49,7 +49,6 @@ pub type Table {
   variations: Interner,
   counts: Counts,
   transitions: Transitions,
-  spare_variations: Size,
   misses: Int,
   scratch: Recipe,  // This is only kept so that a call needn't allocate one.
 }
@@ -65,9 +64,8 @@ pub fn Table.new(take menu: Menu, options: Options = Options {}) -> Table {
     menu,
     items: Slots.new(),
     variations: Interner.new(),
-    counts: Counts.new(),
+    counts: Counts.new(options.spare_variations),
     transitions: Transitions(options.transitions),
-    spare_variations: options.spare_variations,
     misses: 0,
     scratch: Recipe {},
   }
@@ -77,8 +75,7 @@ pub fn Table.new(take menu: Menu, options: Options = Options {}) -> Table {
 // incompatible, the later one stays.
 pub fn Table.open(edit self, dish: Dish, choices: [Modifier] = []) -> Item {
   @scratch.enter(@menu, dish, choices)
-  slot = @intern_scratch()
-  @counts.hold(slot)
+  slot = @hold_scratch()
   Item(@items.number_at(@items.insert(slot)))
 }
 
@@ -124,33 +121,38 @@ pub fn Table.variation_of(self, item: Item) -> Variation? { @variation_at(try @s
 pub fn Table.find(self, dish: Dish, choices: [Modifier] = []) -> Variation? {
   var recipe = Recipe {}
   recipe.enter(@menu, dish, choices)
-  @variation_at(try @variations.find(recipe))
+  slot = try @variations.find(recipe)
+  if @counts.is_kept(slot) { @variation_at(slot) } else { none }
 }
 
 // Returns what a variation is and how many are waiting, or none if it has been reclaimed.
 pub fn Table.total(self, variation: Variation) -> Total? {
-  if @variations.has(u64(variation)) { @total_at(slot_of(u64(variation))) } else { none }
+  if @counts.has(u64(variation)) { @total_at(slot_of(u64(variation))) } else { none }
 }
 
 // Returns a line for each variation that has open items, in no particular order.
 pub fn Table.totals(self) -> List<Total> {
   var totals = List<Total>()
-  totals.reserve(@counts.in_use)
+  totals.reserve(@counts.in_use())
   @counts.each_waiting(slot => totals.push(@total_at(slot)))
   totals
 }
 
 pub fn Table.stats(self) -> Stats {
-  Stats { open_items: @items.size, variations: @variations.size(), misses: @misses }
+  Stats { open_items: @items.size, variations: @counts.size(), misses: @misses }
 }
 
 fn Table.apply(edit self, item: Item, change: Edit) -> Variation {
   source = @slot_held_by(item) else fail NotOpen { item }
-  remembered = @transitions.recall(@variations.number_at(source), change, @variations)
-  target = remembered else { @work_out(source, change) }
+  target = match @transitions.recall(@counts.number_at(source), change, @counts) {
+    some(remembered) => {
+      @counts.hold(slot_of(remembered))
+      remembered
+    }
+    none => @work_out(source, change)
+  }
 
   @items.at(slot_of(u64(item))) = slot_of(target)
-  @counts.hold(slot_of(target))
   @release(source)
   Variation(target)
 }
@@ -164,32 +166,32 @@ fn Table.work_out(edit self, source: Slot, change: Edit) -> Number {
     :remove(modifier) => @scratch.remove(modifier)
   }
 
-  target = @variations.number_at(@intern_scratch())
-  @transitions.remember(@variations.number_at(source), change, target)
+  target = @counts.number_at(@hold_scratch())
+  @transitions.remember(@counts.number_at(source), change, target)
   target
 }
 
-fn Table.intern_scratch(edit self) -> Slot {
-  slot = @variations.intern(@scratch)
-  @counts.describe(slot, @scratch.modifiers.size)
+// Counts one more item of the scratch recipe, and adds it if it's new.
+fn Table.hold_scratch(edit self) -> Slot {
+  slot = @variations.find(@scratch) else {
+    vacant = @counts.vacancy(@scratch.modifiers.size)
+    @variations.store(vacant, @scratch, other => @counts.is_kept(other))
+    vacant
+  }
+
+  @counts.hold(slot)
   slot
 }
 
-// Takes one item off a variation's count. That leaves at most one spare variation too many.
 inline fn Table.release(edit self, slot: Slot) {
-  @counts.release(slot)
-  if @variations.size() - @counts.in_use > @spare_variations { @reclaim_one() }
-}
-
-fn Table.reclaim_one(edit self) {
-  @variations.remove(@counts.take_unused() else panic("every unused variation is queued"))
+  if @counts.release(slot) is some(retired) { @variations.forget(retired) }
 }
 
 fn Table.slot_held_by(self, item: Item) -> Slot? {
   if @is_open(item) { @items.at(slot_of(u64(item))) } else { none }
 }
 
-fn Table.variation_at(self, slot: Slot) -> Variation { Variation(@variations.number_at(slot)) }
+fn Table.variation_at(self, slot: Slot) -> Variation { Variation(@counts.number_at(slot)) }
 
 fn Table.total_at(self, slot: Slot) -> Total {
   Total {

@@ -110,6 +110,17 @@ test "a variation doesn't inherit the transitions of the one whose slot it took"
   expect kitchen.total_for(second).dish == steak
 }
 
+test "a reclaimed variation that's ordered again gets a new number" {
+  var kitchen = Table(diner_menu(), Options { spare_variations: 0 })
+  served = kitchen.open(burger, [bacon])
+  reclaimed = try kitchen.variation_of(served)
+  kitchen.close(served)
+  expect kitchen.find(burger, [bacon]) is none
+
+  expect kitchen.variation_of(kitchen.open(burger, [bacon])) != reclaimed
+  expect kitchen.total(reclaimed) is none
+}
+
 test "one-off orders are reclaimed, while a waiting one and a popular one stay" {
   var kitchen = Table(diner_menu(), Options { spare_variations: 8 })
   slow = kitchen.open(steak, [bacon])
@@ -118,11 +129,13 @@ test "one-off orders are reclaimed, while a waiting one and a popular one stay" 
   popular = try kitchen.find(burger)
 
   for n in 0..1000 {
-    kitchen.close(kitchen.open(burger, [Modifier(100 + n)]))
+    item = kitchen.open(burger, [Modifier(100 + n)])
+    expect slot_of(u64(try kitchen.variation_of(item))) <= 10
+    kitchen.close(item)
     if n % 3 == 0 { kitchen.close(kitchen.open(burger)) }
   }
 
-  expect kitchen.stats().variations == 9 and kitchen.counts.span() == 10
+  expect kitchen.stats().variations == 9
   expect kitchen.variation_of(slow) == slow_variation and kitchen.find(burger) == popular
 }
 

@@ -1,9 +1,21 @@
-// How many open items each variation has, by its slot, and which unused one to reclaim next.
+// The state of each variation's slot: its number, how many open items it has, and when it's due to
+// be reclaimed.
 //
-// A variation joins a queue when its count falls to 0. It isn't taken out when it's used again,
-// which keeps an edit cheap. Instead it's looked at when it reaches the front.
+// The slots that have no open item form a ring, in the order that they lost their last one:
+//
+//   anchor, reclaimed ..., oldest spare, ..., newest spare, anchor
+//
+// So reclaiming only moves the boundary, and changes a generation. A slot that has open items is a
+// ring by itself. Whether a count passes 0 can't be predicted, so `hold` and `release` always make
+// the same writes, and only choose between values.
 
-import ./slots { Slot }
+import ./slots { Number, Slot, generation_of, number_of, slot_of }
+
+// This slot never holds a variation.
+const anchor: Slot = 0
+
+// A slot that's reclaimed into this generation is retired, so that its numbers never repeat.
+const last_generation: u32 = 0xffff_fffe
 
 // Variations that have open items are listed on shelves, by how many modifiers they have. A screen
 // then reads runs of lines of one length, and the processor can predict where each line ends.
@@ -12,30 +24,48 @@ const shelf_count = 8
 type ShelfNumber = u8 where it < shelf_count
 
 // Only the first `size` slots are on the shelf. The rest are room to write in without a branch.
-type Shelf { slots: List<Slot> = [], size: Size = 0 }
+type Shelf { slots: List<Slot> = [], size: u32 = 0 }
 
 type Tally {
+  generation: u32 = 0,  // It's odd while the slot has a variation.
   waiting: u32 = 0,
+  older: Slot,
+  newer: Slot,
   position: u32 = 0,  // Where it is on its shelf, if any item is waiting.
   shelf: ShelfNumber = 0,
-  is_queued: Bool = false,
-  was_reused: Bool = false,  // Whether an item has come to it since it joined the queue.
 }
 
 pub type Counts {
   tallies: List<Tally>,
   shelves: [Shelf; shelf_count],
-  queue: Deque<Slot>,
-  pub readonly in_use: Size,  // How many of the counts aren't 0.
+  oldest_spare: Slot,  // It's the anchor if there are none.
+  spares: Int,
+  spare_limit: Size,
 }
 
-pub fn Counts.new() -> Counts {
-  Counts { tallies: [], shelves: [Shelf {}; shelf_count], queue: Deque(), in_use: 0 }
+pub fn Counts.new(spare_limit: Size) -> Counts {
+  Counts {
+    tallies: [Tally { older: anchor, newer: anchor }],
+    shelves: [Shelf {}; shelf_count],
+    oldest_spare: anchor,
+    spares: 0,
+    spare_limit,
+  }
 }
 
-// One more than the highest slot that has been counted.
-pub fn Counts.span(self) -> Size { @tallies.size }
+// How many variations have open items.
+pub fn Counts.in_use(self) -> Size { @shelves.sum(shelf => Int(shelf.size)) }
 
+pub fn Counts.size(self) -> Size { @in_use() + @spares }
+
+// Whether this number was given out and hasn't been reclaimed since. Any number may be asked about.
+pub fn Counts.has(self, number: Number) -> Bool {
+  tally = @tallies.get(slot_of(number)) else return false
+  tally.generation == generation_of(number) and tally.generation % 2 == 1
+}
+
+pub fn Counts.is_kept(self, slot: Slot) -> Bool { @tallies[slot].generation % 2 == 1 }
+pub fn Counts.number_at(self, slot: Slot) -> Number { number_of(slot, @tallies[slot].generation) }
 pub fn Counts.waiting_at(self, slot: Slot) -> Size { @tallies[slot].waiting }
 
 // Calls `visit` for each slot whose count isn't 0.
@@ -45,54 +75,77 @@ pub inline fn Counts.each_waiting(self, visit: fn(Slot)) {
   }
 }
 
-// Says how many modifiers a slot's variation has, before it's counted.
-pub fn Counts.describe(edit self, slot: Slot, size: Size) {
-  if slot >= @tallies.size { @tallies.grow_to(Int(slot) + 1, Tally {}) }
+// Returns a slot for a variation with this many modifiers, which the caller then has to hold. It's
+// the one that was reclaimed longest ago, if there is one.
+pub inline fn Counts.vacancy(edit self, size: Size) -> Slot {
+  var slot = @tallies[anchor].newer
+  if slot == @oldest_spare { slot = @add_slot() }
   @tallies[slot].shelf = u8(min(size, shelf_count - 1))
+  slot
 }
 
+// Counts one more item. If the slot had been reclaimed, it gets a new number.
 pub inline fn Counts.hold(edit self, slot: Slot) {
-  edit tally = @tallies[slot]
-  edit shelf = @shelves[tally.shelf]
-  if shelf.size >= shelf.slots.size { shelf.slots.push(0) }
-  shelf.slots[shelf.size] = slot
-  tally.position = if tally.waiting == 0 { u32(shelf.size) } else { tally.position }
-  shelf.size += Int(tally.waiting == 0)
-
-  @in_use += Int(tally.waiting == 0)
-  tally.waiting += 1
-  tally.was_reused = tally.is_queued
-}
-
-pub inline fn Counts.release(edit self, slot: Slot) {
-  // The last on the shelf takes this one's position, or else is put back where it was.
   before = @tallies[slot]
+  is_first = before.waiting == 0
+  @spares -= Int(is_first) & Int(before.generation)
+  @oldest_spare = if @oldest_spare == slot { before.newer } else { @oldest_spare }
+  @link(before.older, before.newer)
+
   edit shelf = @shelves[before.shelf]
-  last = shelf.slots[shelf.size - 1]
-  gap = if before.waiting == 1 { before.position } else { u32(shelf.size - 1) }
-  shelf.slots[gap] = last
-  shelf.size -= Int(before.waiting == 1)
-  @tallies[last].position = gap
+  if shelf.size >= shelf.slots.size { shelf.slots.push(anchor) }
+  shelf.slots[shelf.size] = slot
+  position = if is_first { shelf.size } else { before.position }
+  shelf.size += u32(is_first)
 
   edit tally = @tallies[slot]
-  tally.waiting -= 1
-  @in_use -= Int(tally.waiting == 0)
-
-  // Whether a count reaches 0 is hard to predict, so that doesn't get a branch of its own.
-  if (tally.waiting == 0) & (not tally.is_queued) {
-    tally.is_queued = true
-    @queue.push_back(slot)
-  }
+  tally.generation = before.generation | 1
+  tally.waiting = before.waiting + 1
+  tally.position = position
+  @link(slot, slot)
 }
 
-// Picks a slot whose count is 0, and forgets it. One that was reused goes around again, so that a
-// run of one-off orders doesn't push out the popular ones.
-pub fn Counts.take_unused(edit self) -> Slot? {
-  loop {
-    slot = try @queue.pop_front()
-    edit tally = @tallies[slot]
-    tally.is_queued = tally.waiting == 0 and tally.was_reused
-    tally.was_reused = false
-    if tally.is_queued { @queue.push_back(slot) } else if tally.waiting == 0 { return slot }
-  }
+// Counts one item fewer, and reclaims the oldest spare if that makes one too many. Returns that
+// slot if it has now been retired, and so must never be held again.
+pub inline fn Counts.release(edit self, slot: Slot) -> Slot? {
+  before = @tallies[slot]
+  is_last = before.waiting == 1
+  @tallies[slot].waiting = before.waiting - 1
+
+  // The end of the shelf takes this one's position, or else is put back where it was.
+  edit shelf = @shelves[before.shelf]
+  end = shelf.size - 1
+  moved = shelf.slots[end]
+  gap = if is_last { before.position } else { end }
+  shelf.slots[gap] = moved
+  shelf.size = end + u32(not is_last)
+  @tallies[moved].position = gap
+
+  next = if is_last { anchor } else { slot }
+  @link(@tallies[next].older, slot)
+  @link(slot, next)
+
+  first_spare = if is_last { slot } else { anchor }
+  oldest = if @oldest_spare == anchor { first_spare } else { @oldest_spare }
+  spares = @spares + Int(is_last)
+  is_over = spares > @spare_limit
+  @spares = spares - Int(is_over)
+  edit tally = @tallies[oldest]
+  @oldest_spare = if is_over { tally.newer } else { oldest }
+  tally.generation += u32(is_over)
+  if tally.generation < last_generation { return none }
+
+  @link(tally.older, tally.newer)
+  oldest
+}
+
+inline fn Counts.link(edit self, older: Slot, newer: Slot) {
+  @tallies[older].newer = newer
+  @tallies[newer].older = older
+}
+
+fn Counts.add_slot(edit self) -> Slot {
+  slot = u32.of(@tallies.size) else panic("all 2^32 slots are in use")
+  @tallies.push(Tally { older: slot, newer: slot })
+  slot
 }

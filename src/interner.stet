@@ -1,38 +1,44 @@
-// Gives each recipe one slot. All of their modifiers are kept end to end in one shared array.
+// Finds the slot that has a recipe. All of their modifiers are kept end to end in one shared array.
+//
+// A reclaimed variation's recipe stays until its slot is needed. If it's ordered again before then,
+// nothing has to be stored.
 
 import ./index { Index }
 import ./menu { Dish, Modifier }
 import ./recipe { Recipe }
-import ./slots { Number, Slot, Slots }
+import ./slots { Slot }
 
 // Its modifiers are the `size` items of the shared array that begin at `start`.
-type Entry { dish: Dish, hash: u32, start: u32, size: u32 }
+type Entry {
+  dish: Dish = 0,
+  hash: u32 = 0,
+  start: u32 = 0,
+  size: u32 = 0,
+  is_indexed: Bool = false,
+}
 
 pub type Interner {
-  entries: Slots<Entry>,
+  entries: List<Entry>,
   index: Index,
   array: List<Modifier>,
-  garbage: Size,  // How much of the array belonged to entries that have been removed.
+  packed_size: Size,  // The array's size when it was last compacted.
 }
 
 pub fn Interner.new() -> Interner {
-  Interner { entries: Slots.new(), index: Index.new(), array: [], garbage: 0 }
+  Interner { entries: [], index: Index.new(), array: [], packed_size: 0 }
 }
 
-pub fn Interner.size(self) -> Size { @entries.size }
-pub fn Interner.has(self, number: Number) -> Bool { @entries.has(number) }
-pub fn Interner.number_at(self, slot: Slot) -> Number { @entries.number_at(slot) }
-pub fn Interner.dish_at(self, slot: Slot) -> Dish { @entries.at(slot).dish }
+pub fn Interner.dish_at(self, slot: Slot) -> Dish { @entries[slot].dish }
 
 pub fn Interner.modifiers_at(self, slot: Slot) -> [Modifier] {
-  entry = @entries.at(slot)
+  entry = @entries[slot]
   @array[entry.start..Int(entry.start) + entry.size]
 }
 
 // Copies a slot's recipe over another, whose memory is reused.
 pub fn Interner.load(self, slot: Slot, edit recipe: Recipe) {
   recipe.dish = @dish_at(slot)
-  recipe.hash = @entries.at(slot).hash
+  recipe.hash = @entries[slot].hash
   recipe.modifiers.clear()
   recipe.modifiers.extend(@modifiers_at(slot))
 }
@@ -43,43 +49,45 @@ pub fn Interner.find(self, recipe: Recipe) -> Slot? {
   })
 }
 
-// Returns the recipe's slot, and adds it if it's new.
-pub fn Interner.intern(edit self, recipe: Recipe) -> Slot {
-  if @find(recipe) is some(slot) { return slot }
-  slot = @entries.insert(Entry {
+// Puts a recipe that no slot has in place of this slot's. To make room, it may forget the slots
+// that aren't kept.
+pub fn Interner.store(edit self, slot: Slot, recipe: Recipe, is_kept: fn(Slot) -> Bool) {
+  if slot >= @entries.size { @entries.grow_to(Int(slot) + 1, Entry {}) }
+  @forget(slot)
+
+  // Compacting visits each slot and each modifier that's kept, so it waits until more than that has
+  // been added. Its cost per modifier is then constant.
+  if @array.size > 2 * @packed_size + @entries.size { @compact(is_kept) }
+
+  @entries[slot] = Entry {
     dish: recipe.dish,
     hash: recipe.hash,
     start: u32(@array.size),
     size: u32(recipe.modifiers.size),
-  })
+    is_indexed: true,
+  }
 
   @array.extend(recipe.modifiers)
   @index.insert(recipe.hash, slot)
-  slot
 }
 
-pub fn Interner.remove(edit self, slot: Slot) {
-  entry = @entries.at(slot)
-  @index.remove(entry.hash, slot)
-  @garbage += entry.size
-  @entries.remove(slot)
-
-  // Compacting visits each slot and each modifier that's kept, so it waits until it would free more
-  // than that. Its cost per removed modifier is then constant.
-  if @garbage > @array.size - @garbage + @entries.span() { @compact() }
+// Leaves a slot with no recipe, so that no search finds it.
+pub fn Interner.forget(edit self, slot: Slot) {
+  entry = replace(edit @entries[slot], Entry {})
+  if entry.is_indexed { @index.remove(entry.hash, slot) }
 }
 
-fn Interner.compact(edit self) {
+fn Interner.compact(edit self, is_kept: fn(Slot) -> Bool) {
   var packed = List<Modifier>()
   packed.reserve(@array.size)
-  for n in 0..@entries.span() {
+  for n in 0..@entries.size {
     slot = u32(n)
-    if not @entries.is_used(slot) { continue }
+    if not is_kept(slot) { @forget(slot) }
     start = u32(packed.size)
     packed.extend(@modifiers_at(slot))
-    @entries.at(slot).start = start
+    @entries[slot].start = start
   }
 
+  @packed_size = packed.size
   @array = packed
-  @garbage = 0
 }

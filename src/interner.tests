@@ -8,8 +8,12 @@ fn colliding(dish: Dish, modifiers: [Modifier]) -> Recipe {
 test "recipes with the same hash get different slots" {
   var interner = Interner.new()
   recipes = [colliding(1, [2, 3]), colliding(1, [2, 4]), colliding(2, [2, 3])]
-  expect recipes.map(recipe => interner.intern(recipe)) == [0, 1, 2]
-  expect recipes.map(recipe => interner.intern(recipe)) == [0, 1, 2]
+  for n, recipe in recipes {
+    expect interner.find(recipe) is none
+    interner.store(u32(n + 1), recipe, _ => true)
+  }
+
+  expect recipes.map(recipe => interner.find(recipe)) == [1, 2, 3]
 }
 
 test "each recipe keeps its slot and its modifiers while others come and go" (seed: u8) {
@@ -17,18 +21,16 @@ test "each recipe keeps its slot and its modifiers while others come and go" (se
   var loaded = Recipe {}
   for _ in 0..100 {
     first = rng.below(3)
-    recipe = colliding(Dish(rng.below(2)), List.filled_by(rng.below(4), i => Modifier(first + i)))
+    recipe = colliding(Dish(rng.below(2)), List.filled_by(rng.below(10), i => Modifier(first + i)))
     if interner.find(recipe) is some(slot) {
       expect model.swap_remove(slot) == recipe
-      interner.remove(slot)
+      interner.forget(slot)
     } else {
-      slot = interner.intern(recipe)
-      expect not model.has(slot)
+      slot = u32(rng.between(1, 20))
+      interner.store(slot, recipe, other => model.has(other))
       model[slot] = recipe
     }
 
-    expect interner.size() == model.size
-    expect interner.array.size - interner.garbage == model.values().sum(kept => kept.modifiers.size)
     for slot, kept in model {
       interner.load(slot, edit loaded)
       expect loaded == kept and interner.find(kept) == slot
@@ -36,13 +38,15 @@ test "each recipe keeps its slot and its modifiers while others come and go" (se
   }
 }
 
+// The recipes that aren't kept are spread over many slots, and so are seldom overwritten.
 test "the shared array stays small under a steady turnover" {
   var interner = Interner.new()
-  kept = interner.intern(colliding(0, [1, 2]))
+  modifiers = List.filled_by(100, i => Modifier(i))
+  interner.store(1, colliding(0, modifiers), _ => true)
   for n in 1..1000 {
-    interner.remove(interner.intern(colliding(Dish(n), [3, 4, 5])))
-    expect interner.array.size <= 6
+    interner.store(u32(2 + n % 50), colliding(Dish(n), modifiers), slot => slot == 1)
+    expect interner.array.size <= 3 * modifiers.size
   }
 
-  expect interner.modifiers_at(kept) == [1, 2]
+  expect interner.modifiers_at(1) == modifiers
 }

@@ -1,5 +1,5 @@
-// A list whose places are reused, but whose numbers never are. Items and variations both live in
-// one, which is how an old number is kept from meaning something new.
+// A list whose places are reused, but whose numbers never are. Items live in one, which is how an
+// old number is kept from meaning something new.
 
 // A number has its slot in the low 32 bits, and that slot's generation in the high 32.
 pub type Number = u64
@@ -20,12 +20,10 @@ pub type Slots<T: Plain> { cells: List<Cell<T>>, vacant: List<Slot>, pub readonl
   }
 
 pub fn slot_of(number: Number) -> Slot { u32.wrap(number) }
-fn generation_of(number: Number) -> u32 { u32(number >> 32) }
+pub fn generation_of(number: Number) -> u32 { u32(number >> 32) }
+pub fn number_of(slot: Slot, generation: u32) -> Number { (u64(generation) << 32) | u64(slot) }
 
 pub fn Slots.new() -> Slots<T> { Slots { cells: [], vacant: [], size: 0 } }
-
-// How many slots have ever been needed, which is more than any slot in use.
-pub fn Slots.span(self) -> Size { @cells.size }
 
 // Whether this number was given out and hasn't been removed since. Any number may be asked about.
 pub fn Slots.has(self, number: Number) -> Bool {
@@ -46,9 +44,7 @@ pub fn Slots.is_used(self, slot: Slot) -> Bool { @cells[slot].generation % 2 == 
 
 pub fn Slots.at(self, slot: Slot) -> edit T { @cells[slot].value }
 
-pub fn Slots.number_at(self, slot: Slot) -> Number {
-  (u64(@cells[slot].generation) << 32) | u64(slot)
-}
+pub fn Slots.number_at(self, slot: Slot) -> Number { number_of(slot, @cells[slot].generation) }
 
 pub fn Slots.remove(edit self, slot: Slot) {
   require @is_used(slot)

@@ -18,7 +18,7 @@ test "it behaves like a Map whose keys are never reused" (steps: List<Step>) {
     }
 
     most = max(most, model.size)
-    expect slots.size == model.size and slots.span() == most
+    expect slots.size == model.size and slots.cells.size == most
     expect given.all(number => slots.has(number) == model.has(number))
     expect model.all((number, value) => slots.at(slot_of(number)) == value)
   }

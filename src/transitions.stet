@@ -1,7 +1,7 @@
 // Remembers where an edit of a variation leads. Each variation and edit has just one place in a
 // flat table, so a lookup is one probe, and a newer transition overwrites whatever was there.
 
-import ./interner { Interner }
+import ./counts { Counts }
 import ./recipe { Edit }
 import ./slots { Number }
 
@@ -20,7 +20,7 @@ pub fn Transitions.new(capacity: Size) -> Transitions {
   Transitions { places: List.filled(capacity, blank) }
 }
 
-pub fn Transitions.recall(self, source: Number, change: Edit, variations: Interner) -> Number? {
+pub fn Transitions.recall(self, source: Number, change: Edit, variations: Counts) -> Number? {
   claim if result is some(target) { variations.has(target) }
 
   found = @places[@place_of(source, change)]

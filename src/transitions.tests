@@ -1,13 +1,16 @@
-import ./menu { Dish, Modifier }
-import ./recipe { Recipe }
+import ./menu { Modifier }
 import ./slots { slot_of }
 
-fn Interner.plain(edit self, dish: Dish) -> Number { @number_at(@intern(Recipe { dish })) }
+fn Counts.add(edit self) -> Number {
+  slot = @vacancy(0)
+  @hold(slot)
+  @number_at(slot)
+}
 
 test "a transition isn't mistaken for another that shares its place" {
-  var variations = Interner.new(), transitions = Transitions(1)
-  source = variations.plain(1)
-  target = variations.plain(2)
+  var variations = Counts.new(0), transitions = Transitions(1)
+  source = variations.add()
+  target = variations.add()
   expect transitions.recall(0, :choose(0), variations) is none
 
   transitions.remember(source, :choose(7), target)
@@ -19,22 +22,22 @@ test "a transition isn't mistaken for another that shares its place" {
 }
 
 test "a transition dies with its target, though the slot is used again" {
-  var variations = Interner.new(), transitions = Transitions(8)
-  source = variations.plain(1)
-  target = variations.plain(2)
+  var variations = Counts.new(0), transitions = Transitions(8)
+  source = variations.add()
+  target = variations.add()
   transitions.remember(source, :choose(7), target)
 
-  variations.remove(slot_of(target))
+  _ = variations.release(slot_of(target))
   expect transitions.recall(source, :choose(7), variations) is none
-  expect slot_of(variations.plain(3)) == slot_of(target)
+  expect slot_of(variations.add()) == slot_of(target)
   expect transitions.recall(source, :choose(7), variations) is none
 }
 
 test "the edits of a small menu seldom share a place" {
-  var variations = Interner.new(), places = Set<Int>()
+  var variations = Counts.new(0), places = Set<Int>()
   transitions = Transitions(8192)
-  for dish in 0..50 {
-    source = variations.plain(Dish(dish))
+  for _ in 0..50 {
+    source = variations.add()
     for n in 0..10 {
       places.add(transitions.place_of(source, :choose(Modifier(n))))
       places.add(transitions.place_of(source, :remove(Modifier(n))))
