@@ -1,73 +1,115 @@
-// A flat hash table that finds a slot by its hash, with linear probing. It doesn't hold the keys,
-// so the caller says whether a slot with the right hash is really the one.
+// A flat hash table that finds a slot by its hash. It doesn't hold the keys, so the caller says
+// whether a slot that seems to have the right hash is really the one.
+//
+// A bucket is one vector, which is searched all at once. Each of its first seven lanes is 0, or has
+// a slot in its low bits and the rest of the hash above that. The last lane counts the entries that
+// found the bucket full and went on to a later one. So nothing has to move when one is removed.
 
 import ./slots { Slot }
 
-const no_slot: u32 = 0xffff_ffff
-const empty = Bucket { hash: 0, slot: no_slot }
+type Bucket = [u32; 8]
 
-type Bucket { hash: u32, slot: u32 }
+const entries_per_bucket = 7
+const passed = 7
 
-// The number of buckets is a power of two, and at most half are full, so every search ends.
-pub type Index { buckets: List<Bucket>, size: Size }
+// With no more than this on average, a bucket is seldom full.
+const slots_per_bucket = 3
 
-pub fn Index.new() -> Index { Index { buckets: List.filled(16, empty), size: 0 } }
+// Where a slot's entry is, as its bucket times 8 plus its lane, or `nowhere`.
+type Entry { hash: u32 = 0, place: u32 = nowhere }
 
-pub fn Index.find(self, hash: u32, matches: fn(Slot) -> Bool) -> Slot? {
-  var at = @home(hash)
-  while @buckets[at].slot != no_slot {
+const nowhere: u32 = passed
+const most_buckets = 1 << 29  // A place then just fits in 32 bits.
+
+// The number of buckets is a power of two. Slot 0 can't be in it.
+pub type Index { buckets: List<Bucket>, slot_bits: u32, entries: List<Entry> }
+
+pub fn Index.new() -> Index { Index { buckets: [[0; 8]], slot_bits: 7, entries: [] } }
+
+pub fn Index.hash_at(self, slot: Slot) -> u32 { @entries[slot].hash }
+
+pub inline fn Index.find(self, hash: u32, matches: fn(Slot) -> Bool) -> Slot? {
+  var at = @home(hash), left = @buckets.size
+  loop {
     bucket = @buckets[at]
-    if bucket.hash == hash and matches(bucket.slot) { return bucket.slot }
-    at = @after(at)
-  }
-
-  none
-}
-
-pub fn Index.insert(edit self, hash: u32, slot: Slot) {
-  require slot != no_slot
-
-  @size += 1
-  if @size * 2 > @buckets.size { @grow() }
-  @place(Bucket { hash, slot })
-}
-
-// Later buckets are moved back into the gap. Tombstones would pile up, as variations come and go
-// all day.
-pub fn Index.remove(edit self, hash: u32, slot: Slot) {
-  var gap = @home(hash)
-  while @buckets[gap].slot != slot {
-    if @buckets[gap].slot == no_slot { panic("only a slot that was inserted is removed") }
-    gap = @after(gap)
-  }
-
-  var at = @after(gap)
-  while @buckets[at].slot != no_slot {
-    // A bucket mustn't move to before its home, where a search wouldn't look.
-    if @distance(@home(@buckets[at].hash), at) >= @distance(gap, at) {
-      @buckets[gap] = @buckets[at]
-      gap = at
+    var lanes = lanes_where(bucket, entry => (entry ^ hash) & ~@slot_bits == 0)
+    while lanes != 0 {
+      slot = @buckets[at][lanes.trailing_zeros()] & @slot_bits
+      if slot != 0 and matches(slot) { return slot }
+      lanes &= lanes - 1
     }
 
+    left -= 1
+    if @buckets[at][passed] == 0 or left == 0 { return none }
     at = @after(at)
   }
-
-  @buckets[gap] = empty
-  @size -= 1
 }
 
-fn Index.grow(edit self) {
-  for bucket in replace(edit @buckets, List.filled(@buckets.size * 2, empty)) {
-    if bucket.slot != no_slot { @place(bucket) }
+// Files a slot under a hash, in place of any that it had.
+pub inline fn Index.put(edit self, slot: Slot, hash: u32) {
+  require slot != 0
+
+  if slot >= @entries.size { @make_room_for(slot) }
+  @remove(slot)
+  @insert(slot, hash)
+}
+
+pub inline fn Index.remove(edit self, slot: Slot) {
+  entry = @entries.get(slot) else return
+  (end, lane) = (Int(entry.place >> 3), entry.place & 7)
+  if lane == nowhere { return }
+
+  @entries[slot].place = nowhere
+  @buckets[end][lane] = 0
+  var at = @home(entry.hash)
+  while at != end {
+    @buckets[at][passed] -= 1
+    at = @after(at)
   }
 }
 
-fn Index.place(edit self, bucket: Bucket) {
-  var at = @home(bucket.hash)
-  while @buckets[at].slot != no_slot { at = @after(at) }
-  @buckets[at] = bucket
+inline fn Index.insert(edit self, slot: Slot, hash: u32) {
+  var at = @home(hash)
+  loop {
+    lanes = lanes_where(@buckets[at], entry => entry == 0)
+    if lanes != 0 {
+      lane = lanes.trailing_zeros()
+      @buckets[at][lane] = (hash & ~@slot_bits) | slot
+      @entries[slot] = Entry { hash, place: u32(at * 8 + lane) }
+      return
+    }
+
+    @buckets[at][passed] += 1
+    at = @after(at)
+  }
+}
+
+fn Index.make_room_for(edit self, slot: Slot) {
+  if slot >= most_buckets * entries_per_bucket { panic("the index is full") }
+  @entries.grow_to(Int(slot) + 1, Entry {})
+
+  var size = @buckets.size
+  while slot > size * slots_per_bucket and size < most_buckets { size *= 2 }
+  if size == @buckets.size { return }
+
+  @buckets = []  // The old ones are freed first.
+  @buckets = List.filled(size, [0; 8])
+  @slot_bits = u32(size * 8 - 1)
+  for n in 0..@entries.size {
+    entry = @entries[n]
+    if entry.place != nowhere { @insert(u32(n), entry.hash) }
+  }
+}
+
+// Returns a bit for each of a bucket's entries that passes the test.
+inline fn lanes_where(bucket: Bucket, passes: fn(u32) -> Bool) -> u32 {
+  var lanes: u32 = 0
+  for k in 0..8 {
+    lanes |= if passes(bucket[k]) { u32(1) << k } else { 0 }
+  }
+
+  lanes & ((1 << entries_per_bucket) - 1)
 }
 
 fn Index.home(self, hash: u32) -> Int { Int(hash) & (@buckets.size - 1) }
 fn Index.after(self, at: Int) -> Int { (at + 1) & (@buckets.size - 1) }
-fn Index.distance(self, start: Int, end: Int) -> Int { (end - start) & (@buckets.size - 1) }

@@ -9,13 +9,7 @@ import ./recipe { Recipe }
 import ./slots { Slot }
 
 // Its modifiers are the `size` items of the shared array that begin at `start`.
-type Entry {
-  dish: Dish = 0,
-  hash: u32 = 0,
-  start: u32 = 0,
-  size: u32 = 0,
-  is_indexed: Bool = false,
-}
+type Entry { dish: Dish = 0, start: u32 = 0, size: u32 = 0 }
 
 pub type Interner {
   entries: List<Entry>,
@@ -38,7 +32,7 @@ pub fn Interner.modifiers_at(self, slot: Slot) -> [Modifier] {
 // Copies a slot's recipe over another, whose memory is reused.
 pub fn Interner.load(self, slot: Slot, edit recipe: Recipe) {
   recipe.dish = @dish_at(slot)
-  recipe.hash = @entries[slot].hash
+  recipe.hash = @index.hash_at(slot)
   recipe.modifiers.clear()
   recipe.modifiers.extend(@modifiers_at(slot))
 }
@@ -53,7 +47,7 @@ pub fn Interner.find(self, recipe: Recipe) -> Slot? {
 // that aren't kept.
 pub fn Interner.store(edit self, slot: Slot, recipe: Recipe, is_kept: fn(Slot) -> Bool) {
   if slot >= @entries.size { @entries.grow_to(Int(slot) + 1, Entry {}) }
-  @forget(slot)
+  @entries[slot] = Entry {}
 
   // Compacting visits each slot and each modifier that's kept, so it waits until more than that has
   // been added. Its cost per modifier is then constant.
@@ -61,20 +55,18 @@ pub fn Interner.store(edit self, slot: Slot, recipe: Recipe, is_kept: fn(Slot) -
 
   @entries[slot] = Entry {
     dish: recipe.dish,
-    hash: recipe.hash,
     start: u32(@array.size),
     size: u32(recipe.modifiers.size),
-    is_indexed: true,
   }
 
   @array.extend(recipe.modifiers)
-  @index.insert(recipe.hash, slot)
+  @index.put(slot, recipe.hash)
 }
 
 // Leaves a slot with no recipe, so that no search finds it.
 pub fn Interner.forget(edit self, slot: Slot) {
-  entry = replace(edit @entries[slot], Entry {})
-  if entry.is_indexed { @index.remove(entry.hash, slot) }
+  @entries[slot] = Entry {}
+  @index.remove(slot)
 }
 
 fn Interner.compact(edit self, is_kept: fn(Slot) -> Bool) {
