@@ -5,8 +5,9 @@ pub module
 
 import ./src/counts { Counts }
 import ./src/interner { Interner }
-import ./src/menu
+import ./src/menu { GroupFilter }
 import ./src/recipe { Edit, Recipe }
+import ./src/row { Short, row_capacity }
 import ./src/slots { Number, Slot, Slots, slot_of }
 import ./src/transitions { Transitions }
 
@@ -45,6 +46,7 @@ pub data Stats {
 
 pub type Table {
   menu: Menu,
+  filter: GroupFilter,
   items: Slots<Slot>,  // Each open item holds its variation's slot.
   variations: Interner,
   counts: Counts,
@@ -61,6 +63,7 @@ pub type Table {
 
 pub fn Table.new(take menu: Menu, options: Options = Options {}) -> Table {
   Table {
+    filter: GroupFilter(menu),
     menu,
     items: Slots.new(),
     variations: Interner.new(),
@@ -73,9 +76,9 @@ pub fn Table.new(take menu: Menu, options: Options = Options {}) -> Table {
 
 // Opens an item, which waits until it's closed. The choices are made in order, so of two that are
 // incompatible, the later one stays.
-pub fn Table.open(edit self, dish: Dish, choices: [Modifier] = []) -> Item {
-  @scratch.enter(@menu, dish, choices)
-  slot = @hold_scratch()
+pub simd fn Table.open(edit self, dish: Dish, choices: [Modifier] = []) -> Item {
+  slot = @intern_choices(dish, choices)
+  @counts.hold(slot)
   Item(@items.number_at(@items.insert(slot)))
 }
 
@@ -142,44 +145,83 @@ pub fn Table.stats(self) -> Stats {
   Stats { open_items: @items.size, variations: @counts.size(), misses: @misses }
 }
 
-fn Table.apply(edit self, item: Item, change: Edit) -> Variation {
+simd fn Table.apply(edit self, item: Item, change: Edit) -> Variation {
   source = @slot_held_by(item) else fail NotOpen { item }
-  target = match @transitions.recall(@counts.number_at(source), change, @counts) {
-    some(remembered) => {
-      @counts.hold(slot_of(remembered))
-      remembered
-    }
-    none => @work_out(source, change)
-  }
+  source_number = @counts.number_at(source)
+  remembered = @transitions.recall(source_number, change, @counts)
+  target = if remembered is some(number) { slot_of(number) } else { @work_out(source, change) }
 
-  @items.at(slot_of(u64(item))) = slot_of(target)
+  @items.at(slot_of(u64(item))) = target
+  @counts.hold(target)
+  number = @counts.number_at(target)
+  @transitions.remember(source_number, change, number)
   @release(source)
-  Variation(target)
+  Variation(number)
 }
 
-// Finds where an edit leads by making it on a copy of the recipe, and remembers the answer.
-fn Table.work_out(edit self, source: Slot, change: Edit) -> Number {
+// These return the slot of a recipe, and store it if it's new. The caller then has to hold it.
+
+inline fn Table.intern_choices(edit self, dish: Dish, choices: [Modifier]) -> Slot {
+  var short = Short.plain(dish)
+  for modifier in choices {
+    groups = @filter.groups_of(modifier)
+    if not short.can_add(modifier, groups) { return @intern_any_choices(dish, choices) }
+    short.add(modifier, groups)
+  }
+
+  @intern_short(short)
+}
+
+fn Table.intern_any_choices(edit self, dish: Dish, choices: [Modifier]) -> Slot {
+  @scratch.enter(@menu, dish, choices)
+  @intern_scratch()
+}
+
+// Finds where an edit leads by making it on a copy of the recipe.
+inline fn Table.work_out(edit self, source: Slot, change: Edit) -> Slot {
   @misses += 1
+  if not @variations.is_short(source) { return @work_out_any(source, change) }
+
+  var short = @variations.short_at(source)
+  match change {
+    :choose(modifier) => {
+      groups = @filter.groups_of(modifier)
+      if not short.can_add(modifier, groups) { return @work_out_any(source, change) }
+      short.add(modifier, groups)
+    }
+    :remove(modifier) => short.remove(modifier)
+  }
+
+  @intern_short(short)
+}
+
+fn Table.work_out_any(edit self, source: Slot, change: Edit) -> Slot {
   @variations.load(source, edit @scratch)
   match change {
     :choose(modifier) => @scratch.choose(modifier, @menu.rivals_of(modifier))
     :remove(modifier) => @scratch.remove(modifier)
   }
 
-  target = @counts.number_at(@hold_scratch())
-  @transitions.remember(@counts.number_at(source), change, target)
-  target
+  @intern_scratch()
 }
 
-// Counts one more item of the scratch recipe, and adds it if it's new.
-fn Table.hold_scratch(edit self) -> Slot {
-  slot = @variations.find(@scratch) else {
-    vacant = @counts.vacancy(@scratch.modifiers.size)
-    @variations.store(vacant, @scratch, other => @counts.is_kept(other))
-    vacant
+inline fn Table.intern_short(edit self, short: Short) -> Slot {
+  if @variations.find_short(short) is some(slot) { return slot }
+  slot = @counts.vacancy(short.size)
+  @variations.store_short(slot, short)
+  slot
+}
+
+fn Table.intern_scratch(edit self) -> Slot {
+  if @scratch.modifiers.size <= row_capacity {
+    var short = Short.plain(@scratch.dish)
+    for modifier in @scratch.modifiers { short.add(modifier, @filter.groups_of(modifier)) }
+    return @intern_short(short)
   }
 
-  @counts.hold(slot)
+  if @variations.find(@scratch) is some(slot) { return slot }
+  slot = @counts.vacancy(@scratch.modifiers.size)
+  @variations.store_long(slot, @scratch, other => @counts.is_kept(other))
   slot
 }
 

@@ -1,32 +1,43 @@
-// Finds the slot that has a recipe. All of their modifiers are kept end to end in one shared array.
+// Finds the slot that has a recipe. The recipes share one array, with a row for each slot. The
+// modifiers of one that's too long for its row are kept end to end with others in an overflow
+// array.
 //
 // A reclaimed variation's recipe stays until its slot is needed. If it's ordered again before then,
 // nothing has to be stored.
 
 import ./index { Index }
-import ./menu { Dish, Modifier }
+import ./menu { Dish, Groups, Modifier }
 import ./recipe { Recipe }
+import ./row { Row, Short, dish_of, row_capacity, row_of, same_rows, size_of }
 import ./slots { Slot }
 
-// Its modifiers are the `size` items of the shared array that begin at `start`.
-type Entry { dish: Dish = 0, start: u32 = 0, size: u32 = 0 }
+const blank: Row = [0; 8]
 
 pub type Interner {
-  entries: List<Entry>,
+  rows: List<Row>,  // A long recipe's row has its start in the overflow array, in its first lane.
+  groups: List<Groups>,
   index: Index,
-  array: List<Modifier>,
-  packed_size: Size,  // The array's size when it was last compacted.
+  overflow: List<Modifier>,
+  packed_size: Size,  // The overflow array's size when it was last compacted.
 }
 
 pub fn Interner.new() -> Interner {
-  Interner { entries: [], index: Index.new(), array: [], packed_size: 0 }
+  Interner { rows: [], groups: [], index: Index.new(), overflow: [], packed_size: 0 }
 }
 
-pub fn Interner.dish_at(self, slot: Slot) -> Dish { @entries[slot].dish }
+pub inline fn Interner.dish_at(self, slot: Slot) -> Dish { dish_of(@rows[slot]) }
 
-pub fn Interner.modifiers_at(self, slot: Slot) -> [Modifier] {
-  entry = @entries[slot]
-  @array[entry.start..Int(entry.start) + entry.size]
+pub inline fn Interner.modifiers_at(self, slot: Slot) -> [Modifier] {
+  size = size_of(@rows[slot])
+  if size <= row_capacity { return @rows[slot][..size] }
+  start = Int(@rows[slot][0])
+  @overflow[start..start + size]
+}
+
+pub inline fn Interner.is_short(self, slot: Slot) -> Bool { size_of(@rows[slot]) <= row_capacity }
+
+pub inline fn Interner.short_at(self, slot: Slot) -> Short {
+  Short.from_row(@rows[slot], @index.hash_at(slot), @groups[slot])
 }
 
 // Copies a slot's recipe over another, whose memory is reused.
@@ -43,43 +54,62 @@ pub fn Interner.find(self, recipe: Recipe) -> Slot? {
   })
 }
 
-// Puts a recipe that no slot has in place of this slot's. To make room, it may forget the slots
-// that aren't kept.
-pub fn Interner.store(edit self, slot: Slot, recipe: Recipe, is_kept: fn(Slot) -> Bool) {
-  if slot >= @entries.size { @entries.grow_to(Int(slot) + 1, Entry {}) }
-  @entries[slot] = Entry {}
+pub inline fn Interner.find_short(self, short: Short) -> Slot? {
+  row = short.row()
+  @index.find(short.hash, slot => same_rows(@rows[slot], row))
+}
+
+// Puts a recipe that no slot has in place of this slot's.
+pub inline fn Interner.store_short(edit self, slot: Slot, short: Short) {
+  @store(slot, short.row(), short.hash, short.groups)
+}
+
+// The same for one that doesn't fit in a row. To make room, it may forget slots that aren't kept.
+pub fn Interner.store_long(edit self, slot: Slot, recipe: Recipe, is_kept: fn(Slot) -> Bool) {
+  require recipe.modifiers.size > row_capacity
 
   // Compacting visits each slot and each modifier that's kept, so it waits until more than that has
   // been added. Its cost per modifier is then constant.
-  if @array.size > 2 * @packed_size + @entries.size { @compact(is_kept) }
+  if @overflow.size > 2 * @packed_size + @rows.size { @compact(is_kept) }
 
-  @entries[slot] = Entry {
-    dish: recipe.dish,
-    start: u32(@array.size),
-    size: u32(recipe.modifiers.size),
-  }
-
-  @array.extend(recipe.modifiers)
-  @index.put(slot, recipe.hash)
+  row = row_of(recipe.dish, u32(recipe.modifiers.size), [Modifier(@overflow.size); 8])
+  @store(slot, row, recipe.hash, 0)
+  @overflow.extend(recipe.modifiers)
 }
 
 // Leaves a slot with no recipe, so that no search finds it.
 pub fn Interner.forget(edit self, slot: Slot) {
-  @entries[slot] = Entry {}
+  @rows[slot] = blank
   @index.remove(slot)
+}
+
+inline fn Interner.store(edit self, slot: Slot, row: Row, hash: u32, groups: Groups) {
+  if slot >= @rows.size { @make_room_for(slot) }
+  @rows[slot] = row
+  @groups[slot] = groups
+  @index.put(slot, hash)
+}
+
+fn Interner.make_room_for(edit self, slot: Slot) {
+  @rows.grow_to(Int(slot) + 1, blank)
+  @groups.grow_to(Int(slot) + 1, 0)
 }
 
 fn Interner.compact(edit self, is_kept: fn(Slot) -> Bool) {
   var packed = List<Modifier>()
-  packed.reserve(@array.size)
-  for n in 0..@entries.size {
+  packed.reserve(@overflow.size)
+  for n in 0..@rows.size {
     slot = u32(n)
-    if not is_kept(slot) { @forget(slot) }
-    start = u32(packed.size)
-    packed.extend(@modifiers_at(slot))
-    @entries[slot].start = start
+    if @is_short(slot) { continue }
+    if is_kept(slot) {
+      start = Modifier(packed.size)
+      packed.extend(@modifiers_at(slot))
+      @rows[slot][0] = start
+    } else {
+      @forget(slot)
+    }
   }
 
   @packed_size = packed.size
-  @array = packed
+  @overflow = packed
 }

@@ -16,3 +16,14 @@ test "a modifier that's listed twice isn't its own rival" {
   menu.declare_incompatible([Modifier(7), Modifier(7)])
   expect menu.rivals_of(Modifier(7)).is_empty()
 }
+
+test "rivals always have a group in common" (groups: List<List<Modifier>>, repeats: u8) {
+  var menu = Menu.new()
+  for _ in 0..repeats % 40 { menu.declare_incompatible([]) }
+  for group in groups { menu.declare_incompatible(group) }
+
+  filter = GroupFilter(menu)
+  for group in groups {
+    expect group.all(a => group.all(b => (filter.groups_of(a) & filter.groups_of(b)) != 0))
+  }
+}

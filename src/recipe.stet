@@ -75,8 +75,8 @@ fn is_among(sorted: [Modifier], modifier: Modifier) -> Bool {
 }
 
 // A dish and a modifier may have the same number, so their terms come from different ranges.
-fn dish_term(dish: Dish) -> u32 { scramble(u64(dish) | (2 << 32)) }
-fn modifier_term(modifier: Modifier) -> u32 { scramble(u64(modifier) | (1 << 32)) }
+pub fn dish_term(dish: Dish) -> u32 { scramble(u64(dish) | (2 << 32)) }
+pub fn modifier_term(modifier: Modifier) -> u32 { scramble(u64(modifier) | (1 << 32)) }
 
 // This is SplitMix64's mixer. A multiplication alone wouldn't do, since the terms of 1 and 4 would
 // then add up to about the same as those of 2 and 3.

@@ -1,0 +1,109 @@
+// A recipe with few modifiers fits in one vector, where it's sorted and compared without a branch.
+// This only does the simple edits. Any other is left to Recipe, which it has to agree with.
+
+import ./menu { Dish, Groups, Modifier }
+import ./recipe { dish_term, modifier_term }
+
+pub const row_capacity = 6
+
+// The stored form: the sorted modifiers, padding, how many there are, and the dish. Two recipes
+// that fit are equal just when their rows are.
+pub type Row = [Modifier; 8]
+
+const size_lane = 6
+const dish_lane = 7
+
+// No modifier sorts after it. It's a valid modifier too, so only the size says where padding
+// begins.
+const padding = Modifier(0xffff_ffff)
+
+pub inline fn size_of(row: Row) -> u32 { u32(row[size_lane]) }
+pub inline fn dish_of(row: Row) -> Dish { Dish(u32(row[dish_lane])) }
+
+pub inline fn row_of(dish: Dish, size: u32, modifiers: [Modifier; 8]) -> Row {
+  var row = [padding; 8]
+  for k in 0..8 {
+    row[k] = if k == size_lane { Modifier(size) } else { modifiers[k] }
+  }
+
+  for k in 0..8 {
+    row[k] = if k == dish_lane { Modifier(u32(dish)) } else { row[k] }
+  }
+
+  row
+}
+
+pub inline fn same_rows(a: Row, b: Row) -> Bool {
+  var differences: u32 = 0
+  for k in 0..8 {
+    differences |= if a[k] == b[k] { 0 } else { u32(1) << k }
+  }
+
+  differences == 0
+}
+
+// A recipe that fits in a row, while it's being edited.
+pub type Short {
+  dish: Dish,
+  modifiers: [Modifier; 8],
+  pub readonly size: u32,
+  pub readonly hash: u32,
+  pub readonly groups: Groups,  // Those of all its modifiers, and perhaps of some that it once had.
+}
+
+pub inline fn Short.plain(dish: Dish) -> Short {
+  Short { dish, modifiers: [padding; 8], size: 0, hash: dish_term(dish), groups: 0 }
+}
+
+pub inline fn Short.from_row(row: Row, hash: u32, groups: Groups) -> Short {
+  var modifiers = [padding; 8]
+  for k in 0..8 {
+    modifiers[k] = row[k] | if k < row_capacity { 0 } else { padding }
+  }
+
+  Short { dish: dish_of(row), modifiers, size: size_of(row), hash, groups }
+}
+
+pub inline fn Short.row(self) -> Row { row_of(@dish, @size, @modifiers) }
+
+// Whether choosing a modifier, which is in these groups, would only add it, and there's room.
+pub inline fn Short.can_add(self, modifier: Modifier, groups: Groups) -> Bool {
+  @size < row_capacity and (@groups & groups) == 0 and not @has(modifier)
+}
+
+// Adds a modifier that it lacks, and has room for.
+pub inline fn Short.add(edit self, modifier: Modifier, groups: Groups) {
+  var before = [Modifier(0); 8]
+  for k in 0..8 {
+    before[k] = if k == 0 { 0 } else { @modifiers[k - 1] }
+  }
+
+  for k in 0..8 { @modifiers[k] = min(max(before[k], modifier), @modifiers[k]) }
+  @size += 1
+  @hash +%= modifier_term(modifier)
+  @groups |= groups
+}
+
+pub inline fn Short.remove(edit self, modifier: Modifier) {
+  if not @has(modifier) { return }
+  var after = [padding; 8]
+  for k in 0..8 {
+    after[k] = if k == 7 { padding } else { @modifiers[k + 1] }
+  }
+
+  for k in 0..8 {
+    @modifiers[k] = if @modifiers[k] < modifier { @modifiers[k] } else { after[k] }
+  }
+
+  @size -= 1
+  @hash -%= modifier_term(modifier)
+}
+
+inline fn Short.has(self, modifier: Modifier) -> Bool {
+  var lanes: u32 = 0
+  for k in 0..8 {
+    lanes |= if @modifiers[k] == modifier { u32(1) << k } else { 0 }
+  }
+
+  lanes.trailing_zeros() < @size
+}
