@@ -8,7 +8,7 @@ import ./src/interner { Interner }
 import ./src/menu { GroupFilter }
 import ./src/recipe { Edit, Recipe }
 import ./src/row { Short, row_capacity }
-import ./src/slots { Number, Slot, Slots, slot_of }
+import ./src/slots { Slot, Slots, slot_of }
 import ./src/transitions { Transitions }
 
 pub type Dish = menu.Dish
@@ -34,7 +34,7 @@ NotOpen is Shown {
 
 // How much memory to spend on making edits fast.
 pub data Options {
-  transitions: Size = 16_384,     // The size of the table of transitions, at 24 bytes each.
+  transitions: Size = 16_384,     // The size of the table of transitions, at 16 bytes each.
   spare_variations: Size = 1024,  // How many to keep that no open item has.
 } where transitions > 0
 
@@ -84,7 +84,7 @@ pub simd fn Table.open(edit self, dish: Dish, choices: [Modifier] = []) -> Item 
 
 // Adds a modifier to an open item, in place of any that are incompatible with it. Returns the
 // item's variation after that.
-pub fn Table.choose(edit self, item: Item, modifier: Modifier) -> ignorable Variation
+pub simd fn Table.choose(edit self, item: Item, modifier: Modifier) -> ignorable Variation
     fails NotOpen {
   claim fails == not (old self).is_open(item)
   claim if fails { identical(self, old self) }
@@ -93,7 +93,7 @@ pub fn Table.choose(edit self, item: Item, modifier: Modifier) -> ignorable Vari
 }
 
 // Takes a modifier off an open item, if it has it. Any that it had replaced don't come back.
-pub fn Table.remove(edit self, item: Item, modifier: Modifier) -> ignorable Variation
+pub simd fn Table.remove(edit self, item: Item, modifier: Modifier) -> ignorable Variation
     fails NotOpen {
   claim fails == not (old self).is_open(item)
   claim if fails { identical(self, old self) }
@@ -145,18 +145,15 @@ pub fn Table.stats(self) -> Stats {
   Stats { open_items: @items.size, variations: @counts.size(), misses: @misses }
 }
 
-simd fn Table.apply(edit self, item: Item, change: Edit) -> Variation {
+inline fn Table.apply(edit self, item: Item, change: Edit) -> Variation {
   source = @slot_held_by(item) else fail NotOpen { item }
-  source_number = @counts.number_at(source)
-  remembered = @transitions.recall(source_number, change, @counts)
-  target = if remembered is some(number) { slot_of(number) } else { @work_out(source, change) }
-
+  target = @transitions.recall(source, change, @counts) else { @work_out(source, change) }
   @items.at(slot_of(u64(item))) = target
   @counts.hold(target)
-  number = @counts.number_at(target)
-  @transitions.remember(source_number, change, number)
+  @transitions.remember(source, change, target, @counts)
+  variation = @variation_at(target)
   @release(source)
-  Variation(number)
+  variation
 }
 
 // These return the slot of a recipe, and store it if it's new. The caller then has to hold it.

@@ -14,8 +14,9 @@ import ./slots { Number, Slot, generation_of, number_of, slot_of }
 // This slot never holds a variation.
 const anchor: Slot = 0
 
-// A slot that's reclaimed into this generation is retired, so that its numbers never repeat.
-const last_generation: u32 = 0xffff_fffe
+// A slot that's reclaimed into this generation is retired, so that its numbers never repeat. It's
+// low enough that a transition can keep the sum of two.
+const last_generation: u32 = 0x7fff_fffe
 
 // Variations that have open items are listed on shelves, by how many modifiers they have. A screen
 // then reads runs of lines of one length, and the processor can predict where each line ends.
@@ -65,6 +66,7 @@ pub fn Counts.has(self, number: Number) -> Bool {
 }
 
 pub fn Counts.is_kept(self, slot: Slot) -> Bool { @tallies[slot].generation % 2 == 1 }
+pub fn Counts.generation_at(self, slot: Slot) -> u32 { @tallies[slot].generation }
 pub fn Counts.number_at(self, slot: Slot) -> Number { number_of(slot, @tallies[slot].generation) }
 pub fn Counts.waiting_at(self, slot: Slot) -> Size { @tallies[slot].waiting }
 

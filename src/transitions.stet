@@ -3,14 +3,16 @@
 
 import ./counts { Counts }
 import ./recipe { Edit }
-import ./slots { Number }
+import ./slots { Slot }
 
-// Both ends are whole numbers and not slots. Once either variation is gone, the transition is dead,
-// even if its slot is used again, so nothing has to be found and erased.
-type Transition { source: Number, change: u64, target: Number }
+// The key has the source's slot and the modifier. The stamp is the sum of both ends' generations,
+// which only ever rise. So once either variation is gone, the transition is dead, even if its slot
+// is used again, and nothing has to be found and erased. Both generations are odd, which leaves the
+// stamp's low bit to say whether the edit is a removal.
+type Transition { key: u64, target: Slot, stamp: u32 }
 
-// No variation has the number 0.
-const blank = Transition { source: 0, change: 0, target: 0 }
+// No variation has the slot 0.
+const blank = Transition { key: 0, target: 0, stamp: 0 }
 
 pub type Transitions { places: List<Transition> } where places.size > 0
 
@@ -20,29 +22,44 @@ pub fn Transitions.new(capacity: Size) -> Transitions {
   Transitions { places: List.filled(capacity, blank) }
 }
 
-pub fn Transitions.recall(self, source: Number, change: Edit, variations: Counts) -> Number? {
-  claim if result is some(target) { variations.has(target) }
+// The source has to be a variation that's kept.
+pub inline fn Transitions.recall(self, source: Slot, change: Edit, counts: Counts) -> Slot? {
+  claim if result is some(target) { counts.is_kept(target) }
 
+  // The three tests share a branch, since it's hard to predict which of them will fail.
   found = @places[@place_of(source, change)]
-  is_match = found.source == source and found.change == code_of(change)
-  if is_match and variations.has(found.target) { found.target } else { none }
+  differences = (found.key ^ key_of(source, change))
+    | u64(found.stamp ^ stamp_of(source, change, found.target, counts))
+    | u64(not counts.is_kept(found.target))
+  if differences == 0 { found.target } else { none }
 }
 
-pub fn Transitions.remember(edit self, source: Number, change: Edit, target: Number) {
-  @places[@place_of(source, change)] = Transition { source, change: code_of(change), target }
+// Both ends have to be variations that are kept.
+pub inline fn Transitions.remember(
+  edit self,
+  source: Slot,
+  change: Edit,
+  target: Slot,
+  counts: Counts,
+) {
+  stamp = stamp_of(source, change, target, counts)
+  @places[@place_of(source, change)] = Transition { key: key_of(source, change), target, stamp }
 }
 
 // Slots and modifiers are often small and consecutive, and one multiplication would leave them in a
 // pattern. The last step scales the hash to any size of table, without a division.
-fn Transitions.place_of(self, source: Number, change: Edit) -> Int {
-  mixed = (source *% 0x9e37_79b9_7f4a_7c15) +% (code_of(change) *% 0xbf58_476d_1ce4_e5b9)
-  hash = (mixed ^ (mixed >> 32)) *% 0x94d0_49bb_1331_11eb
+inline fn Transitions.place_of(self, source: Slot, change: Edit) -> Int {
+  mixed = key_of(source, change) *% 0x9e37_79b9_7f4a_7c15
+  hash = mixed *% (mixed.rotate_left(32) ^ u64(change is :remove(_)))
   Int(hash.mul_high(u64(@places.size)))
 }
 
-fn code_of(change: Edit) -> u64 {
+inline fn key_of(source: Slot, change: Edit) -> u64 {
   match change {
-    :choose(modifier) => u64(modifier) * 2
-    :remove(modifier) => u64(modifier) * 2 + 1
+    :choose(modifier) | :remove(modifier) => (u64(modifier) << 32) | u64(source)
   }
+}
+
+inline fn stamp_of(source: Slot, change: Edit, target: Slot, counts: Counts) -> u32 {
+  (counts.generation_at(source) + counts.generation_at(target)) ^ u32(change is :remove(_))
 }
