@@ -39,8 +39,8 @@ type Tally {
 pub type Counts {
   tallies: List<Tally>,
   shelves: [Shelf; shelf_count],
-  oldest_spare: Slot,  // It's the anchor if there are none.
-  spares: Int,
+  newest_reclaimed: Slot,  // It's the anchor if there are none.
+  room: Int,               // How many more spares may be kept.
   spare_limit: Size,
 }
 
@@ -48,8 +48,8 @@ pub fn Counts.new(spare_limit: Size) -> Counts {
   Counts {
     tallies: [Tally { older: anchor, newer: anchor }],
     shelves: [Shelf {}; shelf_count],
-    oldest_spare: anchor,
-    spares: 0,
+    newest_reclaimed: anchor,
+    room: spare_limit,
     spare_limit,
   }
 }
@@ -57,7 +57,7 @@ pub fn Counts.new(spare_limit: Size) -> Counts {
 // How many variations have open items.
 pub fn Counts.in_use(self) -> Size { @shelves.sum(shelf => Int(shelf.size)) }
 
-pub fn Counts.size(self) -> Size { @in_use() + @spares }
+pub fn Counts.size(self) -> Size { @in_use() + @spare_limit - @room }
 
 // Whether this number was given out and hasn't been reclaimed since. Any number may be asked about.
 pub fn Counts.has(self, number: Number) -> Bool {
@@ -80,8 +80,7 @@ pub inline fn Counts.each_waiting(self, visit: fn(Slot)) {
 // Returns a slot for a variation with this many modifiers, which the caller then has to hold. It's
 // the one that was reclaimed longest ago, if there is one.
 pub inline fn Counts.vacancy(edit self, size: Size) -> Slot {
-  var slot = @tallies[anchor].newer
-  if slot == @oldest_spare { slot = @add_slot() }
+  slot = if @newest_reclaimed == anchor { @add_slot() } else { @tallies[anchor].newer }
   @tallies[slot].shelf = u8(min(size, shelf_count - 1))
   slot
 }
@@ -90,20 +89,21 @@ pub inline fn Counts.vacancy(edit self, size: Size) -> Slot {
 pub inline fn Counts.hold(edit self, slot: Slot) {
   before = @tallies[slot]
   is_first = before.waiting == 0
-  @spares -= Int(is_first) & Int(before.generation)
-  @oldest_spare = if @oldest_spare == slot { before.newer } else { @oldest_spare }
-  @link(before.older, before.newer)
 
   edit shelf = @shelves[before.shelf]
-  if shelf.size >= shelf.slots.size { shelf.slots.push(anchor) }
-  shelf.slots[shelf.size] = slot
-  position = if is_first { shelf.size } else { before.position }
-  shelf.size += u32(is_first)
+  end = shelf.size
+  if end >= shelf.slots.size { shelf.slots.push(anchor) }
+  shelf.slots[end] = slot
+  shelf.size = end + u32(is_first)
+
+  @room += Int(is_first) & Int(before.generation)
+  @newest_reclaimed = pick(@newest_reclaimed == slot, before.older, @newest_reclaimed)
+  @link(before.older, before.newer)
 
   edit tally = @tallies[slot]
   tally.generation = before.generation | 1
   tally.waiting = before.waiting + 1
-  tally.position = position
+  tally.position = pick(is_first, end, before.position)
   @link(slot, slot)
 }
 
@@ -111,34 +111,39 @@ pub inline fn Counts.hold(edit self, slot: Slot) {
 // slot if it has now been retired, and so must never be held again.
 pub inline fn Counts.release(edit self, slot: Slot) -> Slot? {
   before = @tallies[slot]
-  is_last = before.waiting == 1
-  @tallies[slot].waiting = before.waiting - 1
+  waiting = before.waiting - 1
+  @tallies[slot].waiting = waiting
 
   // The end of the shelf takes this one's position, or else is put back where it was.
   edit shelf = @shelves[before.shelf]
   end = shelf.size - 1
   moved = shelf.slots[end]
-  gap = if is_last { before.position } else { end }
+  gap = pick(waiting == 0, before.position, end)
   shelf.slots[gap] = moved
-  shelf.size = end + u32(not is_last)
+  shelf.size = end + u32(waiting != 0)
   @tallies[moved].position = gap
 
-  next = if is_last { anchor } else { slot }
+  next = pick(waiting == 0, anchor, slot)
   @link(@tallies[next].older, slot)
   @link(slot, next)
 
-  first_spare = if is_last { slot } else { anchor }
-  oldest = if @oldest_spare == anchor { first_spare } else { @oldest_spare }
-  spares = @spares + Int(is_last)
-  is_over = spares > @spare_limit
-  @spares = spares - Int(is_over)
-  edit tally = @tallies[oldest]
-  @oldest_spare = if is_over { tally.newer } else { oldest }
-  tally.generation += u32(is_over)
-  if tally.generation < last_generation { return none }
+  room = @room - Int(waiting == 0)
+  @room = max(room, 0)
+  oldest = @tallies[@newest_reclaimed].newer
+  generation = @tallies[oldest].generation + u32(room < 0)
+  @tallies[oldest].generation = generation
+  if generation >= last_generation {
+    @link(@newest_reclaimed, @tallies[oldest].newer)
+    return oldest
+  }
 
-  @link(tally.older, tally.newer)
-  oldest
+  @newest_reclaimed = pick(room < 0, oldest, @newest_reclaimed)
+  none
+}
+
+// Chooses without a branch.
+inline fn pick(condition: Bool, yes: u32, no: u32) -> u32 {
+  no ^ ((yes ^ no) & (0 -% u32(condition)))
 }
 
 inline fn Counts.link(edit self, older: Slot, newer: Slot) {

@@ -75,13 +75,12 @@ fn is_among(sorted: [Modifier], modifier: Modifier) -> Bool {
 }
 
 // A dish and a modifier may have the same number, so their terms come from different ranges.
-pub fn dish_term(dish: Dish) -> u32 { scramble(u64(dish) | (2 << 32)) }
-pub fn modifier_term(modifier: Modifier) -> u32 { scramble(u64(modifier) | (1 << 32)) }
+pub fn dish_term(dish: Dish) -> u32 { scramble(~u64(dish)) }
+pub fn modifier_term(modifier: Modifier) -> u32 { scramble(u64(modifier) + 1) }
 
-// This is SplitMix64's mixer. A multiplication alone wouldn't do, since the terms of 1 and 4 would
-// then add up to about the same as those of 2 and 3.
+// A multiplication alone wouldn't do, since the terms of 1 and 4 would then add up to about the
+// same as those of 2 and 3. So this takes bits from the middle of its square.
 fn scramble(n: u64) -> u32 {
-  a = (n ^ (n >> 30)) *% 0xbf58_476d_1ce4_e5b9
-  b = (a ^ (a >> 27)) *% 0x94d0_49bb_1331_11eb
-  u32(b >> 32)
+  mixed = n *% 0x9e37_79b9_7f4a_7c15
+  u32.wrap(mixed.mul_high(mixed))
 }
