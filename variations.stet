@@ -3,11 +3,10 @@
 
 pub module
 
-import ./src/counts { Counts }
 import ./src/interner { Interner }
 import ./src/menu { GroupFilter }
 import ./src/recipe { Edit, Recipe }
-import ./src/row { Short, row_capacity }
+import ./src/row { Short, dish_of, row_capacity, size_of }
 import ./src/slots { Slot, Slots, slot_of }
 import ./src/transitions { Transitions }
 
@@ -49,7 +48,6 @@ pub type Table {
   filter: GroupFilter,
   items: Slots<Slot>,  // Each open item holds its variation's slot.
   variations: Interner,
-  counts: Counts,
   transitions: Transitions,
   misses: Int,
   scratch: Recipe,  // This is only kept so that a call needn't allocate one.
@@ -66,8 +64,7 @@ pub fn Table.new(take menu: Menu, options: Options = Options {}) -> Table {
     filter: GroupFilter(menu),
     menu,
     items: Slots.new(),
-    variations: Interner.new(),
-    counts: Counts.new(options.spare_variations),
+    variations: Interner(options.spare_variations),
     transitions: Transitions(options.transitions),
     misses: 0,
     scratch: Recipe {},
@@ -78,7 +75,7 @@ pub fn Table.new(take menu: Menu, options: Options = Options {}) -> Table {
 // incompatible, the later one stays.
 pub simd fn Table.open(edit self, dish: Dish, choices: [Modifier] = []) -> Item {
   slot = @intern_choices(dish, choices)
-  @counts.hold(slot)
+  @variations.hold(slot)
   Item(@items.number_at(@items.insert(slot)))
 }
 
@@ -108,7 +105,7 @@ pub fn Table.close(edit self, item: Item) fails NotOpen {
 
   slot = @slot_held_by(item) else fail NotOpen { item }
   @items.remove(slot_of(u64(item)))
-  @release(slot)
+  @variations.release(slot)
 }
 
 pub fn Table.is_open(self, item: Item) -> Bool {
@@ -125,34 +122,43 @@ pub fn Table.find(self, dish: Dish, choices: [Modifier] = []) -> Variation? {
   var recipe = Recipe {}
   recipe.enter(@menu, dish, choices)
   slot = try @variations.find(recipe)
-  if @counts.is_kept(slot) { @variation_at(slot) } else { none }
+  if @variations.records[slot].tally.is_kept() { @variation_at(slot) } else { none }
 }
 
 // Returns what a variation is and how many are waiting, or none if it has been reclaimed.
 pub fn Table.total(self, variation: Variation) -> Total? {
-  if @counts.has(u64(variation)) { @total_at(slot_of(u64(variation))) } else { none }
+  if @variations.has(u64(variation)) { @total_at(slot_of(u64(variation))) } else { none }
 }
 
 // Returns a line for each variation that has open items, in no particular order.
 pub fn Table.totals(self) -> List<Total> {
   var totals = List<Total>()
-  totals.reserve(@counts.in_use())
-  @counts.each_waiting(slot => totals.push(@total_at(slot)))
+  totals.reserve(@variations.counts.in_use())
+  for size in 0..=row_capacity {
+    for slot in @variations.counts.waiting_with(size) {
+      totals.push(@total_with(slot, @variations.records[slot].row[..size]))
+    }
+  }
+
+  for slot in @variations.counts.waiting_with(row_capacity + 1) { totals.push(@total_at(slot)) }
   totals
 }
 
 pub fn Table.stats(self) -> Stats {
-  Stats { open_items: @items.size, variations: @counts.size(), misses: @misses }
+  Stats { open_items: @items.size, variations: @variations.counts.size(), misses: @misses }
 }
 
 inline fn Table.apply(edit self, item: Item, change: Edit) -> Variation {
   source = @slot_held_by(item) else fail NotOpen { item }
-  target = @transitions.recall(source, change, @counts) else { @work_out(source, change) }
+  target = @transitions.recall(source, change, @variations.records) else {
+    @work_out(source, change)
+  }
+
   @items.at(slot_of(u64(item))) = target
-  @counts.hold(target)
-  @transitions.remember(source, change, target, @counts)
+  @variations.hold(target)
+  @transitions.remember(source, change, target, @variations.records)
   variation = @variation_at(target)
-  @release(source)
+  @variations.release(source)
   variation
 }
 
@@ -166,7 +172,7 @@ inline fn Table.intern_choices(edit self, dish: Dish, choices: [Modifier]) -> Sl
     short.add(modifier, groups)
   }
 
-  @intern_short(short)
+  @variations.intern_short(short)
 }
 
 fn Table.intern_any_choices(edit self, dish: Dish, choices: [Modifier]) -> Slot {
@@ -177,9 +183,10 @@ fn Table.intern_any_choices(edit self, dish: Dish, choices: [Modifier]) -> Slot 
 // Finds where an edit leads by making it on a copy of the recipe.
 inline fn Table.work_out(edit self, source: Slot, change: Edit) -> Slot {
   @misses += 1
-  if not @variations.is_short(source) { return @work_out_any(source, change) }
+  record = @variations.records[source]
+  if size_of(record.row) > row_capacity { return @work_out_any(source, change) }
 
-  var short = @variations.short_at(source)
+  var short = Short.from_row(record.row, record.entry.hash, record.groups)
   match change {
     :choose(modifier) => {
       groups = @filter.groups_of(modifier)
@@ -189,7 +196,7 @@ inline fn Table.work_out(edit self, source: Slot, change: Edit) -> Slot {
     :remove(modifier) => short.remove(modifier)
   }
 
-  @intern_short(short)
+  @variations.intern_short(short)
 }
 
 fn Table.work_out_any(edit self, source: Slot, change: Edit) -> Slot {
@@ -202,42 +209,28 @@ fn Table.work_out_any(edit self, source: Slot, change: Edit) -> Slot {
   @intern_scratch()
 }
 
-inline fn Table.intern_short(edit self, short: Short) -> Slot {
-  if @variations.find_short(short) is some(slot) { return slot }
-  slot = @counts.vacancy(short.size)
-  @variations.store_short(slot, short)
-  slot
-}
-
 fn Table.intern_scratch(edit self) -> Slot {
-  if @scratch.modifiers.size <= row_capacity {
-    var short = Short.plain(@scratch.dish)
-    for modifier in @scratch.modifiers { short.add(modifier, @filter.groups_of(modifier)) }
-    return @intern_short(short)
-  }
-
-  if @variations.find(@scratch) is some(slot) { return slot }
-  slot = @counts.vacancy(@scratch.modifiers.size)
-  @variations.store_long(slot, @scratch, other => @counts.is_kept(other))
-  slot
-}
-
-inline fn Table.release(edit self, slot: Slot) {
-  if @counts.release(slot) is some(retired) { @variations.forget(retired) }
+  if @scratch.modifiers.size > row_capacity { return @variations.intern_long(@scratch) }
+  var short = Short.plain(@scratch.dish)
+  for modifier in @scratch.modifiers { short.add(modifier, @filter.groups_of(modifier)) }
+  @variations.intern_short(short)
 }
 
 fn Table.slot_held_by(self, item: Item) -> Slot? {
   if @is_open(item) { @items.at(slot_of(u64(item))) } else { none }
 }
 
-fn Table.variation_at(self, slot: Slot) -> Variation { Variation(@counts.number_at(slot)) }
+fn Table.variation_at(self, slot: Slot) -> Variation { Variation(@variations.number_at(slot)) }
 
-fn Table.total_at(self, slot: Slot) -> Total {
+fn Table.total_at(self, slot: Slot) -> Total { @total_with(slot, @variations.modifiers_at(slot)) }
+
+inline fn Table.total_with(self, slot: Slot, modifiers: [Modifier]) -> Total {
+  record = @variations.records[slot]
   Total {
     variation: @variation_at(slot),
-    dish: @variations.dish_at(slot),
-    modifiers: @variations.modifiers_at(slot),
-    waiting: @counts.waiting_at(slot),
+    dish: dish_of(record.row),
+    modifiers,
+    waiting: record.tally.waiting,
   }
 }
 

@@ -1,89 +1,109 @@
 import random
+import ./menu { Modifier }
+import ./row { row_of }
+import ./slots { Number, number_of, slot_of }
 
-fn Counts.add(edit self, size: Size = 0) -> Slot {
+// The counts, with records whose recipes are only a size.
+type Rig { counts: Counts, records: List<Record> = [Record(anchor)] }
+
+fn Rig.new(spare_limit: Size) -> Rig { Rig { counts: Counts(spare_limit) } }
+fn Rig.hold(edit self, slot: Slot) { @counts.hold(edit @records, slot) }
+fn Rig.release(edit self, slot: Slot) -> Slot? { @counts.release(edit @records, slot) }
+fn Rig.number_at(self, slot: Slot) -> Number { number_of(slot, @records[slot].tally.generation) }
+
+fn Rig.vacancy(edit self, size: Size) -> Slot {
+  slot = @counts.vacancy() else { u32(@records.size) }
+  if slot == @records.size { @records.push(Record(slot)) }
+  @records[slot].row = row_of(0, u32(size), [Modifier(0); 8])
+  slot
+}
+
+fn Rig.add(edit self, size: Size = 0) -> Slot {
   slot = @vacancy(size)
   @hold(slot)
   slot
 }
 
-fn Counts.listed(self) -> List<Slot> {
-  var listed = List<Slot>()
-  @each_waiting(slot => listed.push(slot))
-  listed
+fn Rig.has(self, number: Number) -> Bool {
+  @number_at(slot_of(number)) == number and @records[slot_of(number)].tally.is_kept()
+}
+
+fn Rig.listed(self) -> List<Slot> {
+  List.filled_by(shelf_count, size => @counts.waiting_with(size).list()).flatten()
 }
 
 test "the oldest unused slot goes first, unless it has been used again" {
-  var counts = Counts.new(3)
-  expect List.filled_by(6, _ => counts.add()) == [1, 2, 3, 4, 5, 6]
-  for slot in [1, 2, 3] { _ = counts.release(u32(slot)) }
-  counts.hold(1)
-  for slot in [1, 4, 5, 6] { _ = counts.release(u32(slot)) }
-  expect List.filled_by(4, _ => counts.add()) == [2, 3, 1, 7]
+  var rig = Rig(3)
+  expect List.filled_by(6, _ => rig.add()) == [1, 2, 3, 4, 5, 6]
+  for slot in [1, 2, 3] { _ = rig.release(u32(slot)) }
+  rig.hold(1)
+  reclaimed = [1, 4, 5, 6].map(slot => {
+    _ = rig.release(u32(slot))
+    rig.counts.vacancy()
+  })
+
+  expect reclaimed == [none, 2, 3, 1]
 }
 
 test "a slot that's used over and over is only one spare" {
-  var counts = Counts.new(3)
-  slot = counts.add()
+  var rig = Rig(3)
+  slot = rig.add()
   for _ in 0..100 {
-    _ = counts.release(slot)
-    expect counts.size() == 1
-    counts.hold(slot)
+    _ = rig.release(slot)
+    expect rig.counts.size() == 1
+    rig.hold(slot)
   }
 }
 
 test "the slots that have open items are listed once each, shortest first" {
-  var counts = Counts.new(0)
-  for size in [20, 2, 2, 0, 2, 1] { _ = counts.add(size) }
-  counts.hold(3)
-  for slot in [2, 3, 6] { _ = counts.release(u32(slot)) }
-  expect counts.listed() == [4, 5, 3, 1]
+  var rig = Rig(0)
+  for size in [20, 2, 2, 0, 2, 1] { _ = rig.add(size) }
+  rig.hold(3)
+  for slot in [2, 3, 6] { _ = rig.release(u32(slot)) }
+  expect rig.listed() == [4, 5, 3, 1]
 }
 
 test "it keeps just the waiting slots and the latest spares, under numbers that last" (seed: u8) {
   limit = Int(seed % 4)
-  var counts = Counts.new(limit), rng = random.new(seed)
+  var rig = Rig(limit), rng = random.new(seed)
   var held = List<Slot>(), spares = List<Slot>(), numbers = Map<Slot, Number>()
   var given = Set<Number>(), most = 0
   for _ in 0..100 {
-    span = counts.tallies.size
+    span = rig.records.size
     if not held.is_empty() and rng.chance(0.5) {
       slot = held.swap_remove(rng.below(held.size))
-      expect counts.release(slot) is none
+      expect rig.release(slot) is none
       if not held.has(slot) { spares.push(slot) }
       if spares.size > limit { _ = numbers.swap_remove(spares.remove(0)) }
     } else {
       is_new = span == 1 or rng.chance(0.5)
-      slot = if is_new { counts.vacancy(rng.below(3)) } else { u32(rng.between(1, span - 1)) }
+      slot = if is_new { rig.vacancy(rng.below(3)) } else { u32(rng.between(1, span - 1)) }
       if is_new { expect not numbers.has(slot) }
-      counts.hold(slot)
+      rig.hold(slot)
       held.push(slot)
       spares.retain(spare => spare != slot)
       if not numbers.has(slot) {
-        numbers[slot] = counts.number_at(slot)
+        numbers[slot] = rig.number_at(slot)
         expect not given.has(numbers[slot])
         given.add(numbers[slot])
       }
     }
 
     most = max(most, numbers.size)
-    expect counts.size() == numbers.size and counts.tallies.size == most + 1
-    expect given.all(number => counts.has(number) == (numbers.get(slot_of(number)) == number))
-    expect numbers.all((slot, _) => counts.waiting_at(slot) == held.count(other => other == slot))
-    expect counts.listed().sorted() == Set.of(held).keys().sorted()
+    expect rig.counts.size() == numbers.size and rig.records.size == most + 1
+    expect given.all(number => rig.has(number) == (numbers.get(slot_of(number)) == number))
+    expect numbers.all(
+      (slot, _) => rig.records[slot].tally.waiting == held.count(other => other == slot)
+    )
+    expect rig.listed().sorted() == Set.of(held).keys().sorted()
   }
 }
 
-test "a made-up number finds nothing, even with a reclaimed slot's own generation" {
-  var counts = Counts.new(0)
-  _ = counts.release(counts.add())
-  expect not counts.has(each(0, 1, 1 << 32, number_of(1, 2), number_of(1, 3), u64.max_value()))
-}
-
 test "a slot is retired before its generation can wrap around" {
-  var counts = Counts.new(0)
-  expect counts.release(counts.add()) is none
-  counts.tallies[1].generation = last_generation - 2
-  expect counts.release(counts.add()) == 1
-  expect counts.release(counts.add()) is none
-  expect counts.add() == 2
+  var rig = Rig(0)
+  expect rig.release(rig.add()) is none
+  wear_out(edit rig.records[1].tally)
+  expect rig.release(rig.add()) == 1
+  expect rig.release(rig.add()) is none
+  expect rig.add() == 2
 }

@@ -5,6 +5,7 @@
 // a slot in its low bits and the rest of the hash above that. The last lane counts the entries that
 // found the bucket full and went on to a later one. So nothing has to move when one is removed.
 
+import ./record { Record }
 import ./slots { Slot }
 
 type Bucket = [u32; 8]
@@ -16,17 +17,17 @@ const passed = 7
 const slots_per_bucket = 3
 
 // Where a slot's entry is, as its bucket times 8 plus its lane, or `nowhere`.
-type Entry { hash: u32 = 0, place: u32 = nowhere }
+pub type Entry { pub readonly hash: u32, place: u32 }
+
+pub fn Entry.new() -> Entry { Entry { hash: 0, place: nowhere } }
 
 const nowhere: u32 = passed
 const most_buckets = 1 << 29  // A place then just fits in 32 bits.
 
 // The number of buckets is a power of two. Slot 0 can't be in it.
-pub type Index { buckets: List<Bucket>, slot_bits: u32, entries: List<Entry> }
+pub type Index { buckets: List<Bucket>, slot_bits: u32 }
 
-pub fn Index.new() -> Index { Index { buckets: [[0; 8]], slot_bits: 7, entries: [] } }
-
-pub fn Index.hash_at(self, slot: Slot) -> u32 { @entries[slot].hash }
+pub fn Index.new() -> Index { Index { buckets: [[0; 8]], slot_bits: 7 } }
 
 pub inline fn Index.find(self, hash: u32, matches: fn(Slot) -> Bool) -> Slot? {
   var at = @home(hash), left = @buckets.size
@@ -45,21 +46,19 @@ pub inline fn Index.find(self, hash: u32, matches: fn(Slot) -> Bool) -> Slot? {
   }
 }
 
-// Files a slot under a hash, in place of any that it had.
-pub inline fn Index.put(edit self, slot: Slot, hash: u32) {
-  require slot != 0
+// Files a slot under a hash, in place of any that it had. There has to be room for the slot.
+pub inline fn Index.put(edit self, slot: Slot, edit entry: Entry, hash: u32) {
+  require 0 < slot <= @slot_bits
 
-  if slot >= @entries.size { @make_room_for(slot) }
-  @remove(slot)
-  @insert(slot, hash)
+  @remove(edit entry)
+  entry = @insert(slot, hash)
 }
 
-pub inline fn Index.remove(edit self, slot: Slot) {
-  entry = @entries.get(slot) else return
+pub inline fn Index.remove(edit self, edit entry: Entry) {
   (end, lane) = (Int(entry.place >> 3), entry.place & 7)
   if lane == nowhere { return }
 
-  @entries[slot].place = nowhere
+  entry.place = nowhere
   @buckets[end][lane] = 0
   var at = @home(entry.hash)
   while at != end {
@@ -68,15 +67,14 @@ pub inline fn Index.remove(edit self, slot: Slot) {
   }
 }
 
-inline fn Index.insert(edit self, slot: Slot, hash: u32) {
+inline fn Index.insert(edit self, slot: Slot, hash: u32) -> Entry {
   var at = @home(hash)
   loop {
     lanes = lanes_where(@buckets[at], entry => entry == 0)
     if lanes != 0 {
       lane = lanes.trailing_zeros()
       @buckets[at][lane] = (hash & ~@slot_bits) | slot
-      @entries[slot] = Entry { hash, place: u32(at * 8 + lane) }
-      return
+      return Entry { hash, place: u32(at * 8 + lane) }
     }
 
     @buckets[at][passed] += 1
@@ -84,20 +82,18 @@ inline fn Index.insert(edit self, slot: Slot, hash: u32) {
   }
 }
 
-fn Index.make_room_for(edit self, slot: Slot) {
-  if slot >= most_buckets * entries_per_bucket { panic("the index is full") }
-  @entries.grow_to(Int(slot) + 1, Entry {})
-
+pub fn Index.make_room_for(edit self, edit records: [Record]) {
+  if records.size > most_buckets * entries_per_bucket { panic("the index is full") }
   var size = @buckets.size
-  while slot > size * slots_per_bucket and size < most_buckets { size *= 2 }
+  while records.size > size * slots_per_bucket and size < most_buckets { size *= 2 }
   if size == @buckets.size { return }
 
   @buckets = []  // The old ones are freed first.
   @buckets = List.filled(size, [0; 8])
   @slot_bits = u32(size * 8 - 1)
-  for n in 0..@entries.size {
-    entry = @entries[n]
-    if entry.place != nowhere { @insert(u32(n), entry.hash) }
+  for n in 0..records.size {
+    edit entry = records[n].entry
+    if entry.place != nowhere { entry = @insert(u32(n), entry.hash) }
   }
 }
 

@@ -5,13 +5,16 @@ fn crowded_hash(slot: Slot) -> u32 { (slot % 2) -% 2 }
 
 test "it finds just the slots that are in it, through collisions, removals and growth" (seed: u8) {
   var index = Index.new(), model = Set<Slot>(), rng = random.new(seed)
+  var records = List<Record>()
   for _ in 0..100 {
     toggled = u32(rng.between(1, 40))
     if model.has(toggled) {
-      index.remove(toggled)
+      index.remove(edit records[toggled].entry)
       _ = model.swap_remove(toggled)
     } else {
-      index.put(toggled, crowded_hash(toggled))
+      records.grow_to(Int(toggled) + 1, Record(0))
+      index.make_room_for(edit records)
+      index.put(toggled, edit records[toggled].entry, crowded_hash(toggled))
       model.add(toggled)
     }
 
@@ -23,19 +26,19 @@ test "it finds just the slots that are in it, through collisions, removals and g
     }
   }
 
-  for slot in model { index.remove(slot) }
+  for slot in model { index.remove(edit records[slot].entry) }
   expect index.buckets.all(bucket => bucket == [0; 8])
 }
 
 test "a steady turnover needs no more buckets" {
-  var index = Index.new()
-  for n in 0..1000 { index.put(1, u32(n)) }
+  var index = Index.new(), entry = Entry.new()
+  for n in 0..1000 { index.put(1, edit entry, u32(n)) }
   expect index.buckets == [[999 & ~7 | 1, 0, 0, 0, 0, 0, 0, 0]]
 }
 
 test "a search ends even if entries have passed every bucket" {
-  var index = Index.new()
-  index.put(20, 0)
+  var index = Index.new(), records = List.filled(20, Record(0))
+  index.make_room_for(edit records)
   for edit bucket in index.buckets { bucket[passed] = 1 }
   expect index.find(0, _ => false) is none
 }

@@ -1,110 +1,127 @@
-// Finds the slot that has a recipe. The recipes share one array, with a row for each slot. The
-// modifiers of one that's too long for its row are kept end to end with others in an overflow
-// array.
+// Gives each recipe one slot, in the shared array of records. The modifiers of one that's too long
+// for its row are kept end to end with others in an overflow array.
 //
 // A reclaimed variation's recipe stays until its slot is needed. If it's ordered again before then,
 // nothing has to be stored.
 
+import ./counts { Counts }
 import ./index { Index }
-import ./menu { Dish, Groups, Modifier }
+import ./menu { Groups, Modifier }
 import ./recipe { Recipe }
+import ./record { Record }
 import ./row { Row, Short, dish_of, row_capacity, row_of, same_rows, size_of }
-import ./slots { Slot }
-
-const blank: Row = [0; 8]
+import ./slots { Number, Slot, generation_of, number_of, slot_of }
 
 pub type Interner {
-  rows: List<Row>,  // A long recipe's row has its start in the overflow array, in its first lane.
-  groups: List<Groups>,
+  pub readonly records: List<Record>,
+  pub readonly counts: Counts,
   index: Index,
-  overflow: List<Modifier>,
-  packed_size: Size,  // The overflow array's size when it was last compacted.
+  overflow: List<Modifier>,  // A long recipe's row has its start in here, in its first lane.
+  packed_size: Size,         // The overflow array's size when it was last compacted.
 }
 
-pub fn Interner.new() -> Interner {
-  Interner { rows: [], groups: [], index: Index.new(), overflow: [], packed_size: 0 }
+pub fn Interner.new(spare_limit: Size) -> Interner {
+  Interner {
+    records: [Record(0)],
+    counts: Counts(spare_limit),
+    index: Index.new(),
+    overflow: [],
+    packed_size: 0,
+  }
 }
 
-pub inline fn Interner.dish_at(self, slot: Slot) -> Dish { dish_of(@rows[slot]) }
+// Whether this number was given out and hasn't been reclaimed since. Any number may be asked about.
+pub fn Interner.has(self, number: Number) -> Bool {
+  record = @records.get(slot_of(number)) else return false
+  record.tally.generation == generation_of(number) and record.tally.is_kept()
+}
 
-pub inline fn Interner.modifiers_at(self, slot: Slot) -> [Modifier] {
-  size = size_of(@rows[slot])
-  if size <= row_capacity { return @rows[slot][..size] }
-  start = Int(@rows[slot][0])
+pub fn Interner.number_at(self, slot: Slot) -> Number {
+  number_of(slot, @records[slot].tally.generation)
+}
+
+pub fn Interner.modifiers_at(self, slot: Slot) -> [Modifier] {
+  size = size_of(@records[slot].row)
+  if size <= row_capacity { return @records[slot].row[..size] }
+  start = Int(@records[slot].row[0])
   @overflow[start..start + size]
-}
-
-pub inline fn Interner.is_short(self, slot: Slot) -> Bool { size_of(@rows[slot]) <= row_capacity }
-
-pub inline fn Interner.short_at(self, slot: Slot) -> Short {
-  Short.from_row(@rows[slot], @index.hash_at(slot), @groups[slot])
 }
 
 // Copies a slot's recipe over another, whose memory is reused.
 pub fn Interner.load(self, slot: Slot, edit recipe: Recipe) {
-  recipe.dish = @dish_at(slot)
-  recipe.hash = @index.hash_at(slot)
+  recipe.dish = dish_of(@records[slot].row)
+  recipe.hash = @records[slot].entry.hash
   recipe.modifiers.clear()
   recipe.modifiers.extend(@modifiers_at(slot))
 }
 
+// The slot that it finds may have been reclaimed.
 pub fn Interner.find(self, recipe: Recipe) -> Slot? {
   @index.find(recipe.hash, slot => {
-    @dish_at(slot) == recipe.dish and @modifiers_at(slot) == recipe.modifiers
+    dish_of(@records[slot].row) == recipe.dish and @modifiers_at(slot) == recipe.modifiers
   })
 }
 
-pub inline fn Interner.find_short(self, short: Short) -> Slot? {
+// Returns the recipe's slot, and stores it if it's new. The caller then has to hold the slot.
+pub inline fn Interner.intern_short(edit self, short: Short) -> Slot {
   row = short.row()
-  @index.find(short.hash, slot => same_rows(@rows[slot], row))
+  found = @index.find(short.hash, slot => same_rows(@records[slot].row, row))
+  found else { @store(row, short.hash, short.groups) }
 }
 
-// Puts a recipe that no slot has in place of this slot's.
-pub inline fn Interner.store_short(edit self, slot: Slot, short: Short) {
-  @store(slot, short.row(), short.hash, short.groups)
-}
-
-// The same for one that doesn't fit in a row. To make room, it may forget slots that aren't kept.
-pub fn Interner.store_long(edit self, slot: Slot, recipe: Recipe, is_kept: fn(Slot) -> Bool) {
+// The same for a recipe that doesn't fit in a row.
+pub fn Interner.intern_long(edit self, recipe: Recipe) -> Slot {
   require recipe.modifiers.size > row_capacity
+
+  if @find(recipe) is some(slot) { return slot }
 
   // Compacting visits each slot and each modifier that's kept, so it waits until more than that has
   // been added. Its cost per modifier is then constant.
-  if @overflow.size > 2 * @packed_size + @rows.size { @compact(is_kept) }
+  if @overflow.size > 2 * @packed_size + @records.size { @compact() }
 
   row = row_of(recipe.dish, u32(recipe.modifiers.size), [Modifier(@overflow.size); 8])
-  @store(slot, row, recipe.hash, 0)
   @overflow.extend(recipe.modifiers)
+  @store(row, recipe.hash, 0)
 }
 
-// Leaves a slot with no recipe, so that no search finds it.
-pub fn Interner.forget(edit self, slot: Slot) {
-  @rows[slot] = blank
-  @index.remove(slot)
+pub inline fn Interner.hold(edit self, slot: Slot) { @counts.hold(edit @records, slot) }
+
+pub inline fn Interner.release(edit self, slot: Slot) {
+  if @counts.release(edit @records, slot) is some(retired) { @forget(retired) }
 }
 
-inline fn Interner.store(edit self, slot: Slot, row: Row, hash: u32, groups: Groups) {
-  if slot >= @rows.size { @make_room_for(slot) }
-  @rows[slot] = row
-  @groups[slot] = groups
-  @index.put(slot, hash)
+inline fn Interner.store(edit self, row: Row, hash: u32, groups: Groups) -> Slot {
+  slot = @counts.vacancy() else { @add_slot() }
+  edit record = @records[slot]
+  record.row = row
+  record.groups = groups
+  @index.put(slot, edit record.entry, hash)
+  slot
 }
 
-fn Interner.make_room_for(edit self, slot: Slot) {
-  @rows.grow_to(Int(slot) + 1, blank)
-  @groups.grow_to(Int(slot) + 1, 0)
+fn Interner.add_slot(edit self) -> Slot {
+  slot = u32(@records.size)
+  @records.push(Record(slot))
+  @index.make_room_for(edit @records)
+  slot
 }
 
-fn Interner.compact(edit self, is_kept: fn(Slot) -> Bool) {
+// Leaves a reclaimed slot with no recipe, so that no search finds it.
+fn Interner.forget(edit self, slot: Slot) {
+  @records[slot].row = [0; 8]
+  @index.remove(edit @records[slot].entry)
+}
+
+fn Interner.compact(edit self) {
   var packed = List<Modifier>()
   packed.reserve(@overflow.size)
-  for n in 0..@rows.size {
+  for n in 0..@records.size {
     slot = u32(n)
-    if @is_short(slot) { continue }
-    if is_kept(slot) {
+    if size_of(@records[slot].row) <= row_capacity { continue }
+    if @records[slot].tally.is_kept() {
       start = Modifier(packed.size)
       packed.extend(@modifiers_at(slot))
-      @rows[slot][0] = start
+      @records[slot].row[0] = start
     } else {
       @forget(slot)
     }

@@ -1,16 +1,17 @@
 import random
+import ./counts { wear_out }
+import ./menu { Dish }
 
 // Only the size goes into the hash, so different recipes often collide.
 fn colliding(dish: Dish, modifiers: [Modifier]) -> Recipe {
   Recipe { dish, modifiers, hash: u32(modifiers.size) }
 }
 
-fn Interner.put(edit self, slot: Slot, recipe: Recipe, is_kept: fn(Slot) -> Bool) {
-  if recipe.modifiers.size > row_capacity {
-    @store_long(slot, recipe, is_kept)
-  } else {
-    @store_short(slot, short_of(recipe))
-  }
+fn Interner.add(edit self, recipe: Recipe) -> Slot {
+  is_long = recipe.modifiers.size > row_capacity
+  slot = if is_long { @intern_long(recipe) } else { @intern_short(short_of(recipe)) }
+  @hold(slot)
+  slot
 }
 
 fn short_of(recipe: Recipe) -> Short {
@@ -20,48 +21,61 @@ fn short_of(recipe: Recipe) -> Short {
 }
 
 test "recipes with the same hash get different slots" {
-  var interner = Interner.new()
-  recipes = [colliding(1, [2, 3]), colliding(1, [2, 4]), colliding(2, [2, 3])]
-  for n, recipe in recipes {
-    expect interner.find(recipe) is none
-    interner.put(u32(n + 1), recipe, _ => true)
-  }
-
-  expect recipes.map(recipe => interner.find(recipe)) == [1, 2, 3]
+  var interner = Interner(0)
+  common = List.filled_by(each(1, 5, 6), i => Modifier(i))
+  recipes = [(1, 13), (1, 14), (2, 13)].map(
+    ((dish, last)) => colliding(Dish(dish), common + [Modifier(last)])
+  )
+  expect recipes.map(recipe => interner.add(recipe)) == [1, 2, 3]
+  expect recipes.map(recipe => interner.add(recipe)) == [1, 2, 3]
 }
 
 test "each recipe keeps its slot and its modifiers while others come and go" (seed: u8) {
-  var interner = Interner.new(), model = Map<Slot, Recipe>(), rng = random.new(seed)
+  var interner = Interner(0), model = Map<Slot, Recipe>(), rng = random.new(seed)
   var loaded = Recipe {}
   for _ in 0..100 {
     first = rng.below(3)
     recipe = colliding(Dish(rng.below(2)), List.filled_by(rng.below(10), i => Modifier(first + i)))
-    if interner.find(recipe) is some(slot) {
+    if interner.find(recipe) is some(slot) and interner.has(interner.number_at(slot)) {
       expect model.swap_remove(slot) == recipe
-      interner.forget(slot)
+      interner.release(slot)
     } else {
-      slot = u32(rng.between(1, 20))
-      interner.put(slot, recipe, other => model.has(other))
+      slot = interner.add(recipe)
+      expect not model.has(slot)
       model[slot] = recipe
     }
 
+    expect interner.counts.size() == model.size
     for slot, kept in model {
       interner.load(slot, edit loaded)
       expect loaded == kept and interner.find(kept) == slot
-      if interner.is_short(slot) { expect interner.find_short(short_of(kept)) == slot }
     }
   }
 }
 
-// The recipes that aren't kept are spread over many slots, and so are seldom overwritten.
 test "the overflow array stays small under a steady turnover" {
-  var interner = Interner.new()
+  var interner = Interner(0)
   modifiers = List.filled_by(100, i => Modifier(i))
-  interner.put(1, colliding(0, modifiers), _ => true)
+  kept = interner.add(colliding(0, modifiers))
   for n in 1..1000 {
-    interner.put(u32(2 + n % 50), colliding(Dish(n), modifiers), slot => slot == 1)
+    interner.release(interner.add(colliding(Dish(n), modifiers)))
     expect interner.overflow.size <= 3 * modifiers.size
   }
 
-  expect interner.modifiers_at(1) == modifiers
+  expect interner.modifiers_at(kept) == modifiers
+}
+
+test "a made-up number finds nothing, even with a reclaimed slot's own generation" {
+  var interner = Interner(0)
+  interner.release(interner.add(colliding(1, [])))
+  expect not interner.has(each(0, 1, 1 << 32, number_of(1, 2), number_of(1, 3), u64.max_value()))
+}
+
+test "a retired slot isn't used again, even by the recipe that it had" {
+  var interner = Interner(0)
+  recipe = colliding(1, [2])
+  interner.release(interner.add(recipe))
+  wear_out(edit interner.records[1].tally)
+  interner.release(interner.add(recipe))
+  expect interner.add(recipe) == 2
 }

@@ -1,8 +1,8 @@
 // Remembers where an edit of a variation leads. Each variation and edit has just one place in a
 // flat table, so a lookup is one probe, and a newer transition overwrites whatever was there.
 
-import ./counts { Counts }
 import ./recipe { Edit }
+import ./record { Record }
 import ./slots { Slot }
 
 // The key has the source's slot and the modifier. The stamp is the sum of both ends' generations,
@@ -23,14 +23,14 @@ pub fn Transitions.new(capacity: Size) -> Transitions {
 }
 
 // The source has to be a variation that's kept.
-pub inline fn Transitions.recall(self, source: Slot, change: Edit, counts: Counts) -> Slot? {
-  claim if result is some(target) { counts.is_kept(target) }
+pub inline fn Transitions.recall(self, source: Slot, change: Edit, records: [Record]) -> Slot? {
+  claim if result is some(target) { records[target].tally.is_kept() }
 
   // The three tests share a branch, since it's hard to predict which of them will fail.
   found = @places[@place_of(source, change)]
   differences = (found.key ^ key_of(source, change))
-    | u64(found.stamp ^ stamp_of(source, change, found.target, counts))
-    | u64(not counts.is_kept(found.target))
+    | u64(found.stamp ^ stamp_of(source, change, found.target, records))
+    | u64(not records[found.target].tally.is_kept())
   if differences == 0 { found.target } else { none }
 }
 
@@ -40,9 +40,9 @@ pub inline fn Transitions.remember(
   source: Slot,
   change: Edit,
   target: Slot,
-  counts: Counts,
+  records: [Record],
 ) {
-  stamp = stamp_of(source, change, target, counts)
+  stamp = stamp_of(source, change, target, records)
   @places[@place_of(source, change)] = Transition { key: key_of(source, change), target, stamp }
 }
 
@@ -60,6 +60,6 @@ inline fn key_of(source: Slot, change: Edit) -> u64 {
   }
 }
 
-inline fn stamp_of(source: Slot, change: Edit, target: Slot, counts: Counts) -> u32 {
-  (counts.generation_at(source) + counts.generation_at(target)) ^ u32(change is :remove(_))
+inline fn stamp_of(source: Slot, change: Edit, target: Slot, records: [Record]) -> u32 {
+  (records[source].tally.generation + records[target].tally.generation) ^ u32(change is :remove(_))
 }
