@@ -6,7 +6,7 @@ pub module
 import ./src/interner { Interner }
 import ./src/menu { GroupFilter }
 import ./src/recipe { Edit, Recipe }
-import ./src/row { Short, dish_of, row_capacity, size_of }
+import ./src/row { Short, dish_of, row_capacity, size_of, too_long }
 import ./src/slots { Slot, Slots, slot_of }
 import ./src/transitions { Transitions }
 
@@ -106,6 +106,7 @@ pub fn Table.close(edit self, item: Item) fails NotOpen {
   slot = @slot_held_by(item) else fail NotOpen { item }
   @items.remove(slot_of(u64(item)))
   @variations.release(slot)
+  @variations.trim()
 }
 
 pub fn Table.is_open(self, item: Item) -> Bool {
@@ -133,19 +134,23 @@ pub fn Table.total(self, variation: Variation) -> Total? {
 // Returns a line for each variation that has open items, in no particular order.
 pub fn Table.totals(self) -> List<Total> {
   var totals = List<Total>()
-  totals.reserve(@variations.counts.in_use())
+  totals.reserve(@variations.in_use())
   for size in 0..=row_capacity {
-    for slot in @variations.counts.waiting_with(size) {
+    for slot in @variations.shelves.shelved(size) {
       totals.push(@total_with(slot, @variations.records[slot].row[..size]))
     }
   }
 
-  for slot in @variations.counts.waiting_with(row_capacity + 1) { totals.push(@total_at(slot)) }
+  for slot in @variations.shelves.shelved(too_long) { totals.push(@total_at(slot)) }
+  if @variations.shelves.unshelved(@variations.records) is some(slot) {
+    totals.push(@total_at(slot))
+  }
+
   totals
 }
 
 pub fn Table.stats(self) -> Stats {
-  Stats { open_items: @items.size, variations: @variations.counts.size(), misses: @misses }
+  Stats { open_items: @items.size, variations: @variations.size(), misses: @misses }
 }
 
 inline fn Table.apply(edit self, item: Item, change: Edit) -> Variation {
@@ -155,10 +160,11 @@ inline fn Table.apply(edit self, item: Item, change: Edit) -> Variation {
   }
 
   @items.at(slot_of(u64(item))) = target
+  @variations.release(source)
   @variations.hold(target)
   @transitions.remember(source, change, target, @variations.records)
   variation = @variation_at(target)
-  @variations.release(source)
+  @variations.trim()
   variation
 }
 

@@ -1,15 +1,30 @@
 import random
 import ./menu { Modifier }
-import ./row { row_of }
+import ./row { length_count, row_of }
+import ./shelves { Shelves }
 import ./slots { Number, number_of, slot_of }
 
-// The counts, with records whose recipes are only a size.
-type Rig { counts: Counts, records: List<Record> = [Record(anchor)] }
+// The counts and the shelves, with records whose recipes are only a size.
+type Rig {
+  counts: Counts,
+  shelves: Shelves = Shelves.new(),
+  records: List<Record> = [Record(anchor)],
+}
 
 fn Rig.new(spare_limit: Size) -> Rig { Rig { counts: Counts(spare_limit) } }
-fn Rig.hold(edit self, slot: Slot) { @counts.hold(edit @records, slot) }
-fn Rig.release(edit self, slot: Slot) -> Slot? { @counts.release(edit @records, slot) }
+fn Rig.size(self) -> Size { @shelves.size(@records) + @counts.spares() }
 fn Rig.number_at(self, slot: Slot) -> Number { number_of(slot, @records[slot].tally.generation) }
+
+fn Rig.hold(edit self, slot: Slot) {
+  @shelves.add(edit @records, slot)
+  @counts.hold(edit @records, slot)
+}
+
+fn Rig.release(edit self, slot: Slot) -> Slot? {
+  @shelves.remove(edit @records, slot)
+  @counts.release(edit @records, slot)
+  @counts.trim(edit @records)
+}
 
 fn Rig.vacancy(edit self, size: Size) -> Slot {
   slot = @counts.vacancy() else { u32(@records.size) }
@@ -29,7 +44,9 @@ fn Rig.has(self, number: Number) -> Bool {
 }
 
 fn Rig.listed(self) -> List<Slot> {
-  List.filled_by(shelf_count, size => @counts.waiting_with(size).list()).flatten()
+  var listed = List.filled_by(length_count, length => @shelves.shelved(length).list()).flatten()
+  if @shelves.unshelved(@records) is some(slot) { listed.push(slot) }
+  listed
 }
 
 test "the oldest unused slot goes first, unless it has been used again" {
@@ -50,7 +67,7 @@ test "a slot that's used over and over is only one spare" {
   slot = rig.add()
   for _ in 0..100 {
     _ = rig.release(slot)
-    expect rig.counts.size() == 1
+    expect rig.size() == 1
     rig.hold(slot)
   }
 }
@@ -90,7 +107,7 @@ test "it keeps just the waiting slots and the latest spares, under numbers that 
     }
 
     most = max(most, numbers.size)
-    expect rig.counts.size() == numbers.size and rig.records.size == most + 1
+    expect rig.size() == numbers.size and rig.records.size == most + 1
     expect given.all(number => rig.has(number) == (numbers.get(slot_of(number)) == number))
     expect numbers.all(
       (slot, _) => rig.records[slot].tally.waiting == held.count(other => other == slot)

@@ -10,11 +10,13 @@ import ./menu { Groups, Modifier }
 import ./recipe { Recipe }
 import ./record { Record }
 import ./row { Row, Short, dish_of, row_capacity, row_of, same_rows, size_of }
-import ./slots { Number, Slot, generation_of, number_of, slot_of }
+import ./shelves { Shelves }
+import ./slots { Number, Slot, generation_of, no_slot, number_of, slot_of }
 
 pub type Interner {
   pub readonly records: List<Record>,
-  pub readonly counts: Counts,
+  pub readonly shelves: Shelves,
+  counts: Counts,
   index: Index,
   overflow: List<Modifier>,  // A long recipe's row has its start in here, in its first lane.
   packed_size: Size,         // The overflow array's size when it was last compacted.
@@ -22,13 +24,19 @@ pub type Interner {
 
 pub fn Interner.new(spare_limit: Size) -> Interner {
   Interner {
-    records: [Record(0)],
+    records: [Record(no_slot)],
+    shelves: Shelves.new(),
     counts: Counts(spare_limit),
     index: Index.new(),
     overflow: [],
     packed_size: 0,
   }
 }
+
+// How many variations have open items.
+pub fn Interner.in_use(self) -> Size { @shelves.size(@records) }
+
+pub fn Interner.size(self) -> Size { @in_use() + @counts.spares() }
 
 // Whether this number was given out and hasn't been reclaimed since. Any number may be asked about.
 pub fn Interner.has(self, number: Number) -> Bool {
@@ -84,10 +92,20 @@ pub fn Interner.intern_long(edit self, recipe: Recipe) -> Slot {
   @store(row, recipe.hash, 0)
 }
 
-pub inline fn Interner.hold(edit self, slot: Slot) { @counts.hold(edit @records, slot) }
+pub inline fn Interner.hold(edit self, slot: Slot) {
+  @shelves.add(edit @records, slot)
+  @counts.hold(edit @records, slot)
+}
 
+// This reclaims nothing, so that an edit can leave one variation before it holds the next. Call
+// `trim` after that.
 pub inline fn Interner.release(edit self, slot: Slot) {
-  if @counts.release(edit @records, slot) is some(retired) { @forget(retired) }
+  @shelves.remove(edit @records, slot)
+  @counts.release(edit @records, slot)
+}
+
+pub inline fn Interner.trim(edit self) {
+  if @counts.trim(edit @records) is some(retired) { @forget(retired) }
 }
 
 inline fn Interner.store(edit self, row: Row, hash: u32, groups: Groups) -> Slot {

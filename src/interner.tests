@@ -14,6 +14,11 @@ fn Interner.add(edit self, recipe: Recipe) -> Slot {
   slot
 }
 
+fn Interner.close(edit self, slot: Slot) {
+  @release(slot)
+  @trim()
+}
+
 fn short_of(recipe: Recipe) -> Short {
   var short = Short.plain(recipe.dish)
   for modifier in recipe.modifiers { short.add(modifier, 0) }
@@ -38,14 +43,14 @@ test "each recipe keeps its slot and its modifiers while others come and go" (se
     recipe = colliding(Dish(rng.below(2)), List.filled_by(rng.below(10), i => Modifier(first + i)))
     if interner.find(recipe) is some(slot) and interner.has(interner.number_at(slot)) {
       expect model.swap_remove(slot) == recipe
-      interner.release(slot)
+      interner.close(slot)
     } else {
       slot = interner.add(recipe)
       expect not model.has(slot)
       model[slot] = recipe
     }
 
-    expect interner.counts.size() == model.size
+    expect interner.size() == model.size
     for slot, kept in model {
       interner.load(slot, edit loaded)
       expect loaded == kept and interner.find(kept) == slot
@@ -58,7 +63,7 @@ test "the overflow array stays small under a steady turnover" {
   modifiers = List.filled_by(100, i => Modifier(i))
   kept = interner.add(colliding(0, modifiers))
   for n in 1..1000 {
-    interner.release(interner.add(colliding(Dish(n), modifiers)))
+    interner.close(interner.add(colliding(Dish(n), modifiers)))
     expect interner.overflow.size <= 3 * modifiers.size
   }
 
@@ -67,15 +72,15 @@ test "the overflow array stays small under a steady turnover" {
 
 test "a made-up number finds nothing, even with a reclaimed slot's own generation" {
   var interner = Interner(0)
-  interner.release(interner.add(colliding(1, [])))
+  interner.close(interner.add(colliding(1, [])))
   expect not interner.has(each(0, 1, 1 << 32, number_of(1, 2), number_of(1, 3), u64.max_value()))
 }
 
 test "a retired slot isn't used again, even by the recipe that it had" {
   var interner = Interner(0)
   recipe = colliding(1, [2])
-  interner.release(interner.add(recipe))
+  interner.close(interner.add(recipe))
   wear_out(edit interner.records[1].tally)
-  interner.release(interner.add(recipe))
+  interner.close(interner.add(recipe))
   expect interner.add(recipe) == 2
 }

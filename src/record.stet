@@ -7,7 +7,13 @@ import ./menu { Groups }
 import ./row { Row }
 import ./slots { Slot }
 
-pub data Record { row: Row = [0; 8], groups: Groups = 0, entry: Entry, tally: Tally }
+pub data Record {
+  row: Row = [0; 8],
+  groups: Groups = 0,
+  position: u32 = 0,  // Where it is on its shelf, if it's on one.
+  entry: Entry,
+  tally: Tally,
+}
 
 // Returns the record of a slot that has never been used.
 pub fn Record.new(slot: Slot) -> Record { Record { entry: Entry.new(), tally: Tally.new(slot) } }

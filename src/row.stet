@@ -10,6 +10,12 @@ pub const row_capacity = 6
 // that fit are equal just when their rows are.
 pub type Row = [Modifier; 8]
 
+// How many modifiers a recipe has, with one value for all that don't fit.
+pub type Length = Int where 0 <= it <= too_long
+
+pub const too_long = row_capacity + 1
+pub const length_count = too_long + 1
+
 const size_lane = 6
 const dish_lane = 7
 
@@ -18,6 +24,7 @@ const dish_lane = 7
 const padding = Modifier(0xffff_ffff)
 
 pub inline fn size_of(row: Row) -> u32 { u32(row[size_lane]) }
+pub inline fn length_of(row: Row) -> Length { min(Int(size_of(row)), too_long) }
 pub inline fn dish_of(row: Row) -> Dish { Dish(u32(row[dish_lane])) }
 
 pub inline fn row_of(dish: Dish, size: u32, modifiers: [Modifier; 8]) -> Row {

@@ -5,6 +5,15 @@
 pub type Number = u64
 pub type Slot = u32
 
+// No variation has this slot.
+pub const no_slot: Slot = 0
+
+// Chooses between slots without a branch. The compiler would make one for an `if` whose side is
+// read from memory.
+pub inline fn pick(condition: Bool, yes: u32, no: u32) -> u32 {
+  no ^ ((yes ^ no) & (0 -% u32(condition)))
+}
+
 // A slot's generation goes up when it's filled and when it's emptied, so it's odd while it's in
 // use.
 type Cell<T: Plain> { generation: u32, value: T }

@@ -31,6 +31,7 @@ test "a transition dies with either end, though the slot is used again" {
 
   gone = each(source, target)
   variations.release(gone)
+  variations.trim()
   if gone == target {
     expect edits.all(change => transitions.recall(source, change, variations.records) is none)
   }
