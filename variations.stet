@@ -46,7 +46,7 @@ pub data Stats {
 pub type Table {
   menu: Menu,
   filter: GroupFilter,
-  items: Slots<Slot>,  // Each open item holds its variation's slot.
+  items: Slots,  // Each open item holds its variation's slot.
   variations: Interner,
   transitions: Transitions,
   misses: Int,
@@ -76,7 +76,7 @@ pub fn Table.new(take menu: Menu, options: Options = Options {}) -> Table {
 pub simd fn Table.open(edit self, dish: Dish, choices: [Modifier] = []) -> Item {
   slot = @intern_choices(dish, choices)
   @variations.hold(slot)
-  Item(@items.number_at(@items.insert(slot)))
+  Item(@items.insert(slot))
 }
 
 // Adds a modifier to an open item, in place of any that are incompatible with it. Returns the

@@ -15,13 +15,15 @@ pub inline fn pick(condition: Bool, yes: u32, no: u32) -> u32 {
 }
 
 // A slot's generation goes up when it's filled and when it's emptied, so it's odd while it's in
-// use.
-type Cell<T: Plain> { generation: u32, value: T }
+// use. A vacant one's value is the next vacant slot.
+type Cell { generation: u32, value: u32 }
+
+const end_of_list: Slot = 0xffff_ffff
 
 // A slot that's emptied into this generation is retired, since it would otherwise wrap around.
 const last_generation: u32 = 0xffff_fffe
 
-pub type Slots<T: Plain> { cells: List<Cell<T>>, vacant: List<Slot>, pub readonly size: Size }
+pub type Slots { cells: List<Cell>, vacant: Slot, pub readonly size: u32 }
   claim every pub method except [at] {
     every number: Number {
       if (old self).has_expired(number) { @has_expired(number) }
@@ -32,7 +34,7 @@ pub fn slot_of(number: Number) -> Slot { u32.wrap(number) }
 pub fn generation_of(number: Number) -> u32 { u32(number >> 32) }
 pub fn number_of(slot: Slot, generation: u32) -> Number { (u64(generation) << 32) | u64(slot) }
 
-pub fn Slots.new() -> Slots<T> { Slots { cells: [], vacant: [], size: 0 } }
+pub fn Slots.new() -> Slots { Slots { cells: [], vacant: end_of_list, size: 0 } }
 
 // Whether this number was given out and hasn't been removed since. Any number may be asked about.
 pub fn Slots.has(self, number: Number) -> Bool {
@@ -49,11 +51,9 @@ pub spec fn Slots.has_expired(self, number: Number) -> Bool {
 
 pub fn Slots.is_used(self, slot: Slot) -> Bool { @cells[slot].generation % 2 == 1 }
 
-// The next three take a slot that's known to be in use.
+// The next two take a slot that's known to be in use.
 
-pub fn Slots.at(self, slot: Slot) -> edit T { @cells[slot].value }
-
-pub fn Slots.number_at(self, slot: Slot) -> Number { number_of(slot, @cells[slot].generation) }
+pub fn Slots.at(self, slot: Slot) -> edit u32 { @cells[slot].value }
 
 pub fn Slots.remove(edit self, slot: Slot) {
   require @is_used(slot)
@@ -64,18 +64,20 @@ pub fn Slots.remove(edit self, slot: Slot) {
 
   edit cell = @cells[slot]
   cell.generation += 1
-  if cell.generation < last_generation { @vacant.push(slot) }
+  if cell.generation < last_generation { cell.value = replace(edit @vacant, slot) }
   @size -= 1
 }
 
-pub fn Slots.insert(edit self, value: T) -> Slot {
+pub inline fn Slots.insert(edit self, value: u32) -> Number {
   @size += 1
-  if @vacant.pop() is some(slot) {
-    @cells[slot] = Cell { generation: @cells[slot].generation + 1, value }
-    return slot
+  slot = @vacant
+  if edit @cells.get(slot) is some(cell) {
+    cell.generation += 1
+    @vacant = replace(edit cell.value, value)
+    return number_of(slot, cell.generation)
   }
 
-  slot = u32.of(@cells.size) else panic("all 2^32 slots are in use")
+  if @cells.size >= end_of_list { panic("all the slots are in use") }
   @cells.push(Cell { generation: 1, value })
-  slot
+  number_of(u32(@cells.size - 1), 1)
 }
