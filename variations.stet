@@ -174,8 +174,7 @@ inline fn Table.intern_choices(edit self, dish: Dish, choices: [Modifier]) -> Sl
   var short = Short.plain(dish)
   for modifier in choices {
     groups = @filter.groups_of(modifier)
-    if not short.can_add(modifier, groups) { return @intern_any_choices(dish, choices) }
-    short.add(modifier, groups)
+    if not short.choose(modifier, groups, @menu) { return @intern_any_choices(dish, choices) }
   }
 
   @variations.intern_short(short)
@@ -196,8 +195,7 @@ inline fn Table.work_out(edit self, source: Slot, change: Edit) -> Slot {
   match change {
     :choose(modifier) => {
       groups = @filter.groups_of(modifier)
-      if not short.can_add(modifier, groups) { return @work_out_any(source, change) }
-      short.add(modifier, groups)
+      if not short.choose(modifier, groups, @menu) { return @work_out_any(source, change) }
     }
     :remove(modifier) => short.remove(modifier)
   }

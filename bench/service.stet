@@ -1,5 +1,5 @@
 // Times a busy kitchen's service, in which a screen reads all the totals after every 50 items. With
-// an argument, it times an odd variant instead: `long`, `sparse`, `cramped` or `tiny`.
+// an argument, it times an odd variant instead: `long`, `clashing`, `sparse`, `cramped` or `tiny`.
 //
 // Standard output only has a checksum of what the screen read, so two builds should agree on it.
 
@@ -87,9 +87,10 @@ fn main() {
   match Env.args() {
     [] => serve(Shift(shift_size), 300)
     ["long"] => serve(Shift(shift_size, extra: 8), 10)
+    ["clashing"] => serve(Shift(shift_size, clashing: true), 100)
     ["sparse"] => serve(Shift(shift_size, spacing: 1 << 23), 100)
     ["cramped"] => serve(Shift(shift_size), 100, Options { transitions: 1, spare_variations: 0 })
     ["tiny"] => serve_tiny(Shift(10), 20_000)
-    else => panic("the loads are long, sparse, cramped and tiny")
+    else => panic("the loads are long, clashing, sparse, cramped and tiny")
   }
 }

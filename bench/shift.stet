@@ -33,15 +33,29 @@ pub data Shift {
 }
 
 // The shift has one rush. It begins with nothing open, and ends with `calm_backlog` items.
-// `extra` choices are added to every item, and the modifiers' numbers are `spacing` apart.
-pub fn Shift.new(order_count: Int, extra: Int = 0, spacing: Int = 1) -> Shift {
+// `extra` choices are added to every item, and the modifiers' numbers are `spacing` apart. With
+// `clashing`, each dish's first few usual modifiers are one whole group, as a steak's would be.
+pub fn Shift.new(
+  order_count: Int,
+  extra: Int = 0,
+  spacing: Int = 1,
+  clashing: Bool = false,
+) -> Shift {
   var rng = random.new(1)
   all = List.filled_by(modifier_count, n => Modifier(n * spacing))
   var shift = Shift { groups: List.filled_by(group_count, _ => rng.sample(all, rng.between(2, 5))) }
 
   var ranked = copy all
   rng.shuffle(edit ranked)
-  usual = List.filled_by(dish_count, _ => pick_popular(edit rng, ranked, usual_count))
+  usual = List.filled_by(dish_count, dish => {
+    popular = pick_popular(edit rng, ranked, usual_count)
+    if clashing {
+      (shift.groups[dish % group_count] + popular)[..usual_count].list()
+    } else {
+      popular
+    }
+  })
+
   dish_weights = popularity(dish_count)
 
   var backlog = 0

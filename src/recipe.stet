@@ -68,7 +68,7 @@ fn position_for(sorted: [Modifier], modifier: Modifier) -> Int {
   sorted.partition_point(other => other < modifier)
 }
 
-fn is_among(sorted: [Modifier], modifier: Modifier) -> Bool {
+pub fn is_among(sorted: [Modifier], modifier: Modifier) -> Bool {
   claim if is_ascending(sorted) { result == sorted.has(modifier) }
 
   sorted.get(position_for(sorted, modifier)) == modifier

@@ -1,8 +1,8 @@
 // A recipe with few modifiers fits in one vector, where it's sorted and compared without a branch.
-// This only does the simple edits. Any other is left to Recipe, which it has to agree with.
+// Longer ones are left to Recipe, which it has to agree with.
 
-import ./menu { Dish, Groups, Modifier }
-import ./recipe { dish_term, modifier_term }
+import ./menu { Dish, Groups, Menu, Modifier }
+import ./recipe { dish_term, is_among, modifier_term }
 
 pub const row_capacity = 6
 
@@ -73,9 +73,21 @@ pub inline fn Short.from_row(row: Row, hash: u32, groups: Groups) -> Short {
 
 pub inline fn Short.row(self) -> Row { row_of(@dish, @size, @modifiers) }
 
-// Whether choosing a modifier, which is in these groups, would only add it, and there's room.
-pub inline fn Short.can_add(self, modifier: Modifier, groups: Groups) -> Bool {
-  @size < row_capacity and (@groups & groups) == 0 and not @has(modifier)
+// Adds a modifier, which is in these groups, in place of any of its rivals. Returns false if that
+// doesn't fit.
+pub inline fn Short.choose(edit self, modifier: Modifier, groups: Groups, menu: Menu) -> Bool {
+  if (@groups & groups) != 0 {
+    rivals = menu.rivals_of(modifier)
+    held = @modifiers
+    for k in 0..@size {
+      if is_among(rivals, held[k]) { @remove(held[k]) }
+    }
+  }
+
+  if @has(modifier) { return true }
+  if @size >= row_capacity { return false }
+  @add(modifier, groups)
+  true
 }
 
 // Adds a modifier that it lacks, and has room for.

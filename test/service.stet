@@ -53,7 +53,11 @@ fn compare(shift: Shift, options: Options) {
 }
 
 fn main() {
-  for shift in [Shift(50_000), Shift(20_000, extra: 4), Shift(20_000, spacing: 1 << 23)] {
+  for shift in [
+    Shift(50_000),
+    Shift(20_000, extra: 4),
+    Shift(20_000, spacing: 1 << 23, clashing: true),
+  ] {
     compare(shift, Options {})
     compare(shift, Options { transitions: 1, spare_variations: 0 })
   }
