@@ -33,7 +33,7 @@ NotOpen is Shown {
 
 // How much memory to spend on making edits fast.
 pub data Options {
-  transitions: Size = 16_384,     // The size of the table of transitions, at 16 bytes each.
+  transitions: Size = 16_384,  // The most that the table of transitions grows to, at 16 bytes each.
   spare_variations: Size = 1024,  // How many to keep that no open item has.
 } where transitions > 0
 
@@ -49,7 +49,6 @@ pub type Table {
   items: Slots,  // Each open item holds its variation's slot.
   variations: Interner,
   transitions: Transitions,
-  misses: Int,
   scratch: Recipe,  // This is only kept so that a call needn't allocate one.
 }
   // A closed item stays closed.
@@ -66,7 +65,6 @@ pub fn Table.new(take menu: Menu, options: Options = Options {}) -> Table {
     items: Slots.new(),
     variations: Interner(options.spare_variations),
     transitions: Transitions(options.transitions),
-    misses: 0,
     scratch: Recipe {},
   }
 }
@@ -150,19 +148,20 @@ pub fn Table.totals(self) -> List<Total> {
 }
 
 pub fn Table.stats(self) -> Stats {
-  Stats { open_items: @items.size, variations: @variations.size(), misses: @misses }
+  Stats { open_items: @items.size, variations: @variations.size(), misses: @transitions.misses }
 }
 
 inline fn Table.apply(edit self, item: Item, change: Edit) -> Variation {
   source = @slot_held_by(item) else fail NotOpen { item }
   target = @transitions.recall(source, change, @variations.records) else {
-    @work_out(source, change)
+    worked_out = @work_out(source, change)
+    @transitions.remember(source, change, worked_out, @variations.records)
+    worked_out
   }
 
   @items.at(slot_of(u64(item))) = target
   @variations.release(source)
   @variations.hold(target)
-  @transitions.remember(source, change, target, @variations.records)
   variation = @variation_at(target)
   @variations.trim()
   variation
@@ -187,7 +186,6 @@ fn Table.intern_any_choices(edit self, dish: Dish, choices: [Modifier]) -> Slot 
 
 // Finds where an edit leads by making it on a copy of the recipe.
 inline fn Table.work_out(edit self, source: Slot, change: Edit) -> Slot {
-  @misses += 1
   record = @variations.records[source]
   if size_of(record.row) > row_capacity { return @work_out_any(source, change) }
 

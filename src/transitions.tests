@@ -43,13 +43,48 @@ test "a transition dies with either end, though the slot is used again" {
 
 test "the edits of a small menu seldom share a place" {
   var places = Set<Int>()
-  transitions = Transitions(8192)
+  var transitions = Transitions(8192)
+  transitions.grow_to(8192)
   for source in 1..=50 {
     for n in 0..10 {
-      places.add(transitions.place_of(u32(source), :choose(Modifier(n))))
-      places.add(transitions.place_of(u32(source), :remove(Modifier(n))))
+      key = key_of(u32(source), :choose(Modifier(n)))
+      places.add(transitions.place_of(key, false))
+      places.add(transitions.place_of(key, true))
     }
   }
 
   expect places.size >= 920  // 1,000 random places would give about 941.
+}
+
+test "it grows up to its limit while it misses edits between kept variations" {
+  var variations = Interner(0), transitions = Transitions(3000)
+  source = variations.plain(1)
+  target = variations.plain(each(1, 2))
+  if target != source { variations.release(target) }
+  variations.trim()
+  for n in 0..8000 {
+    transitions.remember(source, :choose(Modifier(n)), target, variations.records)
+  }
+
+  expect transitions.places.size == if target == source { 3000 } else { first_size }
+}
+
+test "it remembers the same edits after it has doubled" {
+  var variations = Interner(0), transitions = Transitions(8192)
+  source = variations.plain(1)
+  target = variations.plain(2)
+  edits = List.filled_by(500, n => if n % 2 == 0 {
+    Edit.choose(Modifier(n))
+  } else {
+    :remove(Modifier(n))
+  })
+
+  for change in edits {
+    transitions.remember(source, change, target, variations.records)
+  }
+
+  before = edits.map(change => transitions.recall(source, change, variations.records))
+  transitions.grow_to(2 * first_size)
+  expect edits.map(change => transitions.recall(source, change, variations.records)) == before
+  expect before.count(found => found == target) > 350
 }
