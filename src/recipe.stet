@@ -53,7 +53,7 @@ pub fn Recipe.remove(edit self, modifier: Modifier) {
   @hash -%= modifier_term(modifier)
 }
 
-spec fn is_ascending(modifiers: [Modifier]) -> Bool {
+pub spec fn is_ascending(modifiers: [Modifier]) -> Bool {
   every i in 0..modifiers.size {
     every j in 0..i { modifiers[j] < modifiers[i] }
   }

@@ -2,7 +2,7 @@
 // Longer ones are left to Recipe, which it has to agree with.
 
 import ./menu { Dish, Groups, Menu, Modifier }
-import ./recipe { dish_term, is_among, modifier_term }
+import ./recipe { dish_term, is_among, is_ascending, modifier_term }
 
 pub const row_capacity = 6
 
@@ -76,14 +76,21 @@ pub inline fn Short.row(self) -> Row { row_of(@dish, @size, @modifiers) }
 // Adds a modifier, which is in these groups, in place of any of its rivals. Returns false if that
 // doesn't fit.
 pub inline fn Short.choose(edit self, modifier: Modifier, groups: Groups, menu: Menu) -> Bool {
-  if (@groups & groups) != 0 {
-    rivals = menu.rivals_of(modifier)
-    held = @modifiers
-    for k in 0..@size {
-      if is_among(rivals, held[k]) { @remove(held[k]) }
-    }
+  // The groups have to be right, or a rival could stay.
+  spec may_clash = (old @groups & groups) != 0
+
+  claim if (old self).is_valid() and is_ascending(menu.rivals_of(modifier)) {
+    @is_valid()
+      and (result or (@size == row_capacity and not @holds(modifier)))
+      and every other: Modifier {
+        @holds(other)
+          == ((result and other == modifier)
+            or ((old self).holds(other)
+              and not (may_clash and menu.rivals_of(modifier).has(other))))
+      }
   }
 
+  if (@groups & groups) != 0 { @remove_all(menu.rivals_of(modifier)) }
   if @has(modifier) { return true }
   if @size >= row_capacity { return false }
   @add(modifier, groups)
@@ -92,6 +99,12 @@ pub inline fn Short.choose(edit self, modifier: Modifier, groups: Groups, menu: 
 
 // Adds a modifier that it lacks, and has room for.
 pub inline fn Short.add(edit self, modifier: Modifier, groups: Groups) {
+  claim if (old self).is_valid() and old @size < row_capacity and not (old self).holds(modifier) {
+    @is_valid() and every other: Modifier {
+      @holds(other) == (other == modifier or (old self).holds(other))
+    }
+  }
+
   var before = [Modifier(0); 8]
   for k in 0..8 {
     before[k] = if k == 0 { 0 } else { @modifiers[k - 1] }
@@ -104,6 +117,12 @@ pub inline fn Short.add(edit self, modifier: Modifier, groups: Groups) {
 }
 
 pub inline fn Short.remove(edit self, modifier: Modifier) {
+  claim if (old self).is_valid() {
+    @is_valid() and every other: Modifier {
+      @holds(other) == (other != modifier and (old self).holds(other))
+    }
+  }
+
   if not @has(modifier) { return }
   var after = [padding; 8]
   for k in 0..8 {
@@ -118,11 +137,45 @@ pub inline fn Short.remove(edit self, modifier: Modifier) {
   @hash -%= modifier_term(modifier)
 }
 
+inline fn Short.remove_all(edit self, rivals: [Modifier]) {
+  claim if (old self).is_valid() and is_ascending(rivals) {
+    @is_valid() and every other: Modifier {
+      @holds(other) == ((old self).holds(other) and not rivals.has(other))
+    }
+  }
+
+  before = self
+  for k in 0..before.size {
+    invariant if before.is_valid() and is_ascending(rivals) {
+      @is_valid() and every other: Modifier {
+        @holds(other)
+          == (before.holds(other)
+            and not (rivals.has(other) and (k == before.size or other < before.modifiers[k])))
+      }
+    }
+
+    if is_among(rivals, before.modifiers[k]) { @remove(before.modifiers[k]) }
+  }
+}
+
 inline fn Short.has(self, modifier: Modifier) -> Bool {
+  claim if @size <= row_capacity { result == @holds(modifier) }
+
   var lanes: u32 = 0
   for k in 0..8 {
     lanes |= if @modifiers[k] == modifier { u32(1) << k } else { 0 }
   }
 
   lanes.trailing_zeros() < @size
+}
+
+spec fn Short.holds(self, modifier: Modifier) -> Bool {
+  not every k in 0..row_capacity { k >= @size or @modifiers[k] != modifier }
+}
+
+// Its modifiers are sorted, without repeats, and the rest is padding.
+spec fn Short.is_valid(self) -> Bool {
+  @size <= row_capacity and every k in 0..8 {
+    if k >= @size { @modifiers[k] == padding } else { k == 0 or @modifiers[k - 1] < @modifiers[k] }
+  }
 }
