@@ -54,29 +54,49 @@ If it's then ordered again it gets a new number, and the old one finds nothing.
 
 | Option | Default | What it sets |
 |-|-|-|
-| `spare_variations` | 1,024 | How many variations are kept that no item has. Those in recent use are favored. |
-| `transitions` | 16,384 | The size of the table of remembered edits, at 24 bytes each. |
+| `spare_variations` | 1,024 | How many variations are kept that no item has. The one unused for longest goes first. |
+| `transitions` | 16,384 | The most that the table of remembered edits grows to, at 16 bytes each. It only grows while that would help. |
 
 Raise both if `stats().misses` is a large share of your edits. Memory follows the busiest moment, and
-is then reused: three million one-off orders in a row ran in under 1 MB, and a million items open at
-once took about 70 MB. `totals()` also takes time in proportion to the busiest moment. Positions are
-32 bits, so a table panics at about four billion items or stored modifiers.
+is then reused: a service with rushes of 3,000 items and three million one-off orders in a row each
+ran in under 1 MB, and a million different items open at once took about 95 MB. `totals()` takes time
+in proportion to the lines that it returns. Their order changes from one call to the next, so sort
+them for a screen. Positions are 32 bits, so a table panics at nearly four billion items, variations
+or stored modifiers.
+
+An item with up to six modifiers is edited as one vector. Longer ones work too, and are slower.
 
 These times are from a noisy machine. To get your own, run
-`stet build bench/main.stet -o tmp/bench && tmp/bench`.
+`stet build bench/service.stet -o tmp/service && tmp/service`. It's a busy service of 120 dishes and
+300 modifiers, with 300 to 3,000 items open. An item's time covers opening, editing and closing it,
+and its share of a screen that reads every total after each 50 items.
+
+| Argument | Load | An item |
+|-|-|-:|
+| | The service, with two modifiers an item on average | 135 ns |
+| `clashing` | Each dish's favorite modifiers clash | 160 ns |
+| `sparse` | The modifiers' numbers are far apart | 160 ns |
+| `cramped` | One transition, and no spares | 165 ns |
+| `long` | Eight more modifiers on every item | 870 ns |
+| `tiny` | A new table for every ten items | 470 ns |
+
+bench/main.stet times single calls, beside a plain Map.
 
 | Load | Edits remembered | A call | With a plain Map | `totals()` |
 |-|-:|-:|-:|-:|
-| 300 open, 20 dishes, 8 modifiers | 96% | 20 ns | 60 ns | 5 µs |
-| 300 open, 80 dishes, 40 modifiers | 17% | 60 ns | 80 ns | 10 µs |
-| 300 open, nearly all one-offs | 1% | 85 ns | 85 ns | 10 µs |
-| A million open, nearly all one-offs | 1% | 140 ns | 190 ns | 10 ms |
+| 300 open, 20 dishes, 8 modifiers | 95% | 18 ns | 60 ns | 3 µs |
+| 300 open, 80 dishes, 40 modifiers | 11% | 30 ns | 80 ns | 3 µs |
+| 300 open, nearly all one-offs | 1% | 30 ns | 85 ns | 5 µs |
+| A million open, nearly all one-offs | 1% | 100 ns | 180 ns | 20 ms |
 
 ## What's proved, and what's tested
 Proved, for calls that return:
 - Given an item's modifiers and a choice's incompatible ones as sorted lists, choosing adds that
   modifier, drops just the incompatible ones, and leaves the list sorted without repeats. Removing
   drops just the one. Getting those lists from the menu and the shared array is only tested.
+- The same holds for the vector form of up to six modifiers, but there choosing only looks for
+  incompatible ones if a quick filter says that there may be some. That the filter never misses one
+  is only tested.
 - A remembered transition is only followed if the table still has the variation that it leads to.
   That it's the right variation, and that a reclaimed one no longer counts as there, are only tested.
 - `choose`, `remove` and `close` fail exactly when `is_open` says no, and then change nothing.
@@ -89,5 +109,6 @@ reclaiming and overwriting happen all the time:
 - A waiting variation keeps its number, and no number ever comes to mean something else.
 - No more spare variations are kept than the option allows.
 
-Other tests cover hash collisions, the reuse of memory, and a million open items (test/scale.stet).
+Other tests cover hash collisions, the reuse of memory, a million open items (test/scale.stet), and
+the benchmark's service beside a plain version (test/service.stet).
 Indexes and counts that aren't proved to be in range are checked at run time.
