@@ -60,7 +60,7 @@ If it's then ordered again it gets a new number, and the old one finds nothing.
 Raise both if `stats().misses` is a large share of your edits. Memory follows the busiest moment, and
 is then reused: a service with rushes of 3,000 items and three million one-off orders in a row each
 ran in under 1 MB, and a million different items open at once took about 95 MB. `totals()` takes time
-in proportion to the lines that it returns. Their order changes from one call to the next, so sort
+in proportion to the lines that it returns. Their order changes as items come and go, so sort
 them for a screen. Positions are 32 bits, so a table panics at nearly four billion items, variations
 or stored modifiers.
 
