@@ -1,3 +1,5 @@
+import ./src/interner { add_worn_out_slots }
+
 const burger = Dish(1)
 const steak = Dish(2)
 
@@ -164,3 +166,21 @@ test "dishes and modifiers can have any number" {
 }
 
 expect "{NotOpen { item: 7 }}" == "item 7 isn't open"
+
+test "edits go on working while worn-out slots are retired" {
+  var kitchen = Table(diner_menu(), Options { spare_variations: 0 }), given = Set<Variation>()
+  add_worn_out_slots(edit kitchen.variations, 5)
+  patient = kitchen.open(burger)
+  for _ in 0..8 {
+    item = kitchen.open(burger)
+    variation = kitchen.choose(item, bacon)
+    expect not given.has(variation) and given.all(other => kitchen.total(other) is none)
+    given.add(variation)
+    expect kitchen.total_for(item)
+      == Total { variation, dish: burger, modifiers: [bacon], waiting: 1 }
+    kitchen.close(item)
+  }
+
+  expect kitchen.totals() == [kitchen.total_for(patient)]
+  expect kitchen.variations.records.size == 7
+}

@@ -1,4 +1,4 @@
-import ./interner { Interner }
+import ./interner { Interner, add_worn_out_slots }
 import ./menu { Dish, Modifier }
 import ./row { Short }
 
@@ -87,4 +87,20 @@ test "it remembers the same edits after it has doubled" {
   transitions.grow_to(2 * first_size)
   expect edits.map(change => transitions.recall(source, change, variations.records)) == before
   expect before.count(found => found == target) > 350
+}
+
+test "a transition holds the generations of two slots that are both on their last" {
+  var variations = Interner(0), transitions = Transitions(1)
+  add_worn_out_slots(edit variations, 2)
+  source = variations.plain(1)
+  target = variations.plain(2)
+  change = each(Edit.choose(7), Edit.remove(7))
+  transitions.remember(source, change, target, variations.records)
+  expect transitions.recall(source, change, variations.records) == target
+
+  // A retired slot has the highest generation of all, and the transition is still read.
+  gone = each(source, target)
+  variations.release(gone)
+  variations.trim()
+  expect transitions.recall(source, change, variations.records) is none
 }
