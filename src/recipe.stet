@@ -2,6 +2,7 @@
 // with a hash that doesn't depend on the order of the edits.
 
 import ./menu { Dish, Menu, Modifier }
+import ./order { Order, one_more_choice, same_set_same_list, terms }
 
 pub type Edit = choose(Modifier) | remove(Modifier)
 
@@ -11,10 +12,18 @@ pub data Recipe { dish: Dish = 0, modifiers: List<Modifier> = [], hash: u32 = 0 
 
 // Starts again from the plain dish, keeping the list's memory, and makes each choice in turn.
 pub fn Recipe.enter(edit self, menu: Menu, dish: Dish, choices: [Modifier]) {
+  claim @is_valid() and @order().comes_from(dish, choices, menu)
+
   @dish = dish
   @modifiers.clear()
   @hash = dish_term(dish)
-  for modifier in choices { @choose(modifier, menu.rivals_of(modifier)) }
+  for done, modifier in choices {
+    invariant @is_valid() and @order().comes_from(dish, choices[..done], menu)
+
+    spec before = @order()
+    @choose(modifier, menu.rivals_of(modifier))
+    proof one_more_choice(before, @order(), dish, choices, done, menu)
+  }
 }
 
 // Adds a modifier in place of any of its rivals, which have to be sorted.
@@ -26,18 +35,51 @@ pub fn Recipe.choose(edit self, modifier: Modifier, rivals: [Modifier]) {
     }
   }
 
-  if not rivals.is_empty() {
-    @modifiers.retain(held => {
-      is_rival = is_among(rivals, held)
-      if is_rival { @hash -%= modifier_term(held) }
-      not is_rival
-    })
-  }
+  claim @dish == old @dish
+  claim if (old self).is_valid() and is_ascending(rivals) { @hash == @order().hash() }
 
+  if not rivals.is_empty() { @remove_all(rivals) }
   at = position_for(@modifiers, modifier)
   if @modifiers.get(at) == modifier { return }
   @modifiers.insert(at, modifier)
   @hash +%= modifier_term(modifier)
+}
+
+inline fn Recipe.remove_all(edit self, rivals: [Modifier]) {
+  claim if is_ascending(old @modifiers) and is_ascending(rivals) {
+    is_ascending(@modifiers) and every other: Modifier {
+      @modifiers.has(other) == ((old @modifiers).has(other) and not rivals.has(other))
+    }
+  }
+
+  claim @dish == old @dish
+  claim if (old self).is_valid() and is_ascending(rivals) { @hash == @order().hash() }
+
+  spec var seen = 0
+  spec before = self
+  @modifiers.retain(held => {
+    invariant 0 <= seen <= before.modifiers.size
+    invariant @hash
+      == (
+        before.hash
+          - terms(before.modifiers[..seen])
+          + terms(before.modifiers[..seen].filter(other => not is_among(rivals, other)))
+      ).floor_mod(1 << 32)
+
+    prove held == before.modifiers[seen]
+    spec seen += 1
+    is_rival = is_among(rivals, held)
+    if is_rival { @hash -%= modifier_term(held) }
+    not is_rival
+  })
+
+  prove seen == before.modifiers.size
+  spec kept = before.modifiers.filter(other => not is_among(rivals, other))
+  prove before.modifiers[..seen] == before.modifiers
+  prove @hash == (before.hash - terms(before.modifiers) + terms(kept)).floor_mod(1 << 32)
+  prove if before.is_valid() and is_ascending(rivals) { @modifiers == kept } by {
+    same_set_same_list(@modifiers, kept)
+  }
 }
 
 pub fn Recipe.remove(edit self, modifier: Modifier) {
@@ -47,11 +89,18 @@ pub fn Recipe.remove(edit self, modifier: Modifier) {
     }
   }
 
+  claim @dish == old @dish
+  claim if (old self).is_valid() { @hash == @order().hash() }
+
   at = position_for(@modifiers, modifier)
   if @modifiers.get(at) != modifier { return }
   @modifiers.remove(at)
   @hash -%= modifier_term(modifier)
 }
+
+pub spec fn Recipe.order(self) -> Order { Order { dish: @dish, modifiers: @modifiers } }
+
+pub spec fn Recipe.is_valid(self) -> Bool { is_ascending(@modifiers) and @hash == @order().hash() }
 
 pub spec fn is_ascending(modifiers: [Modifier]) -> Bool {
   every i in 0..modifiers.size {
