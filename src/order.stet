@@ -1,7 +1,7 @@
 // What an item is, and what each edit should make of it, for the other modules' claims to use. None
 // of this is compiled.
 
-import ./menu { Dish, Menu, Modifier, clashes_are_mutual }
+import ./menu { Dish, Groups, Menu, Modifier, clashes_are_mutual }
 import ./recipe { Edit, dish_term, is_ascending, modifier_term }
 
 // A dish and its modifiers, however they're stored.
@@ -41,6 +41,11 @@ pub spec fn Order.has_no_clash(self, menu: Menu) -> Bool {
   every a in @modifiers {
     every b in @modifiers { not menu.clash(a, b) }
   }
+}
+
+// Whether these groups include those of all its modifiers.
+pub spec fn Order.is_covered_by(self, groups: Groups, menu: Menu) -> Bool {
+  every modifier in @modifiers { menu.covers(groups, modifier) }
 }
 
 pub spec fn Order.hash(self) -> Int { (dish_term(@dish) + terms(@modifiers)) % (1 << 32) }
