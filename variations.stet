@@ -159,7 +159,7 @@ inline fn Table.apply(edit self, item: Item, change: Edit) -> Variation {
     worked_out
   }
 
-  @items.at(slot_of(u64(item))) = target
+  @items.set(slot_of(u64(item)), target)
   @variations.release(source)
   @variations.hold(target)
   variation = @variation_at(target)
