@@ -34,9 +34,12 @@ pub type Counts {
   newest_reclaimed: Slot,  // It's the anchor if there are none.
   room: Int,               // How many more spares may be kept.
   spare_limit: Size,
+  ring: ProofOnly<List<Slot>> = proof_only([anchor, anchor]),  // Once around, from the anchor.
 }
 
 pub fn Counts.new(spare_limit: Size) -> Counts {
+  claim result.is_valid([Record(anchor)]) and result.excess() <= 0
+
   Counts { newest_reclaimed: anchor, room: spare_limit, spare_limit }
 }
 
@@ -49,6 +52,20 @@ pub fn Counts.vacancy(self) -> Slot? {
 
 // Counts one more item. If the slot had been reclaimed, it gets a new number.
 pub inline fn Counts.hold(edit self, edit records: [Record], slot: Slot) {
+  proved require @is_valid(records) and anchor < slot < records.size
+  proved require not records[slot].tally.is_retired()
+
+  claim @is_valid(records) and @excess() <= (old self).excess()
+  claim only_tallies_changed(old records, records)
+  claim every n, was in old records {
+    records[n].tally.waiting == was.tally.waiting + Int(n == slot)
+      and records[n].tally.generation
+        == was.tally.generation + Int(n == slot and not was.tally.is_kept())
+  }
+
+  spec (start, ring) = (records, @ring)
+  spec at = ring.find(slot) else 0
+  proof unfold @is_valid(records)
   before = records[slot].tally
   @room += Int(before.waiting == 0) & Int(before.generation)
   @newest_reclaimed = pick(@newest_reclaimed == slot, before.older, @newest_reclaimed)
@@ -59,28 +76,80 @@ pub inline fn Counts.hold(edit self, edit records: [Record], slot: Slot) {
     older: slot,
     newer: slot,
   }
+
+  @ring = proof_only(if at == 0 { ring } else { ring.without(at) })
+  prove (at != 0) == before.belongs_in_ring()
+  prove @room == old @room + Int(at > (old self).boundary())
+  proof if at == 0 {
+    prove is_linked(@ring, records)
+  } else {
+    prove before.older == ring[at - 1] and before.newer == ring[at + 1]
+    prove is_linked(@ring, records)
+    prove is_ring(@ring)
+  }
+
+  prove 0 <= @boundary() < @ring.size - 1 and @ring[@boundary()] == @newest_reclaimed
+  prove every i in 1..@ring.size - 1 {
+    tally = records[@ring[i]].tally
+    tally.belongs_in_ring() and tally.is_kept() == (i > @boundary())
+  }
+
+  prove every other in ring { other == slot or @ring.has(other) }
+  proof unfold @is_valid(records)
 }
 
 // Counts one item fewer. That may leave a spare too many, until `trim` is called.
 pub inline fn Counts.release(edit self, edit records: [Record], slot: Slot) {
+  proved require @is_valid(records) and slot < records.size
+
+  claim @is_valid(records) and @excess() <= (old self).excess() + 1
+  claim only_tallies_changed(old records, records)
+  claim every n, was in old records {
+    records[n].tally.waiting == was.tally.waiting - Int(n == slot)
+      and records[n].tally.generation == was.tally.generation
+  }
+
+  proof unfold @is_valid(records)
   records[slot].tally.waiting -= 1
   is_spare = records[slot].tally.waiting == 0
   @room -= Int(is_spare)
   next = pick(is_spare, anchor, slot)
   link(edit records, records[next].tally.older, slot)
   link(edit records, slot, next)
+  @ring = proof_only(if is_spare { @ring[..@ring.size - 1] + [slot, anchor] } else { @ring })
 }
 
 // Reclaims the oldest spare if there's one too many. Returns that slot if it has now been retired,
 // and so must never be held again.
 pub inline fn Counts.trim(edit self, edit records: [Record]) -> Slot? {
+  proved require @is_valid(records)
+
+  claim @is_valid(records) and @excess() <= max((old self).excess() - 1, 0)
+  claim only_tallies_changed(old records, records)
+  claim if result is some(slot) { slot < records.size and records[slot].tally.is_retired() }
+
+  // Only a variation that nobody is waiting for can be reclaimed.
+  claim every n, was in old records {
+    now = records[n].tally
+    now.waiting == was.tally.waiting
+      and (now.generation == was.tally.generation
+        or (was.tally.waiting == 0
+          and was.tally.is_kept()
+          and now.generation == was.tally.generation + 1
+          and (result == n or not now.is_retired())))
+  }
+
+  proof unfold @is_valid(records)
+  spec at = @boundary() + 1
   is_over = @room < 0
   @room += Int(is_over)
   oldest = records[@newest_reclaimed].tally.newer
+  prove oldest == @ring[at]
   generation = records[oldest].tally.generation + u32(is_over)
   records[oldest].tally.generation = generation
   if generation >= last_generation {
     link(edit records, @newest_reclaimed, records[oldest].tally.newer)
+    @ring = proof_only(@ring.without(at))
     return oldest
   }
 
@@ -89,6 +158,72 @@ pub inline fn Counts.trim(edit self, edit records: [Record]) -> Slot? {
 }
 
 inline fn link(edit records: [Record], older: Slot, newer: Slot) {
+  claim only_tallies_changed(old records, records)
+  claim every n, was in old records {
+    now = records[n].tally
+    now.generation == was.tally.generation
+      and now.waiting == was.tally.waiting
+      and now.newer == (if n == older { newer } else { was.tally.newer })
+      and now.older == (if n == newer { older } else { was.tally.older })
+  }
+
   records[older].tally.newer = newer
   records[newer].tally.older = older
+}
+
+pub spec fn Tally.is_retired(self) -> Bool { @generation >= last_generation }
+
+// How many spares there are beyond the limit.
+pub spec fn Counts.excess(self) -> Int { -@room }
+
+// Whether the records' links and generations agree with the picture at the top of this file.
+pub spec fn Counts.is_valid(self, records: [Record]) -> Bool {
+  opaque
+  0 <= @boundary() < @ring.size - 1
+    and @ring[@boundary()] == @newest_reclaimed
+    and is_ring(@ring)
+    and is_linked(@ring, records)
+    and records.size > 0
+    and records[anchor].tally.generation == 0
+    and records[anchor].tally.waiting == 0
+    and (every i in 1..@ring.size - 1 {
+      tally = records[@ring[i]].tally
+      tally.belongs_in_ring() and tally.is_kept() == (i > @boundary())
+    })
+    and every n in 1..records.size {
+      tally = records[n].tally
+      tally.generation <= last_generation
+        and (tally.waiting == 0 or tally.is_kept())
+        and if tally.belongs_in_ring() {
+          any slot in @ring { slot == n }
+        } else {
+          tally.is_retired() or (tally.older == n and tally.newer == n)
+        }
+    }
+}
+
+// Where the newest reclaimed slot is in the ring.
+spec fn Counts.boundary(self) -> Int { @ring.size - 2 - (@spare_limit - @room) }
+
+spec fn Tally.belongs_in_ring(self) -> Bool { @waiting == 0 and 0 < @generation < last_generation }
+
+// It starts and ends at the anchor, and has no other repeat.
+spec fn is_ring(ring: [Slot]) -> Bool {
+  ring.size >= 2
+    and ring[0] == anchor
+    and ring[ring.size - 1] == anchor
+    and every j in 0..ring.size - 1 {
+      every i in 0..j { ring[i] != ring[j] }
+    }
+}
+
+spec fn is_linked(ring: [Slot], records: [Record]) -> Bool {
+  (every slot in ring { slot < records.size }) and every i in 1..ring.size {
+    records[ring[i - 1]].tally.newer == ring[i] and records[ring[i]].tally.older == ring[i - 1]
+  }
+}
+
+pub spec fn only_tallies_changed(before: [Record], after: [Record]) -> Bool {
+  after.size == before.size
+    and every n, was in before { after[n] == Record { ..was, tally: after[n].tally } }
 }
