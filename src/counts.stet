@@ -227,3 +227,34 @@ pub spec fn only_tallies_changed(before: [Record], after: [Record]) -> Bool {
   after.size == before.size
     and every n, was in before { after[n] == Record { ..was, tally: after[n].tally } }
 }
+
+// The ring only depends on the tallies, and a new slot isn't in it.
+pub proof fn counts_stay_valid(counts: Counts, before: [Record], after: [Record]) {
+  require counts.is_valid(before), before.size <= after.size <= 1 << 32
+  require every n, now in after {
+    now.tally == if n < before.size { before[n].tally } else { Tally.new(u32(n)) }
+  }
+
+  claim counts.is_valid(after)
+
+  unfold counts.is_valid(before)
+  unfold counts.is_valid(after)
+}
+
+pub proof fn tallies_are_sound(counts: Counts, records: [Record]) {
+  require counts.is_valid(records)
+  claim records.size > 0 and records[anchor].tally.generation == 0
+  claim every record in records {
+    tally = record.tally
+    (tally.waiting == 0 or tally.is_kept()) and not (tally.is_kept() and tally.is_retired())
+  }
+
+  claim every record in records { record.tally.generation < 1 << 31 }
+  claim if counts.vacancy() is some(slot) {
+    anchor < slot < records.size
+      and not records[slot].tally.is_kept()
+      and not records[slot].tally.is_retired()
+  }
+
+  unfold counts.is_valid(records)
+}
