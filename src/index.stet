@@ -5,6 +5,8 @@
 // a slot in its low bits and the rest of the hash above that. The last lane counts the entries that
 // found the bucket full and went on to a later one. So nothing has to move when one is removed.
 
+part proofs/index
+
 import ./record { Record }
 import ./slots { Slot }
 
@@ -25,21 +27,61 @@ const nowhere: u32 = passed
 const most_buckets = 1 << 29  // A place then just fits in 32 bits.
 
 // The number of buckets is a power of two. Slot 0 can't be in it.
-pub type Index { buckets: List<Bucket>, slot_bits: u32 }
+pub type Index {
+  buckets: List<Bucket>,
+  slot_bits: u32,
+  pub readonly entries: ProofOnly<List<Entry>>,  // A copy of each record's entry.
+}
 
-pub fn Index.new() -> Index { Index { buckets: [[0; 8]], slot_bits: 7 } }
+pub fn Index.new() -> Index {
+  claim result.is_valid() and result.entries == [Entry.new()]
+
+  Index { buckets: [[0; 8]], slot_bits: 7, entries: proof_only([Entry.new()]) }
+}
 
 pub inline fn Index.find(self, hash: u32, matches: fn(Slot) -> Bool) -> Slot? {
+  proved require @is_valid()
+
+  claim if result is some(slot) {
+    0 < slot < @entries.size and @entries[slot].is_filed() and matches(slot)
+  } else {
+    every slot in 0..@entries.size {
+      if @entries[slot].is_filed() and @entries[slot].hash == hash { not matches(u32(slot)) }
+    }
+  }
+
+  proof unfold @is_valid()
   var at = @home(hash), left = @buckets.size
+  spec home = at
   loop {
+    invariant 0 <= at < @buckets.size and left == @buckets.size - distance(home, at, @buckets.size)
+    invariant every n, entry in @entries {
+      if entry.is_filed()
+          and entry.hash == hash
+          and distance(home, entry.bucket(), @buckets.size) < distance(home, at, @buckets.size) {
+        not matches(u32(n))
+      }
+    }
+
     bucket = @buckets[at]
     var lanes = lanes_where(bucket, entry => (entry ^ hash) & ~@slot_bits == 0)
+    proof bucket_shows_its_entries(self, at)
     while lanes != 0 {
+      invariant lanes < 1 << entries_per_bucket
+      invariant every n, entry in @entries {
+        if entry.is_filed() and entry.hash == hash and entry.bucket() == at {
+          has_bit32(lanes, entry.lane()) or not matches(u32(n))
+        }
+      }
+
+      proof lowest_lane(lanes)
       slot = @buckets[at][lanes.trailing_zeros()] & @slot_bits
       if slot != 0 and matches(slot) { return slot }
       lanes &= lanes - 1
     }
 
+    proof lowest_lane(lanes)
+    proof none_has_passed(self, at)
     left -= 1
     if @buckets[at][passed] == 0 or left == 0 { return none }
     at = @after(at)
@@ -50,48 +92,141 @@ pub inline fn Index.find(self, hash: u32, matches: fn(Slot) -> Bool) -> Slot? {
 pub inline fn Index.put(edit self, slot: Slot, edit entry: Entry, hash: u32) {
   require 0 < slot <= @slot_bits
 
-  @remove(edit entry)
+  proved require @is_valid() and @entries.get(slot) == entry
+
+  claim @is_valid() and @entries == (old @entries).with_item_at(slot, entry)
+  claim entry.is_filed() and entry.hash == hash
+
+  @remove(slot, edit entry)
   entry = @insert(slot, hash)
 }
 
-pub inline fn Index.remove(edit self, edit entry: Entry) {
+pub inline fn Index.remove(edit self, slot: Slot, edit entry: Entry) {
+  proved require @is_valid() and @entries.get(slot) == entry
+
+  claim @is_valid() and @entries == (old @entries).with_item_at(slot, entry)
+  claim not entry.is_filed() and @slot_bits == old @slot_bits
+
+  proof unfold @is_valid()
+  spec before = self
   (end, lane) = (Int(entry.place >> 3), entry.place & 7)
   if lane == nowhere { return }
 
   entry.place = nowhere
   @buckets[end][lane] = 0
   var at = @home(entry.hash)
+  spec (home, size) = (at, @buckets.size)
   while at != end {
+    invariant @buckets.size == size and 0 <= at < size
+    invariant distance(home, at, size) <= distance(home, end, size)
+    invariant every b in 0..size {
+      @buckets[b][passed]
+        == before.buckets[b][passed] - Int(distance(home, b, size) < distance(home, at, size))
+    }
+
+    invariant every b in 0..size {
+      every k in 0..entries_per_bucket {
+        @buckets[b][k] == if b == end and k == lane { 0 } else { before.buckets[b][k] }
+      }
+    }
+
     @buckets[at][passed] -= 1
     at = @after(at)
   }
+
+  @entries = proof_only(@entries.with_item_at(slot, entry))
+  proof one_entry_changed(before.entries, slot, entry, size)
 }
 
 inline fn Index.insert(edit self, slot: Slot, hash: u32) -> Entry {
+  proved require @is_valid() and 0 < slot <= @slot_bits
+  proved require slot < @entries.size and not @entries[slot].is_filed()
+
+  claim @is_valid() and @entries == (old @entries).with_item_at(slot, result)
+  claim result.is_filed() and result.hash == hash and @slot_bits == old @slot_bits
+
+  proof unfold @is_valid()
   var at = @home(hash)
+  spec (before, home, size) = (self, at, @buckets.size)
+  spec var steps = 0
   loop {
+    invariant @buckets.size == size and 0 <= at < size
+    invariant every b in 0..size {
+      every k in 0..entries_per_bucket {
+        @buckets[b][k] == before.buckets[b][k]
+          and (distance(home, b, size) >= steps or @buckets[b][k] != 0)
+      }
+    }
+
+    // If it ever goes all the way around, every bucket is full and it never returns.
+    invariant steps >= size
+      or (steps == distance(home, at, size) and every b in 0..size {
+        @buckets[b][passed] == before.buckets[b][passed] + Int(distance(home, b, size) < steps)
+      })
+
     lanes = lanes_where(@buckets[at], entry => entry == 0)
+    proof lowest_lane(lanes)
     if lanes != 0 {
       lane = lanes.trailing_zeros()
       @buckets[at][lane] = (hash & ~@slot_bits) | slot
-      return Entry { hash, place: u32(at * 8 + lane) }
+      filed = Entry { hash, place: u32(at * 8 + lane) }
+      @entries = proof_only(@entries.with_item_at(slot, filed))
+      prove steps < size and filed.bucket() == at and filed.lane() == lane
+      proof one_entry_changed(before.entries, slot, filed, size)
+      proof packing_keeps_both(hash, slot, size)
+      return filed
     }
 
+    spec steps += 1
     @buckets[at][passed] += 1
     at = @after(at)
   }
 }
 
+// The last record is a new one.
 pub fn Index.make_room_for(edit self, edit records: [Record]) {
+  proved require @is_valid() and records.size == @entries.size + 1
+  proved require every n, record in records { record.entry == (@entries.get(n) else Entry.new()) }
+
+  claim @is_valid() and @is_of(records) and records.size == old records.size
+  claim every n, was in old records {
+    now = records[n]
+    now == Record { ..was, entry: now.entry }
+      and now.entry.hash == was.entry.hash
+      and now.entry.is_filed() == was.entry.is_filed()
+  }
+
+  proof unfold @is_valid()
   if records.size > most_buckets * entries_per_bucket { panic("the index is full") }
   var size = @buckets.size
-  while records.size > size * slots_per_bucket and size < most_buckets { size *= 2 }
+  while records.size > size * slots_per_bucket and size < most_buckets {
+    invariant is_bucket_count(size) and size >= @buckets.size
+
+    size *= 2
+  }
+
+  @entries = proof_only(@entries + [Entry.new()])
   if size == @buckets.size { return }
 
   @buckets = []  // The old ones are freed first.
   @buckets = List.filled(size, [0; 8])
   @slot_bits = u32(size * 8 - 1)
+  spec before = records
+  @entries = proof_only(records.map(record => Entry { hash: record.entry.hash, place: nowhere }))
+  proof empty_is_valid(self)
   for n in 0..records.size {
+    invariant @is_valid() and @slot_bits == size * 8 - 1 and @entries.size == records.size
+    invariant every i, was in before {
+      now = records[i]
+      now == Record { ..was, entry: now.entry }
+        and now.entry.hash == was.entry.hash
+        and now.entry.is_filed() == was.entry.is_filed()
+    }
+
+    invariant every i, now in records {
+      @entries[i] == if i < n { now.entry } else { Entry { hash: now.entry.hash, place: nowhere } }
+    }
+
     edit entry = records[n].entry
     if entry.place != nowhere { entry = @insert(u32(n), entry.hash) }
   }
@@ -99,6 +234,9 @@ pub fn Index.make_room_for(edit self, edit records: [Record]) {
 
 // Returns a bit for each of a bucket's entries that passes the test.
 inline fn lanes_where(bucket: Bucket, passes: fn(u32) -> Bool) -> u32 {
+  claim result < 1 << entries_per_bucket
+  claim every k in 0..entries_per_bucket { has_bit32(result, k) == passes(bucket[k]) }
+
   var lanes: u32 = 0
   for k in 0..8 {
     lanes |= if passes(bucket[k]) { u32(1) << k } else { 0 }
@@ -108,4 +246,47 @@ inline fn lanes_where(bucket: Bucket, passes: fn(u32) -> Bool) -> u32 {
 }
 
 fn Index.home(self, hash: u32) -> Int { Int(hash) & (@buckets.size - 1) }
-fn Index.after(self, at: Int) -> Int { (at + 1) & (@buckets.size - 1) }
+
+fn Index.after(self, at: Int) -> Int {
+  proved require is_bucket_count(@buckets.size) and 0 <= at < @buckets.size
+
+  claim result == if at + 1 == @buckets.size { 0 } else { at + 1 }
+
+  (at + 1) & (@buckets.size - 1)
+}
+
+pub spec fn Entry.is_filed(self) -> Bool { @place != nowhere }
+
+pub spec fn Index.is_of(self, records: [Record]) -> Bool {
+  @entries.size == records.size and every n, record in records { @entries[n] == record.entry }
+}
+
+// The buckets have just the entries that are filed, and count those that have passed them.
+pub spec fn Index.is_valid(self) -> Bool {
+  opaque
+  size = @buckets.size
+  is_bucket_count(size)
+    and @slot_bits == size * 8 - 1
+    and @entries.size <= 1 << 32
+    and (every n, entry in @entries {
+      if entry.is_filed() {
+        0 < n <= @slot_bits
+          and entry.bucket() < size
+          and entry.lane() < entries_per_bucket
+          and @buckets[entry.bucket()][entry.lane()] == packed(entry.hash, u32(n), @slot_bits)
+          and @buckets[entry.bucket()][entry.lane()] != 0
+          and slot_in(@buckets[entry.bucket()][entry.lane()], @slot_bits) == n
+      }
+    })
+    and (every b in 0..size {
+      every k in 0..entries_per_bucket {
+        n = slot_in(@buckets[b][k], @slot_bits)
+        @buckets[b][k] == 0
+          or (n < @entries.size
+            and @entries[n].is_filed()
+            and @entries[n].bucket() == b
+            and @entries[n].lane() == k)
+      }
+    })
+    and every b in 0..size { @buckets[b][passed] == passers(@entries, b, size) }
+}

@@ -9,7 +9,7 @@ test "it finds just the slots that are in it, through collisions, removals and g
   for _ in 0..100 {
     toggled = u32(rng.between(1, 40))
     if model.has(toggled) {
-      index.remove(edit records[toggled].entry)
+      index.remove(toggled, edit records[toggled].entry)
       _ = model.swap_remove(toggled)
     } else {
       records.grow_to(Int(toggled) + 1, Record(0))
@@ -26,7 +26,7 @@ test "it finds just the slots that are in it, through collisions, removals and g
     }
   }
 
-  for slot in model { index.remove(edit records[slot].entry) }
+  for slot in model { index.remove(slot, edit records[slot].entry) }
   expect index.buckets.all(bucket => bucket == [0; 8])
 }
 

@@ -127,7 +127,7 @@ fn Interner.add_slot(edit self) -> Slot {
 // Leaves a reclaimed slot with no recipe, so that no search finds it.
 fn Interner.forget(edit self, slot: Slot) {
   @records[slot].row = [0; 8]
-  @index.remove(edit @records[slot].entry)
+  @index.remove(slot, edit @records[slot].entry)
 }
 
 fn Interner.compact(edit self) {
