@@ -4,9 +4,12 @@
 // Most transitions soon die with one of their ends, so the table starts small. It grows toward its
 // limit only while more room would help.
 
+import ./menu { Modifier }
 import ./recipe { Edit }
 import ./record { Record }
-import ./slots { Slot, no_slot }
+import ./slots {
+  Number, Slot, generation_of, no_slot, number_of, numbers_are_their_halves, slot_of,
+}
 
 // The key has the source's slot and the modifier. The stamp is the sum of both ends' generations,
 // which only ever rise. So once either variation is gone, the transition is dead, even if its slot
@@ -17,16 +20,23 @@ type Transition { key: u64, target: Slot, stamp: u32 }
 const blank = Transition { key: 0, target: no_slot, stamp: 0 }
 const first_size = 1024
 
+// What a transition stands for: an edit, and the numbers of the variations at both its ends.
+pub spec data Link { from: Number, change: Edit, to: Number }
+
 pub type Transitions {
   places: List<Transition>,
   limit: Size,
   pub readonly misses: Int,
   next_review: Int,  // The size is reviewed after as many misses as there are places.
-  avoidable: Int,    // How many since the last review led to a variation that was already kept.
+  avoidable: Int,  // How many since the last review led to a variation that was already kept.
+  pub readonly links: ProofOnly<List<Link>> = proof_only([]),  // All that it was ever told.
 } where places.size > 0
+  claim every place in @places { place.is_one_of(@links) }
 
 pub fn Transitions.new(limit: Size) -> Transitions {
   require limit > 0
+
+  claim result.links.is_empty()
 
   size = min(first_size, limit)
   Transitions {
@@ -38,9 +48,16 @@ pub fn Transitions.new(limit: Size) -> Transitions {
   }
 }
 
-// The source has to be a variation that's kept.
 pub inline fn Transitions.recall(self, source: Slot, change: Edit, records: [Record]) -> Slot? {
-  claim if result is some(target) { records[target].tally.is_kept() }
+  proved require no_slot < source < records.size and records[source].tally.is_kept()
+  proved require fits_in_stamps(records) and every link in @links { link.is_in_the_past(records) }
+
+  // It only leads from and to the very variations that it was remembered for, by their numbers.
+  claim if result is some(target) {
+    target < records.size
+      and records[target].tally.is_kept()
+      and @links.has(link_of(source, change, target, records))
+  }
 
   // The three tests share a branch, since it's hard to predict which of them will fail.
   key = key_of(source, change)
@@ -48,11 +65,27 @@ pub inline fn Transitions.recall(self, source: Slot, change: Edit, records: [Rec
   differences = (found.key ^ key)
     | u64(found.stamp ^ stamp_of(source, change, found.target, records))
     | u64(not records[found.target].tally.is_kept())
+  prove (differences == 0)
+    == (found.key == key
+      and found.stamp == stamp_of(source, change, found.target, records)
+      and records[found.target].tally.is_kept())
+  prove if differences == 0 {
+    found.is_made_from(link_of(source, change, found.target, records))
+  }
+
+  prove every link in @links {
+    if differences == 0 and found.is_made_from(link) {
+      link == link_of(source, change, found.target, records)
+    }
+  } by {
+    prove slot_of(link.from) == source and slot_of(link.to) == found.target
+    stamps_tell_links_apart(found, link, link_of(source, change, found.target, records))
+  }
+
   if differences == 0 { found.target } else { none }
 }
 
-// Records an edit that had to be worked out. The source has to be kept, and the target has to be
-// kept or about to be held.
+// Records an edit that had to be worked out. The target has to be kept or about to be held.
 pub inline fn Transitions.remember(
   edit self,
   source: Slot,
@@ -60,8 +93,15 @@ pub inline fn Transitions.remember(
   target: Slot,
   records: [Record],
 ) {
+  proved require source < records.size and records[source].tally.is_kept()
+  proved require target < records.size and fits_in_stamps(records)
+
+  claim @links == old @links + [link_of(source, change, target, records)]
+
+  @links = proof_only(@links + [link_of(source, change, target, records)])
   key = key_of(source, change)
   stamp = stamp_of(source, change, target, records)
+  prove Transition { key, target, stamp }.is_made_from(link_of(source, change, target, records))
   @places[@place_of(key, change is :remove(_))] = Transition { key, target, stamp }
 
   @misses += 1
@@ -80,6 +120,8 @@ fn Transitions.grow_to(edit self, size: Size) {
   require size > 0
 
   for transition in replace(edit @places, List.filled(size, blank)) {
+    invariant every place in @places { place.is_one_of(@links) }
+
     if transition != blank {
       @places[@place_of(transition.key, transition.stamp % 2 == 1)] = transition
     }
@@ -95,6 +137,8 @@ inline fn Transitions.place_of(self, key: u64, is_removal: Bool) -> Int {
 }
 
 inline fn key_of(source: Slot, change: Edit) -> u64 {
+  claim slot_of(result) == source and generation_of(result) == u32(modifier_of(change))
+
   match change {
     :choose(modifier) | :remove(modifier) => (u64(modifier) << 32) | u64(source)
   }
@@ -102,6 +146,74 @@ inline fn key_of(source: Slot, change: Edit) -> u64 {
 
 // A reclaimed target counts with the generation that holding it would give it.
 inline fn stamp_of(source: Slot, change: Edit, target: Slot, records: [Record]) -> u32 {
+  proved require source < records.size and records[source].tally.is_kept()
+  proved require target < records.size and fits_in_stamps(records)
+
+  claim never panics
+  claim result
+    == records[source].tally.generation
+      + (records[target].tally.generation | 1)
+      + Int(change is :remove(_))
+
   sum = records[source].tally.generation + (records[target].tally.generation | 1)
   sum ^ u32(change is :remove(_))
+}
+
+// Whether a stamp has room for the sum of any two generations.
+pub spec fn fits_in_stamps(records: [Record]) -> Bool {
+  every record in records { record.tally.generation < 1 << 31 }
+}
+
+pub spec fn link_of(source: Slot, change: Edit, target: Slot, records: [Record]) -> Link {
+  require source < records.size and target < records.size
+
+  Link {
+    from: number_of(source, records[source].tally.generation),
+    change,
+    to: number_of(target, records[target].tally.generation | 1),
+  }
+}
+
+// Whether both its numbers have been given out, even if they've since been reclaimed.
+pub spec fn Link.is_in_the_past(self, records: [Record]) -> Bool {
+  was_given(@from, records) and was_given(@to, records)
+}
+
+spec fn was_given(number: Number, records: [Record]) -> Bool {
+  slot_of(number) < records.size
+    and generation_of(number) <= records[slot_of(number)].tally.generation
+}
+
+spec fn Transition.is_one_of(self, links: [Link]) -> Bool {
+  self == blank or any link in links { @is_made_from(link) }
+}
+
+spec fn Transition.is_made_from(self, link: Link) -> Bool {
+  (from, to) = (generation_of(link.from), generation_of(link.to))
+  @key == key_of(slot_of(link.from), link.change)
+    and @target == slot_of(link.to)
+    and from % 2 == 1
+    and to % 2 == 1
+    and @stamp == from + to + Int(link.change is :remove(_))
+}
+
+spec fn modifier_of(change: Edit) -> Modifier {
+  match change {
+    :choose(modifier) | :remove(modifier) => modifier
+  }
+}
+
+// Generations only rise, so a sum is only the same if both of them are.
+proof fn stamps_tell_links_apart(transition: Transition, earlier: Link, later: Link) {
+  require transition.is_made_from(earlier), transition.is_made_from(later)
+  require generation_of(earlier.from) <= generation_of(later.from)
+  require generation_of(earlier.to) <= generation_of(later.to)
+  claim earlier == later
+
+  prove (earlier.change is :remove(_)) == (later.change is :remove(_))
+
+  numbers_are_their_halves(earlier.from)
+  numbers_are_their_halves(later.from)
+  numbers_are_their_halves(earlier.to)
+  numbers_are_their_halves(later.to)
 }

@@ -1,5 +1,5 @@
 import ./interner { Interner, add_worn_out_slots }
-import ./menu { Dish, Modifier }
+import ./menu { Dish }
 import ./row { Short }
 
 fn Interner.plain(edit self, dish: Dish) -> Slot {
