@@ -3,12 +3,17 @@
 
 pub module
 
-import ./src/interner { Interner }
-import ./src/menu { GroupFilter }
-import ./src/recipe { Edit, Recipe }
-import ./src/row { Short, dish_of, row_capacity, size_of, too_long }
-import ./src/slots { Slot, Slots, slot_of }
-import ./src/transitions { Transitions }
+part proofs/variations
+
+import ./src/interner { Interner, recipe_is_sound, slots_are_sound }
+import ./src/menu { GroupFilter, Groups, joined_groups_include_both }
+import ./src/order {
+  Order, choices_make_no_clash, edits_make_no_clash, one_more_choice, same_set_same_list,
+}
+import ./src/recipe { Edit, Recipe, is_ascending }
+import ./src/row { Short, dish_of, lanes_are_its_order, row_capacity, size_of, too_long }
+import ./src/slots { Slot, Slots, held_values_are_counted, slot_of }
+import ./src/transitions { Link, Transitions, link_of }
 
 pub type Dish = menu.Dish
 pub type Modifier = menu.Modifier
@@ -51,6 +56,10 @@ pub type Table {
   transitions: Transitions,
   scratch: Recipe,  // This is only kept so that a call needn't allocate one.
 }
+  claim @filter.covers(@menu) and @variations.is_valid() and @variations.excess() <= 0
+  claim counts_agree(@variations, @items)
+  claim keeps_to_menu(@variations, @menu)
+  claim are_right(@transitions.links, @variations, @menu)
   // A closed item stays closed.
   claim every pub method {
     every item: Item {
@@ -73,7 +82,9 @@ pub fn Table.new(take menu: Menu, options: Options = Options {}) -> Table {
 // incompatible, the later one stays.
 pub simd fn Table.open(edit self, dish: Dish, choices: [Modifier] = []) -> Item {
   slot = @intern_choices(dish, choices)
+  spec before = @variations
   @variations.hold(slot)
+  proof rules_outlast_counting(before, @variations, @transitions.links, @menu)
   Item(@items.insert(slot))
 }
 
@@ -102,9 +113,11 @@ pub fn Table.close(edit self, item: Item) fails NotOpen {
   claim if fails { identical(self, old self) } else { @was_closed(item) }
 
   slot = @slot_held_by(item) else fail NotOpen { item }
+  proof held_values_are_counted(@items, u64(item))
   @items.remove(slot_of(u64(item)))
   @variations.release(slot)
   @variations.trim()
+  proof rules_outlast_counting(old @variations, @variations, @transitions.links, @menu)
 }
 
 pub fn Table.is_open(self, item: Item) -> Bool {
@@ -152,44 +165,86 @@ pub fn Table.stats(self) -> Stats {
 }
 
 inline fn Table.apply(edit self, item: Item, change: Edit) -> Variation {
+  claim fails == not (old self).is_open(item)
+  claim if fails { identical(self, old self) }
+  claim every other: Item {
+    if (old self).was_closed(other) { @was_closed(other) }
+  }
+
   source = @slot_held_by(item) else fail NotOpen { item }
+  proof {
+    held_values_are_counted(@items, u64(item))
+    slots_are_sound(@variations)
+  }
+
   target = @transitions.recall(source, change, @variations.records) else {
     worked_out = @work_out(source, change)
+    proof slots_are_sound(@variations)
+    prove are_right(old @transitions.links, @variations, @menu)
     @transitions.remember(source, change, worked_out, @variations.records)
     worked_out
   }
 
+  spec ready = @variations
+  prove ready.is_filed(target)
+    and ready.order_at(source).leads_to(change, ready.order_at(target), @menu)
   @items.set(slot_of(u64(item)), target)
   @variations.release(source)
   @variations.hold(target)
-  variation = @variation_at(target)
+  variation = Variation(@variations.number_at(target))
   @variations.trim()
+  proof rules_outlast_counting(ready, @variations, old @transitions.links, @menu)
+  proof new_link_is_right(ready, @variations, source, change, target, @menu)
   variation
 }
 
 // These return the slot of a recipe, and store it if it's new. The caller then has to hold it.
 
 inline fn Table.intern_choices(edit self, dish: Dish, choices: [Modifier]) -> Slot {
+  claim @variations.has_only_stored(old @variations, result)
+  claim @variations.order_at(result).comes_from(dish, choices, @menu)
+
   var short = Short.plain(dish)
-  for modifier in choices {
+  for done, modifier in choices {
+    invariant short.is_right(@menu) and short.order().comes_from(dish, choices[..done], @menu)
+
+    spec before = short.order()
     groups = @filter.groups_of(modifier)
     if not short.choose(modifier, groups, @menu) { return @intern_any_choices(dish, choices) }
+    proof one_more_choice(before, short.order(), dish, choices, done, @menu)
   }
 
-  @variations.intern_short(short)
+  proof choices_make_no_clash(short.order(), dish, choices, @menu)
+  @intern_short(short)
 }
 
 fn Table.intern_any_choices(edit self, dish: Dish, choices: [Modifier]) -> Slot {
+  claim @variations.has_only_stored(old @variations, result)
+  claim @variations.order_at(result).comes_from(dish, choices, @menu)
+
   @scratch.enter(@menu, dish, choices)
+  proof choices_make_no_clash(@scratch.order(), dish, choices, @menu)
   @intern_scratch()
 }
 
 // Finds where an edit leads by making it on a copy of the recipe.
 inline fn Table.work_out(edit self, source: Slot, change: Edit) -> Slot {
+  proved require @variations.is_filed(source)
+
+  claim @variations.has_only_stored(old @variations, result)
+  claim (old @variations).order_at(source).leads_to(change, @variations.order_at(result), @menu)
+
   record = @variations.records[source]
   if size_of(record.row) > row_capacity { return @work_out_any(source, change) }
 
   var short = Short.from_row(record.row, record.entry.hash, record.groups)
+  proof {
+    recipe_is_sound(@variations, source)
+    lanes_are_its_order(short)
+  }
+
+  spec before = short.order()
+  prove before == @variations.order_at(source) and short.is_right(@menu)
   match change {
     :choose(modifier) => {
       groups = @filter.groups_of(modifier)
@@ -198,24 +253,68 @@ inline fn Table.work_out(edit self, source: Slot, change: Edit) -> Slot {
     :remove(modifier) => short.remove(modifier)
   }
 
-  @variations.intern_short(short)
+  proof lanes_are_its_order(short)
+  prove before.leads_to(change, short.order(), @menu)
+  proof edits_make_no_clash(before, change, short.order(), @menu)
+  @intern_short(short)
 }
 
 fn Table.work_out_any(edit self, source: Slot, change: Edit) -> Slot {
+  proved require @variations.is_filed(source)
+
+  claim @variations.has_only_stored(old @variations, result)
+  claim (old @variations).order_at(source).leads_to(change, @variations.order_at(result), @menu)
+
   @variations.load(source, edit @scratch)
   match change {
     :choose(modifier) => @scratch.choose(modifier, @menu.rivals_of(modifier))
     :remove(modifier) => @scratch.remove(modifier)
   }
 
+  prove @variations.order_at(source).leads_to(change, @scratch.order(), @menu)
+  proof edits_make_no_clash(@variations.order_at(source), change, @scratch.order(), @menu)
   @intern_scratch()
 }
 
 fn Table.intern_scratch(edit self) -> Slot {
-  if @scratch.modifiers.size > row_capacity { return @variations.intern_long(@scratch) }
+  proved require @scratch.is_valid() and @scratch.order().has_no_clash(@menu)
+
+  claim @variations.has_only_stored(old @variations, result)
+  claim @variations.order_at(result) == (old @scratch).order()
+
+  if @scratch.modifiers.size > row_capacity {
+    slot = @variations.intern_long(@scratch)
+    proof rules_outlast_storing(old self, @variations, slot, @scratch.order(), 0)
+    return slot
+  }
+
   var short = Short.plain(@scratch.dish)
-  for modifier in @scratch.modifiers { short.add(modifier, @filter.groups_of(modifier)) }
-  @variations.intern_short(short)
+  for done, modifier in @scratch.modifiers {
+    invariant short.is_right(@menu) and short.size == done and short.order().dish == @scratch.dish
+    invariant every other: Modifier { short.holds(other) == @scratch.modifiers[..done].has(other) }
+
+    proof joined_groups_include_both(short.groups, @filter.groups_of(modifier))
+    short.add(modifier, @filter.groups_of(modifier))
+  }
+
+  proof {
+    lanes_are_its_order(short)
+    same_set_same_list(short.order().modifiers, @scratch.modifiers)
+  }
+
+  @intern_short(short)
+}
+
+inline fn Table.intern_short(edit self, short: Short) -> Slot {
+  proved require short.is_right(@menu) and short.order().has_no_clash(@menu)
+
+  claim @variations.has_only_stored(old @variations, result)
+  claim @variations.order_at(result) == short.order()
+
+  slot = @variations.intern_short(short)
+  proof lanes_are_its_order(short)
+  proof rules_outlast_storing(old self, @variations, slot, short.order(), short.groups)
+  slot
 }
 
 fn Table.slot_held_by(self, item: Item) -> Slot? {

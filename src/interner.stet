@@ -346,6 +346,20 @@ pub spec fn Interner.has_interned(
     }
 }
 
+// Whether a slot is ready to be held, and every variation is just as it was.
+pub spec fn Interner.has_only_stored(self, before: Interner, slot: Slot) -> Bool {
+  @is_filed(slot) and @has_the_counts_of(before) and @keeps_the_numbers_of(before)
+}
+
+// Whether each slot still has the same variation, or else has moved on to a later generation.
+pub spec fn Interner.keeps_the_numbers_of(self, before: Interner) -> Bool {
+  @records.size >= before.records.size and every n, was in before.records {
+    @records[n].tally.generation > was.tally.generation
+      or (@records[n].tally.generation == was.tally.generation
+        and (not was.tally.is_kept() or @order_at(n) == before.order_at(n)))
+  }
+}
+
 pub spec fn Interner.has_no_new_recipe(self, before: Interner) -> Bool {
   every n in 0..@records.size {
     if @is_filed(n) { @is_as_before(before, n) }
@@ -387,4 +401,26 @@ spec fn order_of(row: Row, overflow: [Modifier]) -> Order {
     dish: dish_of(row),
     modifiers: if end <= overflow.size { overflow[start..end] } else { [] },
   }
+}
+
+pub proof fn slots_are_sound(interner: Interner) {
+  require interner.is_valid()
+  claim 0 < interner.records.size <= 1 << 32
+  claim every record in interner.records {
+    record.tally.generation < 1 << 31 and (record.tally.waiting == 0 or record.tally.is_kept())
+  }
+
+  tallies_are_sound(interner.counts, interner.records)
+}
+
+pub proof fn recipe_is_sound(interner: Interner, slot: Slot) {
+  require interner.is_valid(), interner.is_filed(slot)
+
+  spec (row, order) = (interner.records[slot].row, interner.order_at(slot))
+  claim is_ascending(order.modifiers)
+    and order.modifiers.size == size_of(row)
+    and order.dish == dish_of(row)
+  claim if size_of(row) <= row_capacity { is_short(row) and order == order_in(row) }
+
+  unfold is_stored(interner.records[slot].row, interner.overflow)
 }
