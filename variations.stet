@@ -8,16 +8,21 @@ part proofs/variations
 import ./src/interner { Interner, recipe_is_sound, slots_are_sound }
 import ./src/menu { GroupFilter, Groups, joined_groups_include_both }
 import ./src/order {
-  Order, choices_make_no_clash, edits_make_no_clash, one_more_choice, same_set_same_list,
+  choices_make_no_clash, edits_make_no_clash, leads_to, one_more_choice, same_set_same_list,
 }
 import ./src/recipe { Edit, Recipe, is_ascending }
 import ./src/row { Short, dish_of, lanes_are_its_order, row_capacity, size_of, too_long }
-import ./src/slots { Slot, Slots, held_values_are_counted, slot_of }
+import ./src/slots {
+  Slot, Slots, generation_of, held_values_are_counted, numbers_are_their_halves, slot_of,
+}
 import ./src/transitions { Link, Transitions, link_of }
 
 pub type Dish = menu.Dish
 pub type Modifier = menu.Modifier
 pub type Menu = menu.Menu
+
+// A dish and its modifiers. Only claims can use it.
+pub type Order = order.Order
 
 // The number of a dish with a set of modifiers. It only means something to the table that gave it.
 // It lasts while any item has it, and once it has been reclaimed, it's never given again.
@@ -66,8 +71,20 @@ pub type Table {
       if (old self).was_closed(item) { @was_closed(item) }
     }
   }
+  // A variation's number keeps its meaning until it's reclaimed, and then it stays reclaimed.
+  claim every pub method {
+    every variation: Variation {
+      before = (old self).meaning_of(variation)
+      (before is none or @meaning_of(variation) == before or @was_reclaimed(variation))
+        and (not (old self).was_reclaimed(variation) or @was_reclaimed(variation))
+    }
+  }
+  claim every pub method { identical(@declared(), (old self).declared()) }
 
 pub fn Table.new(take menu: Menu, options: Options = Options {}) -> Table {
+  claim identical(result.declared(), menu)
+  claim every item: Item { not result.is_open(item) }
+
   Table {
     filter: GroupFilter(menu),
     menu,
@@ -81,6 +98,10 @@ pub fn Table.new(take menu: Menu, options: Options = Options {}) -> Table {
 // Opens an item, which waits until it's closed. The choices are made in order, so of two that are
 // incompatible, the later one stays.
 pub simd fn Table.open(edit self, dish: Dish, choices: [Modifier] = []) -> Item {
+  claim not (old self).is_open(result) and not (old self).was_closed(result)
+  claim @order_for(result) is some(order) and order.comes_from(dish, choices, @declared())
+  claim @leaves_the_others(old self, result)
+
   slot = @intern_choices(dish, choices)
   spec before = @variations
   @variations.hold(slot)
@@ -94,6 +115,16 @@ pub simd fn Table.choose(edit self, item: Item, modifier: Modifier) -> ignorable
     fails NotOpen {
   claim fails == not (old self).is_open(item)
   claim if fails { identical(self, old self) }
+  claim if succeeds { @has_moved(old self, item, result) }
+  claim if (old self).order_for(item) is some(was) {
+    @order_for(item) is some(now) and now.dish == was.dish and every other: Modifier {
+      now.modifiers.has(other)
+        == (other == modifier
+          or (was.modifiers.has(other) and not @declared().clash(modifier, other)))
+    }
+  }
+
+  claim @leaves_the_others(old self, item)
 
   @apply(item, :choose(modifier))
 }
@@ -103,6 +134,14 @@ pub simd fn Table.remove(edit self, item: Item, modifier: Modifier) -> ignorable
     fails NotOpen {
   claim fails == not (old self).is_open(item)
   claim if fails { identical(self, old self) }
+  claim if succeeds { @has_moved(old self, item, result) }
+  claim if (old self).order_for(item) is some(was) {
+    @order_for(item) is some(now) and now.dish == was.dish and every other: Modifier {
+      now.modifiers.has(other) == (other != modifier and was.modifiers.has(other))
+    }
+  }
+
+  claim @leaves_the_others(old self, item)
 
   @apply(item, :remove(modifier))
 }
@@ -111,6 +150,7 @@ pub simd fn Table.remove(edit self, item: Item, modifier: Modifier) -> ignorable
 pub fn Table.close(edit self, item: Item) fails NotOpen {
   claim fails == not (old self).is_open(item)
   claim if fails { identical(self, old self) } else { @was_closed(item) }
+  claim @leaves_the_others(old self, item)
 
   slot = @slot_held_by(item) else fail NotOpen { item }
   proof held_values_are_counted(@items, u64(item))
@@ -127,7 +167,18 @@ pub fn Table.is_open(self, item: Item) -> Bool {
 }
 
 // Returns none if the item isn't open.
-pub fn Table.variation_of(self, item: Item) -> Variation? { @variation_at(try @slot_held_by(item)) }
+pub fn Table.variation_of(self, item: Item) -> Variation? {
+  claim never panics
+  claim (result is not none) == @is_open(item)
+  claim if result is some(variation) { @meaning_of(variation) is not none }
+
+  proof {
+    held_values_are_counted(@items, u64(item))
+    slots_are_sound(@variations)
+  }
+
+  @variation_at(try @slot_held_by(item))
+}
 
 // Returns the variation that `open` would give these choices, if the table has it.
 pub fn Table.find(self, dish: Dish, choices: [Modifier] = []) -> Variation? {
@@ -167,6 +218,12 @@ pub fn Table.stats(self) -> Stats {
 inline fn Table.apply(edit self, item: Item, change: Edit) -> Variation {
   claim fails == not (old self).is_open(item)
   claim if fails { identical(self, old self) }
+  claim if succeeds { @has_moved(old self, item, result) }
+  claim if (old self).order_for(item) is some(was) {
+    @order_for(item) is some(now) and leads_to(was, change, now, @menu)
+  }
+
+  claim @leaves_the_others(old self, item) and @variations.keeps_the_numbers_of(old @variations)
   claim every other: Item {
     if (old self).was_closed(other) { @was_closed(other) }
   }
@@ -187,14 +244,22 @@ inline fn Table.apply(edit self, item: Item, change: Edit) -> Variation {
 
   spec ready = @variations
   prove ready.is_filed(target)
-    and ready.order_at(source).leads_to(change, ready.order_at(target), @menu)
+    and leads_to(ready.order_at(source), change, ready.order_at(target), @menu)
   @items.set(slot_of(u64(item)), target)
+  prove every number: u64 {
+    number == u64(item) or @items.get(number) == (old @items).get(number)
+  } by {
+    numbers_are_their_halves(number)
+    numbers_are_their_halves(u64(item))
+  }
+
   @variations.release(source)
   @variations.hold(target)
   variation = Variation(@variations.number_at(target))
   @variations.trim()
   proof rules_outlast_counting(ready, @variations, old @transitions.links, @menu)
   proof new_link_is_right(ready, @variations, source, change, target, @menu)
+  proof others_are_left(old self, self, item)
   variation
 }
 
@@ -232,7 +297,7 @@ inline fn Table.work_out(edit self, source: Slot, change: Edit) -> Slot {
   proved require @variations.is_filed(source)
 
   claim @variations.has_only_stored(old @variations, result)
-  claim (old @variations).order_at(source).leads_to(change, @variations.order_at(result), @menu)
+  claim leads_to((old @variations).order_at(source), change, @variations.order_at(result), @menu)
 
   record = @variations.records[source]
   if size_of(record.row) > row_capacity { return @work_out_any(source, change) }
@@ -254,7 +319,7 @@ inline fn Table.work_out(edit self, source: Slot, change: Edit) -> Slot {
   }
 
   proof lanes_are_its_order(short)
-  prove before.leads_to(change, short.order(), @menu)
+  prove leads_to(before, change, short.order(), @menu)
   proof edits_make_no_clash(before, change, short.order(), @menu)
   @intern_short(short)
 }
@@ -263,7 +328,7 @@ fn Table.work_out_any(edit self, source: Slot, change: Edit) -> Slot {
   proved require @variations.is_filed(source)
 
   claim @variations.has_only_stored(old @variations, result)
-  claim (old @variations).order_at(source).leads_to(change, @variations.order_at(result), @menu)
+  claim leads_to((old @variations).order_at(source), change, @variations.order_at(result), @menu)
 
   @variations.load(source, edit @scratch)
   match change {
@@ -271,7 +336,7 @@ fn Table.work_out_any(edit self, source: Slot, change: Edit) -> Slot {
     :remove(modifier) => @scratch.remove(modifier)
   }
 
-  prove @variations.order_at(source).leads_to(change, @scratch.order(), @menu)
+  prove leads_to(@variations.order_at(source), change, @scratch.order(), @menu)
   proof edits_make_no_clash(@variations.order_at(source), change, @scratch.order(), @menu)
   @intern_scratch()
 }
@@ -337,3 +402,36 @@ inline fn Table.total_with(self, slot: Slot, modifiers: [Modifier]) -> Total {
 
 // Whether an item's number has been used up, so that it can't be given out again.
 pub spec fn Table.was_closed(self, item: Item) -> Bool { @items.has_expired(u64(item)) }
+
+// Whether a variation's number has been used up.
+pub spec fn Table.was_reclaimed(self, variation: Variation) -> Bool {
+  @variations.records.get(slot_of(u64(variation))) is some(record)
+    and generation_of(u64(variation)) < record.tally.generation
+}
+
+// The menu that the table was made with.
+pub spec fn Table.declared(self) -> Menu { @menu }
+
+// The dish and modifiers that a number stands for, if the table has it.
+pub spec fn Table.meaning_of(self, variation: Variation) -> Order? {
+  if @variations.has(u64(variation)) { @variations.order_at(slot_of(u64(variation))) } else { none }
+}
+
+pub spec fn Table.order_for(self, item: Item) -> Order? { @meaning_of(try @variation_of(item)) }
+
+// Whether an item now has this variation. If the table already had a number for the item's new
+// order, it's that one.
+pub spec fn Table.has_moved(self, before: Table, item: Item, variation: Variation) -> Bool {
+  @variation_of(item) == variation and every other: Variation {
+    if before.meaning_of(other) == @order_for(item) { other == variation }
+  }
+}
+
+// Whether each other item is as open as it was, with the same variation, dish and modifiers.
+pub spec fn Table.leaves_the_others(self, before: Table, item: Item) -> Bool {
+  every other: Item {
+    other == item
+      or (@variation_of(other) == before.variation_of(other)
+        and @order_for(other) == before.order_for(other))
+  }
+}

@@ -31,8 +31,12 @@ spec fn are_right(links: [Link], variations: Interner, menu: Menu) -> Bool {
 spec fn is_right(link: Link, variations: Interner, menu: Menu) -> Bool {
   link.is_in_the_past(variations.records)
     and if variations.has(link.from) and variations.has(link.to) {
-      variations.order_at(slot_of(link.from))
-        .leads_to(link.change, variations.order_at(slot_of(link.to)), menu)
+      leads_to(
+        variations.order_at(slot_of(link.from)),
+        link.change,
+        variations.order_at(slot_of(link.to)),
+        menu,
+      )
     }
 }
 
@@ -81,8 +85,32 @@ proof fn new_link_is_right(
   menu: Menu,
 ) {
   require before.is_filed(source), before.is_filed(target)
-  require before.order_at(source).leads_to(change, before.order_at(target), menu)
+  require leads_to(before.order_at(source), change, before.order_at(target), menu)
   require after.is_valid(), after.has_no_new_recipe(before), after.keeps_the_numbers_of(before)
   require after.records[target].tally.is_kept()
   claim is_right(link_of(source, change, target, before.records), after, menu)
+}
+
+proof fn others_are_left(before: Table, after: Table, item: Item) {
+  require after.variations.keeps_the_numbers_of(before.variations)
+  require every number: u64 {
+    number == u64(item) or after.items.get(number) == before.items.get(number)
+  }
+
+  require every n, was in before.variations.records {
+    now = after.variations.records[n].tally
+    was.tally.waiting == 0 or now.waiting == 0 or now.generation == was.tally.generation
+  }
+
+  claim after.leaves_the_others(before, item)
+
+  slots_are_sound(before.variations)
+  prove every other: Item {
+    other == item
+      or (after.variation_of(other) == before.variation_of(other)
+        and after.order_for(other) == before.order_for(other))
+  } by {
+    held_values_are_counted(before.items, u64(other))
+    held_values_are_counted(after.items, u64(other))
+  }
 }

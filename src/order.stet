@@ -7,16 +7,17 @@ import ./recipe { Edit, dish_term, is_ascending, modifier_term }
 // A dish and its modifiers, however they're stored.
 pub spec data Order { dish: Dish, modifiers: [Modifier] }
 
-// Whether making an edit on this order gives the other.
-pub spec fn Order.leads_to(self, change: Edit, after: Order, menu: Menu) -> Bool {
+// Whether making an edit on one order gives the other.
+pub spec fn leads_to(before: Order, change: Edit, after: Order, menu: Menu) -> Bool {
   opaque
-  after.dish == @dish and match change {
+  after.dish == before.dish and match change {
     :choose(chosen) => every modifier: Modifier {
       after.modifiers.has(modifier)
-        == (modifier == chosen or (@modifiers.has(modifier) and not menu.clash(chosen, modifier)))
+        == (modifier == chosen
+          or (before.modifiers.has(modifier) and not menu.clash(chosen, modifier)))
     }
     :remove(removed) => every modifier: Modifier {
-      after.modifiers.has(modifier) == (modifier != removed and @modifiers.has(modifier))
+      after.modifiers.has(modifier) == (modifier != removed and before.modifiers.has(modifier))
     }
   }
 }
@@ -66,16 +67,16 @@ pub proof fn one_more_choice(
 ) {
   require 0 <= done < choices.size
   require before.comes_from(dish, choices[..done], menu)
-  require before.leads_to(:choose(choices[done]), after, menu)
+  require leads_to(before, :choose(choices[done]), after, menu)
   claim after.comes_from(dish, choices[..done + 1], menu)
 }
 
 pub proof fn edits_make_no_clash(before: Order, change: Edit, after: Order, menu: Menu) {
-  require before.has_no_clash(menu), before.leads_to(change, after, menu)
+  require before.has_no_clash(menu), leads_to(before, change, after, menu)
   claim after.has_no_clash(menu)
 
   unfold before.has_no_clash(menu)
-  unfold before.leads_to(change, after, menu)
+  unfold leads_to(before, change, after, menu)
   prove every a in after.modifiers {
     every b in after.modifiers { not menu.clash(a, b) }
   } by {

@@ -2,7 +2,7 @@
 // Longer ones are left to Recipe, which it has to agree with.
 
 import ./menu { Dish, Groups, Menu, Modifier, joined_groups_include_both, rivals_share_a_group }
-import ./order { Order, one_more_term }
+import ./order { Order, leads_to, one_more_term }
 import ./recipe { dish_term, is_among, is_ascending, modifier_term }
 
 pub const row_capacity = 6
@@ -96,7 +96,7 @@ pub inline fn Short.choose(edit self, modifier: Modifier, groups: Groups, menu: 
 
   claim @is_right(menu) and @dish == old @dish
   claim if result {
-    (old self).order().leads_to(:choose(modifier), @order(), menu)
+    leads_to((old self).order(), :choose(modifier), @order(), menu)
   }
 
   claim result or (@size == row_capacity and not @holds(modifier))
