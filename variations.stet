@@ -11,9 +11,11 @@ import ./src/order {
   choices_make_no_clash, edits_make_no_clash, leads_to, one_more_choice, same_set_same_list,
 }
 import ./src/recipe { Edit, Recipe, is_ascending }
-import ./src/row { Short, dish_of, lanes_are_its_order, row_capacity, size_of, too_long }
+import ./src/row { Short, dish_of, lanes_are_its_order, length_of, row_capacity, size_of, too_long }
+import ./src/shelves { shelf_is_exact }
 import ./src/slots {
-  Slot, Slots, generation_of, held_values_are_counted, numbers_are_their_halves, slot_of,
+  Slot, Slots, generation_of, held_values_are_counted, numbers_are_their_halves,
+  numbers_are_those_in_use, slot_of,
 }
 import ./src/transitions { Link, Transitions, link_of }
 
@@ -182,36 +184,69 @@ pub fn Table.variation_of(self, item: Item) -> Variation? {
 
 // Returns the variation that `open` would give these choices, if the table has it.
 pub fn Table.find(self, dish: Dish, choices: [Modifier] = []) -> Variation? {
+  claim every variation: Variation {
+    (result == variation)
+      == (@meaning_of(variation) is some(order) and order.comes_from(dish, choices, @declared()))
+  }
+
   var recipe = Recipe {}
   recipe.enter(@menu, dish, choices)
+  proof one_variation_comes_from(self, recipe.order(), dish, choices)
   slot = try @variations.find(recipe)
   if @variations.records[slot].tally.is_kept() { @variation_at(slot) } else { none }
 }
 
 // Returns what a variation is and how many are waiting, or none if it has been reclaimed.
 pub fn Table.total(self, variation: Variation) -> Total? {
+  claim (result is none) == (@meaning_of(variation) is none)
+  claim if result is some(total) { total.variation == variation and @is_described_by(total) }
+
+  proof numbers_are_their_halves(u64(variation))
   if @variations.has(u64(variation)) { @total_at(slot_of(u64(variation))) } else { none }
 }
 
 // Returns a line for each variation that has open items, in no particular order.
 pub fn Table.totals(self) -> List<Total> {
+  claim every total in result { @is_described_by(total) }
+  claim every variation: Variation {
+    result.count(total => total.variation == variation) == Int(@waiting_for(variation) > 0)
+  }
+
   var totals = List<Total>()
   totals.reserve(@variations.in_use())
-  for size in 0..=row_capacity {
-    for slot in @variations.shelves.shelved(size) {
+  proof slots_are_sound(@variations)
+  for size in 0..too_long {
+    invariant @has_listed(totals, size, 0)
+
+    proof shelf_is_exact(@variations.shelves, @variations.records, size)
+    for position, slot in @variations.shelves.shelved(size) {
+      invariant @has_listed(totals, size, position)
+
+      proof recipe_is_sound(@variations, slot)
       totals.push(@total_with(slot, @variations.records[slot].row[..size]))
     }
   }
 
-  for slot in @variations.shelves.shelved(too_long) { totals.push(@total_at(slot)) }
+  proof shelf_is_exact(@variations.shelves, @variations.records, too_long)
+  for position, slot in @variations.shelves.shelved(too_long) {
+    invariant @has_listed(totals, too_long, position)
+
+    totals.push(@total_at(slot))
+  }
+
+  prove @has_listed(totals, too_long + 1, 0)
   if @variations.shelves.unshelved(@variations.records) is some(slot) {
     totals.push(@total_at(slot))
   }
 
+  proof waiting_slots_are_waiting_variations(self, totals)
   totals
 }
 
 pub fn Table.stats(self) -> Stats {
+  claim result.open_items == @open_items().size
+
+  proof numbers_are_those_in_use(@items)
   Stats { open_items: @items.size, variations: @variations.size(), misses: @transitions.misses }
 }
 
@@ -388,9 +423,25 @@ fn Table.slot_held_by(self, item: Item) -> Slot? {
 
 fn Table.variation_at(self, slot: Slot) -> Variation { Variation(@variations.number_at(slot)) }
 
-fn Table.total_at(self, slot: Slot) -> Total { @total_with(slot, @variations.modifiers_at(slot)) }
+fn Table.total_at(self, slot: Slot) -> Total {
+  proved require slot < @variations.records.size and @variations.records[slot].tally.is_kept()
+
+  claim result.variation == @variation_at(slot) and @is_described_by(result)
+
+  @total_with(slot, @variations.modifiers_at(slot))
+}
 
 inline fn Table.total_with(self, slot: Slot, modifiers: [Modifier]) -> Total {
+  proved require slot < @variations.records.size and @variations.records[slot].tally.is_kept()
+  proved require modifiers == @variations.order_at(slot).modifiers
+
+  claim result.variation == @variation_at(slot) and @is_described_by(result)
+
+  proof {
+    recipe_is_sound(@variations, slot)
+    count_is_right(self, @variation_at(slot))
+  }
+
   record = @variations.records[slot]
   Total {
     variation: @variation_at(slot),
@@ -418,6 +469,21 @@ pub spec fn Table.meaning_of(self, variation: Variation) -> Order? {
 }
 
 pub spec fn Table.order_for(self, item: Item) -> Order? { @meaning_of(try @variation_of(item)) }
+
+// Each open item, once.
+pub spec fn Table.open_items(self) -> [Item] { @items.numbers().map(number => Item(number)) }
+
+pub spec fn Table.waiting_for(self, variation: Variation) -> Int {
+  opaque
+  @open_items().count(item => @variation_of(item) == variation)
+}
+
+// Whether a line has its variation's dish and modifiers, and counts just the open items that have
+// it.
+pub spec fn Table.is_described_by(self, total: Total) -> Bool {
+  @meaning_of(total.variation) == Order { dish: total.dish, modifiers: total.modifiers }
+    and total.waiting == @waiting_for(total.variation)
+}
 
 // Whether an item now has this variation. If the table already had a number for the item's new
 // order, it's that one.

@@ -114,3 +114,75 @@ proof fn others_are_left(before: Table, after: Table, item: Item) {
     held_values_are_counted(after.items, u64(other))
   }
 }
+
+proof fn count_is_right(kitchen: Table, variation: Variation) {
+  spec slot = slot_of(u64(variation))
+  claim kitchen.waiting_for(variation)
+    == if kitchen.variations.has(u64(variation)) {
+      kitchen.variations.records[slot].tally.waiting
+    } else {
+      0
+    }
+
+  unfold kitchen.waiting_for(variation)
+  numbers_are_those_in_use(kitchen.items)
+  numbers_are_their_halves(u64(variation))
+  slots_are_sound(kitchen.variations)
+  prove every number: u64 {
+    (kitchen.variation_of(Item(number)) == variation)
+      == (kitchen.variations.has(u64(variation)) and kitchen.items.get(number) == slot)
+  } by {
+    held_values_are_counted(kitchen.items, number)
+  }
+}
+
+// Whether these are the lines of the shelved slots that come before a position on a shelf.
+spec fn Table.has_listed(self, totals: [Total], length: Int, position: Int) -> Bool {
+  (every total in totals { @is_described_by(total) }) and every n, record in @variations.records {
+    is_earlier = length_of(record.row) < length
+      or (length_of(record.row) == length and record.position < position)
+    lines_for(n, totals)
+      == Int(@variations.shelves.is_shelved(@variations.records, n) and is_earlier)
+  }
+}
+
+spec fn lines_for(slot: Int, totals: [Total]) -> Int {
+  totals.count(total => slot_of(u64(total.variation)) == slot)
+}
+
+proof fn waiting_slots_are_waiting_variations(kitchen: Table, totals: [Total]) {
+  require every total in totals { kitchen.is_described_by(total) }
+  require every n, record in kitchen.variations.records {
+    lines_for(n, totals) == Int(record.tally.waiting > 0)
+  }
+
+  claim every variation: Variation {
+    totals.count(total => total.variation == variation) == Int(kitchen.waiting_for(variation) > 0)
+  } by {
+    count_is_right(kitchen, variation)
+    prove every total in totals {
+      (total.variation == variation)
+        == (kitchen.variations.has(u64(variation))
+          and slot_of(u64(total.variation)) == slot_of(u64(variation)))
+    } by {
+      numbers_are_their_halves(u64(variation))
+      numbers_are_their_halves(u64(total.variation))
+    }
+  }
+}
+
+proof fn one_variation_comes_from(kitchen: Table, entered: Order, dish: Dish, choices: [Modifier]) {
+  require is_ascending(entered.modifiers), entered.comes_from(dish, choices, kitchen.menu)
+  claim every variation: Variation {
+    if kitchen.meaning_of(variation) is some(order)
+        and order.comes_from(dish, choices, kitchen.menu) {
+      order == entered
+    }
+  } by {
+    recipe_is_sound(kitchen.variations, slot_of(u64(variation)))
+    same_set_same_list(
+      kitchen.variations.order_at(slot_of(u64(variation))).modifiers,
+      entered.modifiers,
+    )
+  }
+}
