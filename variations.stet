@@ -3,7 +3,7 @@
 
 pub module
 
-part proofs/variations
+part laws, proofs/variations
 
 import ./src/interner { Interner, recipe_is_sound, slots_are_sound }
 import ./src/menu { GroupFilter, Groups, joined_groups_include_both }
@@ -81,10 +81,12 @@ pub type Table {
         and (not (old self).was_reclaimed(variation) or @was_reclaimed(variation))
     }
   }
-  claim every pub method { identical(@declared(), (old self).declared()) }
+  claim every pub method {
+    identical(@declared(), (old self).declared()) and @spare_limit() == (old self).spare_limit()
+  }
 
 pub fn Table.new(take menu: Menu, options: Options = Options {}) -> Table {
-  claim identical(result.declared(), menu)
+  claim identical(result.declared(), menu) and result.spare_limit() == options.spare_variations
   claim every item: Item { not result.is_open(item) }
 
   Table {
@@ -462,6 +464,8 @@ pub spec fn Table.was_reclaimed(self, variation: Variation) -> Bool {
 
 // The menu that the table was made with.
 pub spec fn Table.declared(self) -> Menu { @menu }
+
+pub spec fn Table.spare_limit(self) -> Int { @variations.spare_limit() }
 
 // The dish and modifiers that a number stands for, if the table has it.
 pub spec fn Table.meaning_of(self, variation: Variation) -> Order? {

@@ -33,7 +33,7 @@ pub fn Tally.is_kept(self) -> Bool { @generation % 2 == 1 }
 pub type Counts {
   newest_reclaimed: Slot,  // It's the anchor if there are none.
   room: Int,               // How many more spares may be kept.
-  spare_limit: Size,
+  pub readonly spare_limit: Size,
   ring: ProofOnly<List<Slot>> = proof_only([anchor, anchor]),  // Once around, from the anchor.
 }
 
@@ -200,6 +200,19 @@ pub spec fn Counts.is_valid(self, records: [Record]) -> Bool {
           tally.is_retired() or (tally.older == n and tally.newer == n)
         }
     }
+}
+
+pub spec fn Counts.spare_slots(self, records: [Record]) -> [Slot] {
+  require @is_valid(records)
+  claim result.size == @spare_limit + @excess()
+  claim every n, record in records {
+    if record.tally.is_kept() and record.tally.waiting == 0 {
+      any slot in result { slot == n }
+    }
+  }
+
+  unfold @is_valid(records)
+  @ring[@boundary() + 1..@ring.size - 1]
 }
 
 // Where the newest reclaimed slot is in the ring.

@@ -322,6 +322,14 @@ pub spec fn Interner.order_at(self, n: Int) -> Order {
 // How many spares there are beyond the limit.
 pub spec fn Interner.excess(self) -> Int { @counts.excess() }
 
+pub spec fn Interner.spare_limit(self) -> Int { @counts.spare_limit }
+
+pub spec fn Interner.spare_slots(self) -> [Slot] {
+  require @is_valid()
+
+  @counts.spare_slots(@records)
+}
+
 pub spec fn Interner.lacks(self, order: Order) -> Bool {
   every n in 0..@records.size {
     if @is_filed(n) { @order_at(n) != order }

@@ -1,0 +1,69 @@
+// Rules about several calls, each proved of a function that makes them as any caller would. Nothing
+// imports this file.
+
+import ./src/order { survives }
+import ./variations { Dish, Menu, Modifier, Table, one_number_for_each_order }
+
+// The same choices give the same variation in any order, whether they're passed to `open` or made
+// one at a time, as long as none replaces another.
+pub fn enter_both_ways(
+  edit kitchen: Table,
+  dish: Dish,
+  choices: [Modifier],
+  reordered: [Modifier],
+) -> Bool {
+  spec menu = (old kitchen).declared()
+  claim succeeds
+  claim if (every modifier: Modifier { choices.has(modifier) == reordered.has(modifier) })
+      and are_compatible(choices, menu) {
+    succeeds and result
+  }
+
+  at_once = kitchen.open(dish, choices)
+  one_by_one = kitchen.open(dish)
+  for done, modifier in reordered {
+    invariant identical(kitchen.declared(), menu)
+    invariant kitchen.order_for(at_once) is some(order) and order.comes_from(dish, choices, menu)
+    invariant kitchen.order_for(one_by_one) is some(order)
+      and order.comes_from(dish, reordered[..done], menu)
+
+    kitchen.choose(one_by_one, modifier)
+  }
+
+  proof {
+    compatible_choices_survive(choices, menu)
+    compatible_choices_survive(reordered, menu)
+    prove reordered[..reordered.size] == reordered
+    prove if (every modifier: Modifier { choices.has(modifier) == reordered.has(modifier) })
+        and are_compatible(choices, menu) {
+      are_compatible(reordered, menu)
+    }
+  }
+
+  proof if kitchen.variation_of(at_once) is some(a)
+      and kitchen.variation_of(one_by_one) is some(b) {
+    one_number_for_each_order(kitchen, a, b)
+    if kitchen.meaning_of(a) is some(first) and kitchen.meaning_of(b) is some(second) {
+      unfold first.comes_from(dish, choices, menu)
+      unfold second.comes_from(dish, reordered, menu)
+    }
+  }
+
+  kitchen.variation_of(at_once) == kitchen.variation_of(one_by_one)
+}
+
+spec fn are_compatible(choices: [Modifier], menu: Menu) -> Bool {
+  every a in choices {
+    every b in choices { not menu.clash(a, b) }
+  }
+}
+
+proof fn compatible_choices_survive(choices: [Modifier], menu: Menu) {
+  claim if are_compatible(choices, menu) {
+    every modifier: Modifier { survives(modifier, choices, menu) == choices.has(modifier) }
+  }
+
+  if not choices.is_empty() {
+    compatible_choices_survive(choices[..choices.size - 1], menu)
+  }
+}
