@@ -423,7 +423,13 @@ fn Table.slot_held_by(self, item: Item) -> Slot? {
   if @is_open(item) { @items.at(slot_of(u64(item))) } else { none }
 }
 
-fn Table.variation_at(self, slot: Slot) -> Variation { Variation(@variations.number_at(slot)) }
+fn Table.variation_at(self, slot: Slot) -> Variation {
+  proved require slot < @variations.records.size
+
+  claim never panics
+
+  Variation(@variations.number_at(slot))
+}
 
 fn Table.total_at(self, slot: Slot) -> Total {
   proved require slot < @variations.records.size and @variations.records[slot].tally.is_kept()

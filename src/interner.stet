@@ -70,7 +70,8 @@ pub fn Interner.modifiers_at(self, slot: Slot) -> [Modifier] {
 pub fn Interner.load(self, slot: Slot, edit recipe: Recipe) {
   proved require @is_valid() and @is_filed(slot)
 
-  claim recipe.is_valid() and recipe.order() == @order_at(slot)
+  claim recipe.order() == @order_at(slot) and is_ascending(recipe.modifiers)
+  claim recipe.hash == @records[slot].entry.hash
 
   recipe.dish = dish_of(@records[slot].row)
   recipe.hash = @records[slot].entry.hash

@@ -49,14 +49,15 @@ pub fn Transitions.new(limit: Size) -> Transitions {
 }
 
 pub inline fn Transitions.recall(self, source: Slot, change: Edit, records: [Record]) -> Slot? {
-  proved require no_slot < source < records.size and records[source].tally.is_kept()
-  proved require fits_in_stamps(records) and every link in @links { link.is_in_the_past(records) }
+  proved require source < records.size and fits_in_stamps(records)
+  proved require every link in @links { link.is_in_the_past(records) }
+
+  spec is_from_a_variation = source != no_slot and records[source].tally.is_kept()
+  claim if result is some(target) { target < records.size and records[target].tally.is_kept() }
 
   // It only leads from and to the very variations that it was remembered for, by their numbers.
-  claim if result is some(target) {
-    target < records.size
-      and records[target].tally.is_kept()
-      and @links.has(link_of(source, change, target, records))
+  claim if is_from_a_variation and result is some(target) {
+    @links.has(link_of(source, change, target, records))
   }
 
   // The three tests share a branch, since it's hard to predict which of them will fail.
@@ -69,12 +70,12 @@ pub inline fn Transitions.recall(self, source: Slot, change: Edit, records: [Rec
     == (found.key == key
       and found.stamp == stamp_of(source, change, found.target, records)
       and records[found.target].tally.is_kept())
-  prove if differences == 0 {
+  prove if is_from_a_variation and differences == 0 {
     found.is_made_from(link_of(source, change, found.target, records))
   }
 
   prove every link in @links {
-    if differences == 0 and found.is_made_from(link) {
+    if is_from_a_variation and differences == 0 and found.is_made_from(link) {
       link == link_of(source, change, found.target, records)
     }
   } by {
@@ -146,14 +147,15 @@ inline fn key_of(source: Slot, change: Edit) -> u64 {
 
 // A reclaimed target counts with the generation that holding it would give it.
 inline fn stamp_of(source: Slot, change: Edit, target: Slot, records: [Record]) -> u32 {
-  proved require source < records.size and records[source].tally.is_kept()
-  proved require target < records.size and fits_in_stamps(records)
+  proved require source < records.size and target < records.size and fits_in_stamps(records)
 
   claim never panics
-  claim result
-    == records[source].tally.generation
-      + (records[target].tally.generation | 1)
-      + Int(change is :remove(_))
+  claim if records[source].tally.is_kept() {
+    result
+      == records[source].tally.generation
+        + (records[target].tally.generation | 1)
+        + Int(change is :remove(_))
+  }
 
   sum = records[source].tally.generation + (records[target].tally.generation | 1)
   sum ^ u32(change is :remove(_))
