@@ -1,4 +1,8 @@
-import ./src/interner { add_worn_out_slots }
+import random
+import ./src/interner { add_worn_out_slots, index_size, overflow_size }
+import ./src/shelves { widest_shelf }
+import ./src/slots { cell_count }
+import ./src/transitions { place_count }
 
 const burger = Dish(1)
 const steak = Dish(2)
@@ -183,4 +187,35 @@ test "edits go on working while worn-out slots are retired" {
 
   expect kitchen.totals() == [kitchen.total_for(patient)]
   expect kitchen.variations.records.size == 7
+}
+
+// Nearly every order is a one-off, and many are too long for a row, so anything that's left behind
+// soon passes its limit.
+test "each of the table's lists stays within what the busiest moment needs" (seed: u8) {
+  options = Options { transitions: 1100, spare_variations: seed % 4 }
+  var kitchen = Table(diner_menu(), options), rng = random.new(seed)
+  var open = List<Item>(), most_open = 0, longest = 0
+  for _ in 0..1000 {
+    if open.is_empty() or (open.size < 6 and rng.chance(0.5)) {
+      choices = List.filled_by(rng.below(12), _ => Modifier(rng.below(20)))
+      open.push(kitchen.open(burger, choices))
+    } else {
+      kitchen.close(open.swap_remove(rng.below(open.size)))
+    }
+
+    for item in open {
+      longest = max(longest, kitchen.total_for(item).modifiers.size + 1)
+      kitchen.choose(item, Modifier(rng.below(20)))
+      kitchen.remove(item, Modifier(rng.below(20)))
+    }
+
+    // Slot 0 is never used, and an edit holds its new variation before the old one is reclaimed.
+    most_open = max(most_open, open.size)
+    slots = most_open + options.spare_variations + 2
+    expect cell_count(kitchen.items) == most_open and kitchen.variations.records.size <= slots
+    expect widest_shelf(kitchen.variations.shelves) <= most_open + 1
+    expect index_size(kitchen.variations) < slots
+    expect overflow_size(kitchen.variations) <= 2 * slots * longest + slots + longest
+    expect place_count(kitchen.transitions) <= options.transitions
+  }
 }

@@ -1,4 +1,5 @@
 import ./counts { wear_out }
+import ./index { bucket_count }
 import ./menu { Dish }
 
 // Adds reclaimed slots whose next variation is their last. The interner has to keep no spares.
@@ -15,3 +16,6 @@ pub fn add_worn_out_slots(edit interner: Interner, count: Size) {
     wear_out(edit interner.records[slot].tally)
   }
 }
+
+pub fn index_size(interner: Interner) -> Size { bucket_count(interner.index) }
+pub fn overflow_size(interner: Interner) -> Size { interner.overflow.size }

@@ -33,7 +33,10 @@ type Trial {
 }
 
 fn Trial.new(groups: [List<Few>], options: Options) -> Trial {
-  model = Model { groups: groups.map(group => group.map(n => Modifier(n))) }
+  Trial.of(Model { groups: groups.map(group => group.map(n => Modifier(n))) }, options)
+}
+
+fn Trial.of(take model: Model, options: Options) -> Trial {
   var menu = Menu.new()
   for group in model.groups { menu.declare_incompatible(group) }
   Trial { kitchen: Table(menu, options), options, model }
@@ -187,6 +190,27 @@ test "the table agrees with the model on long items" {
       0 => it.open(0xffff_ffff, choices)
       1..=3 => it.choose(item, modifier)
       4..=6 => it.remove(item, modifier)
+      else => it.close(item)
+    })
+  }
+}
+
+// The proofs are about calls that return, so this is mostly here to find one that panics. It has
+// more groups than the filter has bits, and items that hover around the most that fit in a row.
+test "the table agrees with the model on a large menu" (seed: u16, room: (Few, Few)) {
+  var rng = random.new(seed)
+  numbers = List.filled_by(60, _ => Modifier(rng.below(1 << 32)))
+  model = Model { groups: List.filled_by(40, _ => rng.sample(numbers, rng.between(2, 3))) }
+  var trial = Trial.of(model, Options { transitions: Int(room.0) + 1, spare_variations: room.1 })
+  for _ in 0..60 {
+    item = trial.pick(u8(rng.below(3)))
+    choices = rng.sample(numbers, rng.between(5, 9))
+    held = trial.model.open.get(item)?.modifiers.keys().first() else choices[0]
+    kind = rng.below(6)
+    trial.check((edit it) => match kind {
+      0 => it.open(0, choices)
+      1 | 2 => it.choose(item, choices[0])
+      3 | 4 => it.remove(item, held)
       else => it.close(item)
     })
   }

@@ -1,0 +1,1 @@
+pub fn bucket_count(index: Index) -> Size { index.buckets.size }

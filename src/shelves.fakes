@@ -1,0 +1,3 @@
+pub fn widest_shelf(shelves: Shelves) -> Size {
+  shelves.by_length.map(shelf => shelf.slots.size).max() else 0
+}

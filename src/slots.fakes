@@ -1,0 +1,1 @@
+pub fn cell_count(slots: Slots) -> Size { slots.cells.size }

@@ -1,0 +1,1 @@
+pub fn place_count(transitions: Transitions) -> Size { transitions.places.size }
