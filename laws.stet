@@ -11,8 +11,6 @@ pub proof fn one_number_for_each_order(kitchen: Table, a: Variation, b: Variatio
       })
   }
 
-  numbers_are_their_halves(u64(a))
-  numbers_are_their_halves(u64(b))
   if kitchen.meaning_of(a) is some(first) and kitchen.meaning_of(b) is some(second) {
     recipe_is_sound(kitchen.variations, slot_of(u64(a)))
     recipe_is_sound(kitchen.variations, slot_of(u64(b)))
@@ -68,13 +66,6 @@ pub proof fn spares_are_limited(kitchen: Table, spares: [Variation]) {
   spec slots = kitchen.variations.spare_slots()
   prove every spare in spares { slots.has(slot_of(u64(spare))) } by {
     count_is_right(kitchen, spare)
-  }
-
-  prove every j in 0..spares.size {
-    every i in 0..j { slot_of(u64(spares[i])) != slot_of(u64(spares[j])) }
-  } by {
-    numbers_are_their_halves(u64(spares[i]))
-    numbers_are_their_halves(u64(spares[j]))
   }
 
   pigeonhole(spares, spare => slot_of(u64(spare)), slots)

@@ -22,7 +22,6 @@ pub fn enter_both_ways(
   at_once = kitchen.open(dish, choices)
   one_by_one = kitchen.open(dish)
   for done, modifier in reordered {
-    invariant identical(kitchen.declared(), menu)
     invariant kitchen.order_for(at_once) is some(order) and order.comes_from(dish, choices, menu)
     invariant kitchen.order_for(one_by_one) is some(order)
       and order.comes_from(dish, reordered[..done], menu)
@@ -33,7 +32,6 @@ pub fn enter_both_ways(
   proof {
     compatible_choices_survive(choices, menu)
     compatible_choices_survive(reordered, menu)
-    prove reordered[..reordered.size] == reordered
     prove if (every modifier: Modifier { choices.has(modifier) == reordered.has(modifier) })
         and are_compatible(choices, menu) {
       are_compatible(reordered, menu)
@@ -43,10 +41,6 @@ pub fn enter_both_ways(
   proof if kitchen.variation_of(at_once) is some(a)
       and kitchen.variation_of(one_by_one) is some(b) {
     one_number_for_each_order(kitchen, a, b)
-    if kitchen.meaning_of(a) is some(first) and kitchen.meaning_of(b) is some(second) {
-      unfold first.comes_from(dish, choices, menu)
-      unfold second.comes_from(dish, reordered, menu)
-    }
   }
 
   kitchen.variation_of(at_once) == kitchen.variation_of(one_by_one)

@@ -7,15 +7,12 @@ part laws, proofs/variations
 
 import ./src/interner { Interner, recipe_is_sound, slots_are_sound }
 import ./src/menu { GroupFilter, Groups, joined_groups_include_both }
-import ./src/order {
-  choices_make_no_clash, edits_make_no_clash, leads_to, one_more_choice, same_set_same_list,
-}
+import ./src/order { choices_make_no_clash, edits_make_no_clash, leads_to, same_set_same_list }
 import ./src/recipe { Edit, Recipe, is_ascending }
 import ./src/row { Short, dish_of, lanes_are_its_order, length_of, row_capacity, size_of, too_long }
 import ./src/shelves { shelf_is_exact }
 import ./src/slots {
-  Slot, Slots, generation_of, held_values_are_counted, numbers_are_their_halves,
-  numbers_are_those_in_use, slot_of,
+  Slot, Slots, generation_of, held_values_are_counted, numbers_are_those_in_use, slot_of,
 }
 import ./src/transitions { Link, Transitions, link_of }
 
@@ -63,6 +60,7 @@ pub type Table {
   transitions: Transitions,
   scratch: Recipe,  // This is only kept so that a call needn't allocate one.
 }
+  // Between calls, its parts agree. laws.stet says what that means for a caller.
   claim @filter.covers(@menu) and @variations.is_valid() and @variations.excess() <= 0
   claim counts_agree(@variations, @items)
   claim keeps_to_menu(@variations, @menu)
@@ -81,6 +79,7 @@ pub type Table {
         and (not (old self).was_reclaimed(variation) or @was_reclaimed(variation))
     }
   }
+  // It keeps the menu and the limit that it was made with.
   claim every pub method {
     identical(@declared(), (old self).declared()) and @spare_limit() == (old self).spare_limit()
   }
@@ -107,9 +106,7 @@ pub simd fn Table.open(edit self, dish: Dish, choices: [Modifier] = []) -> Item 
   claim @leaves_the_others(old self, result)
 
   slot = @intern_choices(dish, choices)
-  spec before = @variations
   @variations.hold(slot)
-  proof rules_outlast_counting(before, @variations, @transitions.links, @menu)
   Item(@items.insert(slot))
 }
 
@@ -176,11 +173,7 @@ pub fn Table.variation_of(self, item: Item) -> Variation? {
   claim (result is not none) == @is_open(item)
   claim if result is some(variation) { @meaning_of(variation) is not none }
 
-  proof {
-    held_values_are_counted(@items, u64(item))
-    slots_are_sound(@variations)
-  }
-
+  proof held_values_are_counted(@items, u64(item))
   @variation_at(try @slot_held_by(item))
 }
 
@@ -203,7 +196,6 @@ pub fn Table.total(self, variation: Variation) -> Total? {
   claim (result is none) == (@meaning_of(variation) is none)
   claim if result is some(total) { total.variation == variation and @is_described_by(total) }
 
-  proof numbers_are_their_halves(u64(variation))
   if @variations.has(u64(variation)) { @total_at(slot_of(u64(variation))) } else { none }
 }
 
@@ -274,7 +266,6 @@ inline fn Table.apply(edit self, item: Item, change: Edit) -> Variation {
   target = @transitions.recall(source, change, @variations.records) else {
     worked_out = @work_out(source, change)
     proof slots_are_sound(@variations)
-    prove are_right(old @transitions.links, @variations, @menu)
     @transitions.remember(source, change, worked_out, @variations.records)
     worked_out
   }
@@ -283,13 +274,6 @@ inline fn Table.apply(edit self, item: Item, change: Edit) -> Variation {
   prove ready.is_filed(target)
     and leads_to(ready.order_at(source), change, ready.order_at(target), @menu)
   @items.set(slot_of(u64(item)), target)
-  prove every number: u64 {
-    number == u64(item) or @items.get(number) == (old @items).get(number)
-  } by {
-    numbers_are_their_halves(number)
-    numbers_are_their_halves(u64(item))
-  }
-
   @variations.release(source)
   @variations.hold(target)
   variation = Variation(@variations.number_at(target))
@@ -310,10 +294,8 @@ inline fn Table.intern_choices(edit self, dish: Dish, choices: [Modifier]) -> Sl
   for done, modifier in choices {
     invariant short.is_right(@menu) and short.order().comes_from(dish, choices[..done], @menu)
 
-    spec before = short.order()
     groups = @filter.groups_of(modifier)
     if not short.choose(modifier, groups, @menu) { return @intern_any_choices(dish, choices) }
-    proof one_more_choice(before, short.order(), dish, choices, done, @menu)
   }
 
   proof choices_make_no_clash(short.order(), dish, choices, @menu)
@@ -355,8 +337,6 @@ inline fn Table.work_out(edit self, source: Slot, change: Edit) -> Slot {
     :remove(modifier) => short.remove(modifier)
   }
 
-  proof lanes_are_its_order(short)
-  prove leads_to(before, change, short.order(), @menu)
   proof edits_make_no_clash(before, change, short.order(), @menu)
   @intern_short(short)
 }
@@ -373,7 +353,6 @@ fn Table.work_out_any(edit self, source: Slot, change: Edit) -> Slot {
     :remove(modifier) => @scratch.remove(modifier)
   }
 
-  prove leads_to(@variations.order_at(source), change, @scratch.order(), @menu)
   proof edits_make_no_clash(@variations.order_at(source), change, @scratch.order(), @menu)
   @intern_scratch()
 }
@@ -384,12 +363,7 @@ fn Table.intern_scratch(edit self) -> Slot {
   claim @variations.has_only_stored(old @variations, result)
   claim @variations.order_at(result) == (old @scratch).order()
 
-  if @scratch.modifiers.size > row_capacity {
-    slot = @variations.intern_long(@scratch)
-    proof rules_outlast_storing(old self, @variations, slot, @scratch.order(), 0)
-    return slot
-  }
-
+  if @scratch.modifiers.size > row_capacity { return @variations.intern_long(@scratch) }
   var short = Short.plain(@scratch.dish)
   for done, modifier in @scratch.modifiers {
     invariant short.is_right(@menu) and short.size == done and short.order().dish == @scratch.dish
@@ -413,10 +387,7 @@ inline fn Table.intern_short(edit self, short: Short) -> Slot {
   claim @variations.has_only_stored(old @variations, result)
   claim @variations.order_at(result) == short.order()
 
-  slot = @variations.intern_short(short)
-  proof lanes_are_its_order(short)
-  proof rules_outlast_storing(old self, @variations, slot, short.order(), short.groups)
-  slot
+  @variations.intern_short(short)
 }
 
 fn Table.slot_held_by(self, item: Item) -> Slot? {

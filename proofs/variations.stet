@@ -40,27 +40,6 @@ spec fn is_right(link: Link, variations: Interner, menu: Menu) -> Bool {
     }
 }
 
-proof fn links_stay_right(links: [Link], before: Interner, after: Interner, menu: Menu) {
-  require are_right(links, before, menu), after.keeps_the_numbers_of(before)
-  claim are_right(links, after, menu)
-}
-
-proof fn rules_outlast_storing(
-  before: Table,
-  after: Interner,
-  slot: Slot,
-  order: Order,
-  groups: Groups,
-) {
-  require after.is_valid(), after.has_interned(before.variations, slot, order, groups)
-  require is_allowed(order, groups, before.menu)
-  claim after.has_only_stored(before.variations, slot)
-  claim counts_agree(after, before.items) and keeps_to_menu(after, before.menu)
-  claim are_right(before.transitions.links, after, before.menu)
-
-  links_stay_right(before.transitions.links, before.variations, after, before.menu)
-}
-
 proof fn rules_outlast_counting(before: Interner, after: Interner, links: [Link], menu: Menu) {
   require keeps_to_menu(before, menu), are_right(links, before, menu)
   require after.is_valid(),
@@ -72,8 +51,6 @@ proof fn rules_outlast_counting(before: Interner, after: Interner, links: [Link]
 
   claim after.keeps_the_numbers_of(before)
   claim keeps_to_menu(after, menu) and are_right(links, after, menu)
-
-  links_stay_right(links, before, after, menu)
 }
 
 proof fn new_link_is_right(
@@ -104,13 +81,11 @@ proof fn others_are_left(before: Table, after: Table, item: Item) {
 
   claim after.leaves_the_others(before, item)
 
-  slots_are_sound(before.variations)
   prove every other: Item {
     other == item
       or (after.variation_of(other) == before.variation_of(other)
         and after.order_for(other) == before.order_for(other))
   } by {
-    held_values_are_counted(before.items, u64(other))
     held_values_are_counted(after.items, u64(other))
   }
 }
@@ -124,15 +99,10 @@ proof fn count_is_right(kitchen: Table, variation: Variation) {
       0
     }
 
-  unfold kitchen.waiting_for(variation)
   numbers_are_those_in_use(kitchen.items)
-  numbers_are_their_halves(u64(variation))
-  slots_are_sound(kitchen.variations)
   prove every number: u64 {
     (kitchen.variation_of(Item(number)) == variation)
       == (kitchen.variations.has(u64(variation)) and kitchen.items.get(number) == slot)
-  } by {
-    held_values_are_counted(kitchen.items, number)
   }
 }
 
@@ -164,9 +134,6 @@ proof fn waiting_slots_are_waiting_variations(kitchen: Table, totals: [Total]) {
       (total.variation == variation)
         == (kitchen.variations.has(u64(variation))
           and slot_of(u64(total.variation)) == slot_of(u64(variation)))
-    } by {
-      numbers_are_their_halves(u64(variation))
-      numbers_are_their_halves(u64(total.variation))
     }
   }
 }

@@ -63,9 +63,8 @@ pub inline fn Counts.hold(edit self, edit records: [Record], slot: Slot) {
         == was.tally.generation + Int(n == slot and not was.tally.is_kept())
   }
 
-  spec (start, ring) = (records, @ring)
+  spec ring = @ring
   spec at = ring.find(slot) else 0
-  proof unfold @is_valid(records)
   before = records[slot].tally
   @room += Int(before.waiting == 0) & Int(before.generation)
   @newest_reclaimed = pick(@newest_reclaimed == slot, before.older, @newest_reclaimed)
@@ -85,7 +84,6 @@ pub inline fn Counts.hold(edit self, edit records: [Record], slot: Slot) {
   } else {
     prove before.older == ring[at - 1] and before.newer == ring[at + 1]
     prove is_linked(@ring, records)
-    prove is_ring(@ring)
   }
 
   prove 0 <= @boundary() < @ring.size - 1 and @ring[@boundary()] == @newest_reclaimed
@@ -93,9 +91,6 @@ pub inline fn Counts.hold(edit self, edit records: [Record], slot: Slot) {
     tally = records[@ring[i]].tally
     tally.belongs_in_ring() and tally.is_kept() == (i > @boundary())
   }
-
-  prove every other in ring { other == slot or @ring.has(other) }
-  proof unfold @is_valid(records)
 }
 
 // Counts one item fewer. That may leave a spare too many, until `trim` is called.
@@ -109,7 +104,6 @@ pub inline fn Counts.release(edit self, edit records: [Record], slot: Slot) {
       and records[n].tally.generation == was.tally.generation
   }
 
-  proof unfold @is_valid(records)
   records[slot].tally.waiting -= 1
   is_spare = records[slot].tally.waiting == 0
   @room -= Int(is_spare)
@@ -139,7 +133,6 @@ pub inline fn Counts.trim(edit self, edit records: [Record]) -> Slot? {
           and (result == n or not now.is_retired())))
   }
 
-  proof unfold @is_valid(records)
   spec at = @boundary() + 1
   is_over = @room < 0
   @room += Int(is_over)
@@ -249,9 +242,6 @@ pub proof fn counts_stay_valid(counts: Counts, before: [Record], after: [Record]
   }
 
   claim counts.is_valid(after)
-
-  unfold counts.is_valid(before)
-  unfold counts.is_valid(after)
 }
 
 pub proof fn tallies_are_sound(counts: Counts, records: [Record]) {
@@ -268,6 +258,4 @@ pub proof fn tallies_are_sound(counts: Counts, records: [Record]) {
       and not records[slot].tally.is_kept()
       and not records[slot].tally.is_retired()
   }
-
-  unfold counts.is_valid(records)
 }

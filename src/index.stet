@@ -117,17 +117,10 @@ pub inline fn Index.remove(edit self, slot: Slot, edit entry: Entry) {
   var at = @home(entry.hash)
   spec (home, size) = (at, @buckets.size)
   while at != end {
-    invariant @buckets.size == size and 0 <= at < size
     invariant distance(home, at, size) <= distance(home, end, size)
     invariant every b in 0..size {
       @buckets[b][passed]
         == before.buckets[b][passed] - Int(distance(home, b, size) < distance(home, at, size))
-    }
-
-    invariant every b in 0..size {
-      every k in 0..entries_per_bucket {
-        @buckets[b][k] == if b == end and k == lane { 0 } else { before.buckets[b][k] }
-      }
     }
 
     @buckets[at][passed] -= 1
@@ -145,12 +138,10 @@ inline fn Index.insert(edit self, slot: Slot, hash: u32) -> Entry {
   claim @is_valid() and @entries == (old @entries).with_item_at(slot, result)
   claim result.is_filed() and result.hash == hash and @slot_bits == old @slot_bits
 
-  proof unfold @is_valid()
   var at = @home(hash)
   spec (before, home, size) = (self, at, @buckets.size)
   spec var steps = 0
   loop {
-    invariant @buckets.size == size and 0 <= at < size
     invariant every b in 0..size {
       every k in 0..entries_per_bucket {
         @buckets[b][k] == before.buckets[b][k]
@@ -196,7 +187,6 @@ pub fn Index.make_room_for(edit self, edit records: [Record]) {
       and now.entry.is_filed() == was.entry.is_filed()
   }
 
-  proof unfold @is_valid()
   if records.size > most_buckets * entries_per_bucket { panic("the index is full") }
   var size = @buckets.size
   while records.size > size * slots_per_bucket and size < most_buckets {
@@ -211,17 +201,9 @@ pub fn Index.make_room_for(edit self, edit records: [Record]) {
   @buckets = []  // The old ones are freed first.
   @buckets = List.filled(size, [0; 8])
   @slot_bits = u32(size * 8 - 1)
-  spec before = records
   @entries = proof_only(records.map(record => Entry { hash: record.entry.hash, place: nowhere }))
-  proof empty_is_valid(self)
   for n in 0..records.size {
     invariant @is_valid() and @slot_bits == size * 8 - 1 and @entries.size == records.size
-    invariant every i, was in before {
-      now = records[i]
-      now == Record { ..was, entry: now.entry }
-        and now.entry.hash == was.entry.hash
-        and now.entry.is_filed() == was.entry.is_filed()
-    }
 
     invariant every i, now in records {
       @entries[i] == if i < n { now.entry } else { Entry { hash: now.entry.hash, place: nowhere } }

@@ -12,10 +12,7 @@ import ./menu { Groups, Modifier }
 import ./order { Order }
 import ./recipe { Recipe, is_ascending }
 import ./record { Record }
-import ./row {
-  Row, Short, dish_of, is_short, one_row_for_each_order, order_in, row_capacity, row_of, same_rows,
-  size_of,
-}
+import ./row { Row, Short, dish_of, is_short, order_in, row_capacity, row_of, same_rows, size_of }
 import ./shelves { Shelves, shelves_stay_valid }
 import ./slots { Number, Slot, generation_of, no_slot, number_of, slot_of }
 
@@ -139,7 +136,6 @@ pub inline fn Interner.hold(edit self, slot: Slot) {
 
   @shelves.add(edit @records, slot)
   spec shelved = @records
-  proof counts_stay_valid(@counts, old @records, shelved)
   @counts.hold(edit @records, slot)
   proof shelves_stay_valid(@shelves, shelved, @records, slot, 1)
   proof recipes_stay_valid(old self, self)
@@ -160,7 +156,6 @@ pub inline fn Interner.release(edit self, slot: Slot) {
 
   @shelves.remove(edit @records, slot)
   spec shelved = @records
-  proof counts_stay_valid(@counts, old @records, shelved)
   @counts.release(edit @records, slot)
   proof shelves_stay_valid(@shelves, shelved, @records, slot, -1)
   proof recipes_stay_valid(old self, self)
@@ -183,11 +178,9 @@ pub inline fn Interner.trim(edit self) {
 
   retired = @counts.trim(edit @records)
   spec trimmed = @records
-  proof tallies_are_sound(@counts, trimmed)
   if retired is some(slot) { @forget(slot) }
   proof counts_stay_valid(@counts, trimmed, @records)
   proof shelves_stay_valid(@shelves, old @records, @records, no_slot, 0)
-  proof recipes_stay_valid(old self, self)
 }
 
 inline fn Interner.store(edit self, row: Row, hash: u32, groups: Groups) -> Slot {
@@ -418,8 +411,6 @@ pub proof fn slots_are_sound(interner: Interner) {
   claim every record in interner.records {
     record.tally.generation < 1 << 31 and (record.tally.waiting == 0 or record.tally.is_kept())
   }
-
-  tallies_are_sound(interner.counts, interner.records)
 }
 
 pub proof fn recipe_is_sound(interner: Interner, slot: Slot) {

@@ -1,7 +1,7 @@
 // What an item is, and what each edit should make of it, for the other modules' claims to use. None
 // of this is compiled.
 
-import ./menu { Dish, Groups, Menu, Modifier, clashes_are_mutual }
+import ./menu { Dish, Groups, Menu, Modifier }
 import ./recipe { Edit, dish_term, is_ascending, modifier_term }
 
 // A dish and its modifiers, however they're stored.
@@ -57,38 +57,15 @@ pub spec fn terms(modifiers: [Modifier]) -> Int {
   modifiers.sum(modifier => modifier_term(modifier))
 }
 
-pub proof fn one_more_choice(
-  before: Order,
-  after: Order,
-  dish: Dish,
-  choices: [Modifier],
-  done: Int,
-  menu: Menu,
-) {
-  require 0 <= done < choices.size
-  require before.comes_from(dish, choices[..done], menu)
-  require leads_to(before, :choose(choices[done]), after, menu)
-  claim after.comes_from(dish, choices[..done + 1], menu)
-}
-
 pub proof fn edits_make_no_clash(before: Order, change: Edit, after: Order, menu: Menu) {
   require before.has_no_clash(menu), leads_to(before, change, after, menu)
   claim after.has_no_clash(menu)
-
-  unfold before.has_no_clash(menu)
-  unfold leads_to(before, change, after, menu)
-  prove every a in after.modifiers {
-    every b in after.modifiers { not menu.clash(a, b) }
-  } by {
-    clashes_are_mutual(menu, a, b)
-  }
 }
 
 pub proof fn choices_make_no_clash(order: Order, dish: Dish, choices: [Modifier], menu: Menu) {
   require order.comes_from(dish, choices, menu)
   claim order.has_no_clash(menu)
 
-  unfold order.comes_from(dish, choices, menu)
   prove every a in order.modifiers {
     every b in order.modifiers { not menu.clash(a, b) }
   } by {
@@ -99,7 +76,6 @@ pub proof fn choices_make_no_clash(order: Order, dish: Dish, choices: [Modifier]
 proof fn survivors_never_clash(a: Modifier, b: Modifier, choices: [Modifier], menu: Menu) {
   claim if survives(a, choices, menu) and survives(b, choices, menu) { not menu.clash(a, b) }
 
-  clashes_are_mutual(menu, a, b)
   if not choices.is_empty() {
     survivors_never_clash(a, b, choices[..choices.size - 1], menu)
   }
@@ -110,8 +86,6 @@ pub proof fn same_set_same_list(a: [Modifier], b: [Modifier]) {
   require is_ascending(a), is_ascending(b)
   require every modifier: Modifier { a.has(modifier) == b.has(modifier) }
   claim a == b
-
-  same_members_sorted(a, b, (x, y) => x < y)
 }
 
 pub proof fn one_more_term(fewer: [Modifier], added: Modifier, more: [Modifier]) {
@@ -122,8 +96,5 @@ pub proof fn one_more_term(fewer: [Modifier], added: Modifier, more: [Modifier])
 
   claim terms(more) == terms(fewer) + modifier_term(added)
 
-  if more.find(added) is some(at) {
-    same_set_same_list(fewer, more.without(at))
-    sum_without(more, at, modifier => modifier_term(modifier))
-  }
+  if more.find(added) is some(at) { same_set_same_list(fewer, more.without(at)) }
 }

@@ -2,7 +2,7 @@
 // with a hash that doesn't depend on the order of the edits.
 
 import ./menu { Dish, Menu, Modifier }
-import ./order { Order, one_more_choice, same_set_same_list, terms }
+import ./order { Order, same_set_same_list, terms }
 
 pub type Edit = choose(Modifier) | remove(Modifier)
 
@@ -17,13 +17,7 @@ pub fn Recipe.enter(edit self, menu: Menu, dish: Dish, choices: [Modifier]) {
   @dish = dish
   @modifiers.clear()
   @hash = dish_term(dish)
-  for done, modifier in choices {
-    invariant @is_valid() and @order().comes_from(dish, choices[..done], menu)
-
-    spec before = @order()
-    @choose(modifier, menu.rivals_of(modifier))
-    proof one_more_choice(before, @order(), dish, choices, done, menu)
-  }
+  for modifier in choices { @choose(modifier, menu.rivals_of(modifier)) }
 }
 
 // Adds a modifier in place of any of its rivals, which have to be sorted.

@@ -114,16 +114,11 @@ pub inline fn Short.choose(edit self, modifier: Modifier, groups: Groups, menu: 
   }
 
   if (@groups & groups) != 0 { @remove_all(menu.rivals_of(modifier)) }
-  proof {
-    lanes_are_its_order(old self)
-    lanes_are_its_order(self)
-  }
-
+  proof lanes_are_its_order(old self)
   if @has(modifier) { return true }
   if @size >= row_capacity { return false }
   proof joined_groups_include_both(@groups, groups)
   @add(modifier, groups)
-  proof lanes_are_its_order(self)
   true
 }
 
@@ -198,7 +193,6 @@ inline fn Short.remove_all(edit self, rivals: [Modifier]) {
 
   before = self
   for k in 0..before.size {
-    invariant @is_valid() and @has_its_hash() and @dish == before.dish and @groups == before.groups
     invariant every other: Modifier {
       @holds(other)
         == (before.holds(other)
@@ -264,8 +258,4 @@ pub proof fn lanes_are_its_order(short: Short) {
   claim every modifier: Modifier {
     short.order().modifiers.has(modifier) == short.holds(modifier)
   }
-}
-
-pub proof fn one_row_for_each_order(a: Row, b: Row) {
-  claim if is_short(a) and is_short(b) and order_in(a) == order_in(b) { a == b }
 }

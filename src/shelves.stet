@@ -45,7 +45,6 @@ pub inline fn Shelves.add(edit self, edit records: [Record], slot: Slot) {
 
   claim @is_ready_for(records, slot, 1) and only_positions_changed(old records, records)
 
-  proof unfold @is_ready_for(records, no_slot, 0)
   previous = replace(edit @loose, slot)
   if previous == no_slot { return }
 
@@ -64,7 +63,6 @@ pub inline fn Shelves.remove(edit self, edit records: [Record], slot: Slot) {
 
   claim @is_ready_for(records, slot, -1) and only_positions_changed(old records, records)
 
-  proof unfold @is_ready_for(records, no_slot, 0)
   if slot == @loose {
     @loose = no_slot
     return
@@ -141,9 +139,6 @@ pub proof fn shelves_stay_valid(
   }
 
   claim shelves.is_valid(after)
-
-  unfold shelves.is_ready_for(before, slot, change)
-  unfold shelves.is_ready_for(after, no_slot, 0)
 }
 
 // A shelf has just the shelved slots of its length, each at its own position.
@@ -160,6 +155,4 @@ pub proof fn shelf_is_exact(shelves: Shelves, records: [Record], length: Length)
       shelves.shelved(length).get(record.position) == n
     }
   }
-
-  unfold shelves.is_ready_for(records, no_slot, 0)
 }

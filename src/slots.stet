@@ -198,7 +198,6 @@ proof fn listed_once(slots: Slots, number: Number, end: Int) {
   claim numbers_in(slots.cells[..end]).count_of(number)
     == Int(slots.has(number) and slot_of(number) < end)
 
-  numbers_are_their_halves(number)
   if end > 0 { listed_once(slots, number, end - 1) }
 }
 

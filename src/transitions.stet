@@ -7,9 +7,7 @@
 import ./menu { Modifier }
 import ./recipe { Edit }
 import ./record { Record }
-import ./slots {
-  Number, Slot, generation_of, no_slot, number_of, numbers_are_their_halves, slot_of,
-}
+import ./slots { Number, Slot, generation_of, no_slot, number_of, slot_of }
 
 // The key has the source's slot and the modifier. The stamp is the sum of both ends' generations,
 // which only ever rise. So once either variation is gone, the transition is dead, even if its slot
@@ -70,17 +68,10 @@ pub inline fn Transitions.recall(self, source: Slot, change: Edit, records: [Rec
     == (found.key == key
       and found.stamp == stamp_of(source, change, found.target, records)
       and records[found.target].tally.is_kept())
+
+  // Generations only rise, so an older link has the same sum only if it's this very one.
   prove if is_from_a_variation and differences == 0 {
     found.is_made_from(link_of(source, change, found.target, records))
-  }
-
-  prove every link in @links {
-    if is_from_a_variation and differences == 0 and found.is_made_from(link) {
-      link == link_of(source, change, found.target, records)
-    }
-  } by {
-    prove slot_of(link.from) == source and slot_of(link.to) == found.target
-    stamps_tell_links_apart(found, link, link_of(source, change, found.target, records))
   }
 
   if differences == 0 { found.target } else { none }
@@ -121,8 +112,6 @@ fn Transitions.grow_to(edit self, size: Size) {
   require size > 0
 
   for transition in replace(edit @places, List.filled(size, blank)) {
-    invariant every place in @places { place.is_one_of(@links) }
-
     if transition != blank {
       @places[@place_of(transition.key, transition.stamp % 2 == 1)] = transition
     }
@@ -203,19 +192,4 @@ spec fn modifier_of(change: Edit) -> Modifier {
   match change {
     :choose(modifier) | :remove(modifier) => modifier
   }
-}
-
-// Generations only rise, so a sum is only the same if both of them are.
-proof fn stamps_tell_links_apart(transition: Transition, earlier: Link, later: Link) {
-  require transition.is_made_from(earlier), transition.is_made_from(later)
-  require generation_of(earlier.from) <= generation_of(later.from)
-  require generation_of(earlier.to) <= generation_of(later.to)
-  claim earlier == later
-
-  prove (earlier.change is :remove(_)) == (later.change is :remove(_))
-
-  numbers_are_their_halves(earlier.from)
-  numbers_are_their_halves(later.from)
-  numbers_are_their_halves(earlier.to)
-  numbers_are_their_halves(later.to)
 }

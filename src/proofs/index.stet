@@ -69,8 +69,6 @@ proof fn bucket_shows_its_entries(index: Index, b: Int) {
   } by {
     packing_keeps_both(entry.hash, u32(n), index.buckets.size)
   }
-
-  unfold index.is_valid()
 }
 
 proof fn none_has_passed(index: Index, b: Int) {
@@ -78,15 +76,4 @@ proof fn none_has_passed(index: Index, b: Int) {
   claim if index.buckets[b][passed] == 0 {
     every entry in index.entries { not entry.has_passed(b, index.buckets.size) }
   }
-
-  unfold index.is_valid()
-}
-
-proof fn empty_is_valid(index: Index) {
-  require is_bucket_count(index.buckets.size), index.slot_bits == index.buckets.size * 8 - 1
-  require index.entries.size <= 1 << 32, every entry in index.entries { not entry.is_filed() }
-  require every bucket in index.buckets { bucket == [0; 8] }
-  claim index.is_valid()
-
-  prove every b in 0..index.buckets.size { passers(index.entries, b, index.buckets.size) == 0 }
 }

@@ -43,7 +43,6 @@ proof fn overflow_may_grow(before: Interner, after: Interner, more: [Modifier]) 
   claim after.has_each_recipe_once() and after.has_no_new_recipe(before)
 
   rows_outlast_growth(before.overflow, more)
-  recipes_stay_valid(before, after)
 }
 
 // Comparing a short row with a stored one is the same as comparing their recipes.
@@ -54,7 +53,5 @@ proof fn short_row_is_its_order(interner: Interner, row: Row) {
     if interner.is_filed(n) {
       (record.row == row) == (interner.order_at(n) == order_in(row))
     }
-  } by {
-    one_row_for_each_order(record.row, row)
   }
 }
