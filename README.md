@@ -62,7 +62,8 @@ is then reused: a service with rushes of 3,000 items and three million one-off o
 ran in under 1 MB, and a million different items open at once took about 95 MB. `totals()` takes time
 in proportion to the lines that it returns. Their order changes as items come and go, so sort
 them for a screen. Positions are 32 bits, so a table panics at nearly four billion items, variations
-or stored modifiers.
+or stored modifiers. So that no number repeats, a place is given up after a billion or more uses,
+which costs under 100 bytes each time.
 
 An item with up to six modifiers is edited as one vector. Longer ones work too, and are slower.
 
@@ -90,25 +91,38 @@ bench/main.stet times single calls, beside a plain Map.
 | A million open, nearly all one-offs | 1% | 100 ns | 180 ns | 20 ms |
 
 ## What's proved, and what's tested
-Proved, for calls that return:
-- Given an item's modifiers and a choice's incompatible ones as sorted lists, choosing adds that
-  modifier, drops just the incompatible ones, and leaves the list sorted without repeats. Removing
-  drops just the one. Getting those lists from the menu and the shared array is only tested.
-- The same holds for the vector form of up to six modifiers, but there choosing only looks for
-  incompatible ones if a quick filter says that there may be some. That the filter never misses one
-  is only tested.
-- A remembered transition is only followed if the table still has the variation that it leads to.
-  That it's the right variation, and that a reclaimed one no longer counts as there, are only tested.
-- `choose`, `remove` and `close` fail exactly when `is_open` says no, and then change nothing.
-- A closed item is never open again. That the others stay open is only tested.
+These are proved of the tuned code, for any menu, options and series of calls. The claims are on
+`Table`'s methods, and in laws.stet, proved.stet and src/menu.stet.
+- **One number.** Two variations in a table have the same number exactly when they have the same
+  dish and modifiers. So choices that don't clash give the same variation in any order of entry, and
+  `find` returns it exactly when the table has it.
+- **Edits.** `choose` adds its modifier, and drops just those that were declared in a group with it.
+  `open` makes its choices that way, in turn, and `remove` drops just the one. That's so for short
+  and long items, and whether or not the edit was remembered. No variation has two that clash.
+- **Other items.** A call leaves every other item open or closed as it was, with the same variation,
+  dish and modifiers.
+- **Counts.** Each waiting count equals the open items that have that variation. `totals()` has one
+  line for each variation that has any, and no other lines. `stats().open_items` counts them all.
+- **Reclaiming.** An open item's variation is never reclaimed. A number keeps its meaning until it's
+  reclaimed, and then finds nothing ever again. No more spares are kept than the option allows.
+- **Transitions.** One is only followed between the very two variations, by their numbers, that it
+  was remembered for, and only while the table has both.
+- **Items' numbers.** None is given twice, and a closed item is never open again. `choose`, `remove`
+  and `close` fail exactly when `is_open` says no, and then change nothing.
 
-Tested against a plain model of the spec (tests/model.tests), with tables small enough that
-reclaiming and overwriting happen all the time:
-- Items have the same number exactly when their dish and final modifiers are the same.
-- Each waiting count equals the open items, and no line has two modifiers that clash.
-- A waiting variation keeps its number, and no number ever comes to mean something else.
-- No more spare variations are kept than the option allows.
+The proofs are about calls that return. They don't show that a call ends, or that it doesn't panic.
+Indexes and sums that aren't proved to be in range are checked at run time, and the proof that a
+search misses nothing assumes that comparing two recipes returns. One sum that would take a billion
+orders to reach, a transition's two generations, is proved not to overflow.
 
-Other tests cover hash collisions, the reuse of memory, a million open items (test/scale.stet), and
-the benchmark's service beside a plain version (test/service.stet).
-Indexes and counts that aren't proved to be in range are checked at run time.
+Only tested:
+- Calls end, and don't panic short of the limits above. The tests run a plain model of the spec
+  beside tables so small that reclaiming and overwriting happen all the time (tests/model.tests),
+  and try slots on their last generation, hash collisions, a million open items (test/scale.stet)
+  and the benchmark's service (test/service.stet).
+- Memory follows the busiest moment, and the table of transitions stays within its option.
+- Spares are kept while there's room, and the one unused for longest goes first.
+- Edits do get remembered. A table that forgot them all would satisfy the proofs.
+- `stats().variations` and `stats().misses`.
+
+The times and sizes in this file were measured by hand.
