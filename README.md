@@ -125,4 +125,5 @@ Only tested:
 - Edits do get remembered. A table that forgot them all would satisfy the proofs.
 - `stats().variations` and `stats().misses`.
 
-The times and sizes in this file were measured by hand.
+The times and sizes in this file were measured by hand. Your program's first `stet prove` checks
+some of this package's proofs again, which took about 40 seconds here.
