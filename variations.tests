@@ -219,3 +219,18 @@ test "each of the table's lists stays within what the busiest moment needs" (see
     expect place_count(kitchen.transitions) <= options.transitions
   }
 }
+
+// Each edit leads to a variation that's already kept, but none is ever made twice.
+test "one-off orders don't grow the table of transitions, however high its limit" {
+  var kitchen = Table(diner_menu(), Options { transitions: 1 << 24, spare_variations: 1 })
+  at_first = place_count(kitchen.transitions)
+  is_sent_again = each(true, false)
+  for n in 0..5000 {
+    note = Modifier(100 + n)
+    item = kitchen.open(burger, [note])
+    if is_sent_again { kitchen.choose(item, note) } else { kitchen.remove(item, note) }
+    kitchen.close(item)
+  }
+
+  expect place_count(kitchen.transitions) == at_first
+}
