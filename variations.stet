@@ -65,6 +65,8 @@ pub type Table {
   claim counts_agree(@variations, @items)
   claim keeps_to_menu(@variations, @menu)
   claim are_right(@transitions.links, @variations, @menu)
+  // However long it runs, remembered edits take memory in proportion to the variations.
+  claim @transitions.is_small_enough_for(@variations.records.size)
   // A closed item stays closed.
   claim every pub method {
     every item: Item {
@@ -79,13 +81,16 @@ pub type Table {
         and (not (old self).was_reclaimed(variation) or @was_reclaimed(variation))
     }
   }
-  // It keeps the menu and the limit that it was made with.
+  // It keeps the menu and the limits that it was made with.
   claim every pub method {
-    identical(@declared(), (old self).declared()) and @spare_limit() == (old self).spare_limit()
+    identical(@declared(), (old self).declared())
+      and @spare_limit() == (old self).spare_limit()
+      and @transitions.limit == old @transitions.limit
   }
 
 pub fn Table.new(take menu: Menu, options: Options = Options {}) -> Table {
   claim identical(result.declared(), menu) and result.spare_limit() == options.spare_variations
+  claim result.transitions.limit == options.transitions
   claim every item: Item { not result.is_open(item) }
 
   Table {

@@ -23,7 +23,7 @@ pub spec data Link { from: Number, change: Edit, to: Number }
 
 pub type Transitions {
   places: List<Transition>,
-  limit: Size,
+  pub readonly limit: Size,
   pub readonly misses: Int,
   next_review: Int,  // The size is reviewed after as many misses as there are places.
   avoidable: Int,  // How many since the last review led to a variation that was already kept.
@@ -34,7 +34,7 @@ pub type Transitions {
 pub fn Transitions.new(limit: Size) -> Transitions {
   require limit > 0
 
-  claim result.links.is_empty()
+  claim result.links.is_empty() and result.limit == limit and result.is_small_enough_for(0)
 
   size = min(first_size, limit)
   Transitions {
@@ -89,6 +89,7 @@ pub inline fn Transitions.remember(
   proved require target < records.size and fits_in_stamps(records)
 
   claim @links == old @links + [link_of(source, change, target, records)]
+  claim if (old self).is_small_enough_for(records.size) { @is_small_enough_for(records.size) }
 
   @links = proof_only(@links + [link_of(source, change, target, records)])
   key = key_of(source, change)
@@ -102,6 +103,8 @@ pub inline fn Transitions.remember(
 }
 
 fn Transitions.review(edit self, slot_count: Size) {
+  claim if (old self).is_small_enough_for(slot_count) { @is_small_enough_for(slot_count) }
+
   is_cramped = @avoidable > @places.size / 2 or slot_count > @places.size
   if is_cramped and @places.size < @limit { @grow_to(min(2 * @places.size, @limit)) }
   @next_review = @misses + @places.size
@@ -110,6 +113,8 @@ fn Transitions.review(edit self, slot_count: Size) {
 
 fn Transitions.grow_to(edit self, size: Size) {
   require size > 0
+
+  claim @places.size == size
 
   for transition in replace(edit @places, List.filled(size, blank)) {
     if transition != blank {
@@ -148,6 +153,12 @@ inline fn stamp_of(source: Slot, change: Edit, target: Slot, records: [Record]) 
 
   sum = records[source].tally.generation + (records[target].tally.generation | 1)
   sum ^ u32(change is :remove(_))
+}
+
+// Whether it's within its limit, and in proportion to the variations' slots, which follow the
+// busiest moment.
+pub spec fn Transitions.is_small_enough_for(self, slot_count: Int) -> Bool {
+  @places.size <= @limit and @places.size <= max(1024, 64 * slot_count)
 }
 
 // Whether a stamp has room for the sum of any two generations.
