@@ -55,7 +55,7 @@ If it's then ordered again it gets a new number, and the old one finds nothing.
 | Option | Default | What it sets |
 |-|-|-|
 | `spare_variations` | 1,024 | How many variations are kept that no item has. The one unused for longest goes first. |
-| `transitions` | 16,384 | The most that the table of remembered edits grows to, at 16 bytes each. It only grows while that would help. |
+| `transitions` | 16,384 | The most that the table of remembered edits grows to, at 16 bytes each. It starts at up to 1,024, and grows to no more than about 64 for each variation kept at the busiest moment. |
 
 Raise both if `stats().misses` is a large share of your edits. Memory follows the busiest moment, and
 is then reused: a service with rushes of 3,000 items and three million one-off orders in a row each
@@ -106,7 +106,8 @@ These are proved of the tuned code, for any menu, options and series of calls. T
 - **Reclaiming.** An open item's variation is never reclaimed. A number keeps its meaning until it's
   reclaimed, and then finds nothing ever again. No more spares are kept than the option allows.
 - **Transitions.** One is only followed between the very two variations, by their numbers, that it
-  was remembered for, and only while the table has both.
+  was remembered for, and only while the table has both. The table of transitions stays within its
+  option, and doesn't grow past 64 for each variation that there's room for.
 - **Items' numbers.** None is given twice, and a closed item is never open again. `choose`, `remove`
   and `close` fail exactly when `is_open` says no, and then change nothing.
 
@@ -120,7 +121,8 @@ Only tested:
   beside tables so small that reclaiming and overwriting happen all the time (tests/model.tests),
   and try slots on their last generation, hash collisions, a million open items (test/scale.stet)
   and the benchmark's service (test/service.stet).
-- Memory follows the busiest moment, and the table of transitions stays within its option.
+- Memory follows the busiest moment. Only the limits on spares and on the table of transitions are
+  proved.
 - Spares are kept while there's room, and the one unused for longest goes first.
 - Edits do get remembered. A table that forgot them all would satisfy the proofs.
 - `stats().variations` and `stats().misses`.

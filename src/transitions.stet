@@ -2,7 +2,7 @@
 // flat table, so a lookup is one probe, and a newer transition overwrites whatever was there.
 //
 // Most transitions soon die with one of their ends, so the table starts small. It grows toward its
-// limit only while more room would help.
+// limit while more room seems likely to help.
 
 import ./menu { Modifier }
 import ./recipe { Edit }
@@ -17,6 +17,10 @@ type Transition { key: u64, target: Slot, stamp: u32 }
 
 const blank = Transition { key: 0, target: no_slot, stamp: 0 }
 const first_size = 1024
+
+// Edits that are never made again can look as if they need more room, so the variations set a limit
+// too. This is enough for a small menu, where every edit of every variation is worth remembering.
+const places_per_slot = 64
 
 // What a transition stands for: an edit, and the numbers of the variations at both its ends.
 pub spec data Link { from: Number, change: Edit, to: Number }
@@ -106,7 +110,8 @@ fn Transitions.review(edit self, slot_count: Size) {
   claim if (old self).is_small_enough_for(slot_count) { @is_small_enough_for(slot_count) }
 
   is_cramped = @avoidable > @places.size / 2 or slot_count > @places.size
-  if is_cramped and @places.size < @limit { @grow_to(min(2 * @places.size, @limit)) }
+  most = min(@limit, places_per_slot * slot_count)
+  if is_cramped and @places.size < most { @grow_to(min(2 * @places.size, most)) }
   @next_review = @misses + @places.size
   @avoidable = 0
 }

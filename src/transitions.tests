@@ -58,6 +58,7 @@ test "the edits of a small menu seldom share a place" {
 
 test "it grows up to its limit while it misses edits between kept variations" {
   var variations = Interner(0), transitions = Transitions(3000)
+  for n in 0..50 { _ = variations.plain(Dish(100 + n)) }  // Enough to be allowed 3,000 places.
   source = variations.plain(1)
   target = variations.plain(each(1, 2))
   if target != source { variations.release(target) }
