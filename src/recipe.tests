@@ -40,3 +40,19 @@ test "sets of small numbers spread evenly over the hash's low bits" {
 
   expect buckets.all(count => 4 <= count <= 32)  // The mean is 16.
 }
+
+// A search compares all the recipes that have its hash, one at a time.
+test "the ways to top one dish from fourteen toppings all have different hashes" {
+  hashes = List.filled_by(1 << 14, bits => entered(0, subset(bits, 0, 1)).hash)
+  expect Set.of(hashes).size == hashes.size
+}
+
+// Returns the modifiers that these bits pick from a series.
+fn subset(bits: Int, first: u32, step: u32) -> List<Modifier> {
+  var choices = List<Modifier>()
+  for n in 0..14 {
+    if ((bits >> n) & 1) == 1 { choices.push(Modifier(first +% u32(n) *% step)) }
+  }
+
+  choices
+}
