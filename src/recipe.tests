@@ -56,3 +56,17 @@ fn subset(bits: Int, first: u32, step: u32) -> List<Modifier> {
 
   choices
 }
+
+// Menus number things in a series, such as 1, 2, 3 or 100, 110, 120. By chance, three of these
+// recipes would share a hash in under one series of a billion.
+test "no three recipes share a hash, however the menu is numbered" (first: u32, step: u32) {
+  var recipes = Map<u32, Set<Recipe>>()
+  for dish in [first, first +% step] {
+    for bits in 0..1 << 10 {
+      recipe = entered(Dish(dish), subset(bits, first, step))
+      recipes.get_or_insert(recipe.hash, Set()).add(recipe)
+    }
+  }
+
+  expect recipes.count((_, sharing) => sharing.size > 2) == 0
+}
