@@ -121,9 +121,11 @@ pub fn is_among(sorted: [Modifier], modifier: Modifier) -> Bool {
 pub fn dish_term(dish: Dish) -> u32 { scramble(~u64(dish)) }
 pub fn modifier_term(modifier: Modifier) -> u32 { scramble(u64(modifier) + 1) }
 
-// A multiplication alone wouldn't do, since the terms of 1 and 4 would then add up to about the
-// same as those of 2 and 3. So this takes bits from the middle of its square.
+// Terms are added up, so they mustn't follow a simple formula of n. With a multiple of n, 1 and 4
+// would add up to about the same as 2 and 3, and with a square, so would 1 and 8, and 4 and 7. So
+// this multiplies by a copy with some bits flipped, and folds the product's halves together.
 fn scramble(n: u64) -> u32 {
   mixed = n *% 0x9e37_79b9_7f4a_7c15
-  u32.wrap(mixed.mul_high(mixed))
+  flipped = mixed ^ 0xbf58_476d_1ce4_e5b9
+  u32.wrap(mixed.mul_high(flipped) ^ (mixed *% flipped))
 }
