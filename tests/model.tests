@@ -30,6 +30,7 @@ type Trial {
   model: Model,
   items: List<Item> = [],
   meanings: Map<Variation, Order> = Map(),  // What each number has ever stood for.
+  spares: List<Variation> = [],  // Those that should be kept without an item, oldest first.
 }
 
 fn Trial.new(groups: [List<Few>], options: Options) -> Trial {
@@ -68,6 +69,7 @@ fn Trial.check(edit self, act: fn(edit Trial) fails NotOpen) {
   @check_items()
   @check_totals()
   @check_old_numbers()
+  @check_spares(before.values().filter_map(variation => variation))
 }
 
 fn Trial.open(edit self, dish: Dish, choices: [Modifier]) {
@@ -149,6 +151,17 @@ fn Trial.check_old_numbers(self) {
   expect stats.variations == known and stats.open_items == @model.open.size
   expect spare <= @options.spare_variations
   if @meanings.size <= @options.spare_variations { expect known == @meanings.size }
+}
+
+// A variation becomes a spare when its last item leaves it. Spares are only reclaimed for want of
+// room, and then the one that has been unused for longest goes.
+fn Trial.check_spares(edit self, waiting_before: [Variation]) {
+  waiting = @kitchen.totals().map(total => total.variation)
+  for variation in waiting_before { @spares.push_unique(variation) }
+  @spares.retain(spare => not waiting.has(spare))
+  if @spares.size > @options.spare_variations { expect @kitchen.total(@spares.remove(0)) is none }
+  expect @spares.all(spare => @kitchen.total(spare) is not none)
+  expect @kitchen.stats().variations == waiting.size + @spares.size
 }
 
 test "the table agrees with the model" (
