@@ -46,7 +46,8 @@ run `stet build demo/main.stet -o tmp/demo && tmp/demo`.
 
 `choose`, `remove` and `close` fail with `NotOpen` if the item isn't open. Items and variations are
 numbered with all 64 bits, so send them to JavaScript as text. A number only means something to the
-table that gave it, and nothing is saved across a restart.
+table that gave it, and nothing is saved across a restart. A new table gives out the same numbers
+again, so have tills drop theirs when the server restarts, or they may close someone else's item.
 
 ## Memory and speed
 A variation keeps its number while any item has it. After that it's a spare, and may be reclaimed.
@@ -55,7 +56,7 @@ If it's then ordered again it gets a new number, and the old one finds nothing.
 | Option | Default | What it sets |
 |-|-|-|
 | `spare_variations` | 1,024 | How many variations are kept that no item has. The one unused for longest goes first. |
-| `transitions` | 16,384 | The most that the table of remembered edits grows to, at 16 bytes each. It starts at up to 1,024, and grows to no more than about 64 for each variation kept at the busiest moment. |
+| `transitions` | 16,384 | The most that the table of remembered edits grows to, at 16 bytes each. It has to be at least 1. Past 1,024, the table also stops at about 64 for each variation kept at the busiest moment. |
 
 Raise both if `stats().misses` is a large share of your edits. Memory follows the busiest moment, and
 is then reused: a service with rushes of 3,000 items and three million one-off orders in a row each
@@ -66,6 +67,10 @@ or stored modifiers. So that no number repeats, a place is given up after a bill
 which costs under 100 bytes each time.
 
 An item with up to six modifiers is edited as one vector. Longer ones work too, and are slower.
+Each spare keeps all its modifiers, so lower `spare_variations` if items have thousands.
+
+A menu's memory grows with the square of each incompatible group's size. A group of 1,000 modifiers
+takes 4 MB, and one of 10,000 takes 400 MB.
 
 These times are from a noisy machine. To get your own, run
 `stet build bench/service.stet -o tmp/service && tmp/service`. It's a busy service of 120 dishes and
@@ -91,7 +96,7 @@ bench/main.stet times single calls, beside a plain Map.
 | A million open, nearly all one-offs | 1% | 100 ns | 180 ns | 20 ms |
 
 ## What's proved, and what's tested
-These are proved of the tuned code, for any menu, options and series of calls. The claims are on
+These are proved for any menu, options and series of calls. The claims are on
 `Table`'s methods, and in laws.stet, proved.stet and src/menu.stet.
 - **One number.** Two variations in a table have the same number exactly when they have the same
   dish and modifiers. So choices that don't clash give the same variation in any order of entry, and
@@ -107,13 +112,13 @@ These are proved of the tuned code, for any menu, options and series of calls. T
   reclaimed, and then finds nothing ever again. No more spares are kept than the option allows.
 - **Transitions.** One is only followed between the very two variations, by their numbers, that it
   was remembered for, and only while the table has both. The table of transitions stays within its
-  option, and doesn't grow past 64 for each variation that there's room for.
+  option. Past 1,024, it has at most 64 for each place that has been made for a variation.
 - **Items' numbers.** None is given twice, and a closed item is never open again. `choose`, `remove`
   and `close` fail exactly when `is_open` says no, and then change nothing.
 
 The proofs are about calls that return. They don't show that a call ends, or that it doesn't panic.
 Indexes and sums that aren't proved to be in range are checked at run time, and the proof that a
-search misses nothing assumes that comparing two recipes returns. One sum that would take a billion
+search misses nothing assumes that comparing two variations returns. One sum that would take a billion
 orders to reach, a transition's two generations, is proved not to overflow.
 
 Only tested:
@@ -121,8 +126,8 @@ Only tested:
   beside tables so small that reclaiming and overwriting happen all the time (tests/model.tests),
   and try slots on their last generation, hash collisions, a million open items (test/scale.stet)
   and the benchmark's service (test/service.stet).
-- Memory follows the busiest moment. Only the limits on spares and on the table of transitions are
-  proved.
+- Places for items and variations are reused, so that memory follows the busiest moment.
+- Different variations seldom share a hash, which keeps a search fast.
 - Spares are kept while there's room, and the one unused for longest goes first.
 - Edits do get remembered. A table that forgot them all would satisfy the proofs.
 - `stats().variations` and `stats().misses`.
