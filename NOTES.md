@@ -1,19 +1,7 @@
 # Notes
 
 ## Open questions about the spec
-- **Is incompatibility per dish?** The spec only says that the menu declares it. Here it holds on
-  every dish, and in both directions. A modifier that should clash on one dish alone needs a number
-  of its own for that dish.
-- **Does an item wait while it's still being entered?** Here it counts from `open` until `close`. A
-  till that shouldn't show half-entered items collects the choices, and passes them all to `open`.
-- **Can the menu change during service?** Here a table keeps the menu that it was made with, since
-  a new rule could make an open item's modifiers clash, and nothing says which should then go.
-- **Can a till keep an item's number across a restart?** Here it mustn't. A new table gives out the
-  same numbers again, so closing an old one can close another guest's item, with no error. To refuse
-  it, each table would need an identity from its caller, and numbers would have to carry that.
-- **How large can an incompatible group be?** Here each modifier lists its rivals, which suits groups
-  of up to some hundreds. One of 10,000 takes 400 MB. Listing each modifier's groups instead would
-  make that small, but would change how every clash is looked up.
+None.
 
 ## Rules that must always hold
 1. The same dish with the same final modifications has one number, however it was entered, and
@@ -27,8 +15,23 @@
    another variation or another item.
 6. Memory depends on the busiest moment, and not on how long the kitchen has been open. The one
    exception serves rule 5: a place is given up after a billion or more uses, at under 100 bytes.
+7. No guest is passed over. A variation's items are listed and served in the order that they were
+   opened, and the screen's lines stand in the order of their oldest items, whatever was edited or
+   closed, and however many items the table has seen.
+8. Every open item is listed once, under its own variation, and a variation lists as many as it counts.
+9. Serving closes exactly the items that it gives back, or none at all.
+10. Opening, editing or closing an item, and listing or serving a few, don't take time in proportion
+    to a line's length or to the whole table. The screen may look at every line, but not at every item.
 
 ## Other rules
+- A clash holds on every dish, and in both directions. A modifier that should clash on one dish alone
+  needs a number of its own for that dish.
+- An item waits from when it's opened, even while it's still being entered. A till that shouldn't
+  show half-entered items collects the choices, and passes them all to `open`.
+- A table keeps the menu that it was made with.
+- Incompatible groups need only suit some hundreds of modifiers.
+- A number only means something to the table that gave it. Refusing one from before a restart is the
+  caller's job, and README.md has to warn of that.
 - Incompatibility isn't transitive. Bacon and cheese can each clash with vegan, and still go together.
 - Removing a modifier doesn't bring back those that it replaced.
 - Choosing a modifier that an item has, or removing one that it lacks, succeeds and changes nothing.
