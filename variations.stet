@@ -1,5 +1,5 @@
-// Gives each dish and set of modifications one number, and counts the open items of each, so that a
-// kitchen screen can total identical items however they were entered.
+// Gives each dish and set of modifications one number, and queues the open items of each, so that a
+// kitchen can total identical items however they were entered, and serve the oldest first.
 
 pub module
 
@@ -8,6 +8,7 @@ part laws, proofs/variations
 import ./src/interner { Interner, recipe_is_sound, slots_are_sound }
 import ./src/menu { GroupFilter, Groups, joined_groups_include_both }
 import ./src/order { choices_make_no_clash, edits_make_no_clash, leads_to, same_set_same_list }
+import ./src/queue { Queue }
 import ./src/recipe { Edit, Recipe, is_ascending }
 import ./src/row { Short, dish_of, lanes_are_its_order, length_of, row_capacity, size_of, too_long }
 import ./src/shelves { shelf_is_exact }
@@ -56,6 +57,7 @@ pub type Table {
   menu: Menu,
   filter: GroupFilter,
   items: Slots,  // Each open item holds its variation's slot.
+  queue: Queue,
   variations: Interner,
   transitions: Transitions,
   scratch: Recipe,  // This is only kept so that a call needn't allocate one.
@@ -97,6 +99,7 @@ pub fn Table.new(take menu: Menu, options: Options = Options {}) -> Table {
     filter: GroupFilter(menu),
     menu,
     items: Slots.new(),
+    queue: Queue.new(),
     variations: Interner(options.spare_variations),
     transitions: Transitions(options.transitions),
     scratch: Recipe {},
@@ -112,7 +115,9 @@ pub simd fn Table.open(edit self, dish: Dish, choices: [Modifier] = []) -> Item 
 
   slot = @intern_choices(dish, choices)
   @variations.hold(slot)
-  Item(@items.insert(slot))
+  number = @items.insert(slot)
+  @queue.add(slot_of(number), slot)
+  Item(number)
 }
 
 // Adds a modifier to an open item, in place of any that are incompatible with it. Returns the
@@ -161,6 +166,7 @@ pub fn Table.close(edit self, item: Item) fails NotOpen {
   slot = @slot_held_by(item) else fail NotOpen { item }
   proof held_values_are_counted(@items, u64(item))
   @items.remove(slot_of(u64(item)))
+  @queue.remove(slot_of(u64(item)), slot)
   @variations.release(slot)
   @variations.trim()
   proof rules_outlast_counting(old @variations, @variations, @transitions.links, @menu)
@@ -242,6 +248,13 @@ pub fn Table.totals(self) -> List<Total> {
   totals
 }
 
+// Returns a variation's open items, oldest first, up to the limit. A variation that's reclaimed or
+// unknown has none.
+pub fn Table.items_of(self, variation: Variation, limit: Size = Size.largest()) -> List<Item> {
+  if not @variations.has(u64(variation)) { return [] }
+  @queue.list(slot_of(u64(variation)), limit).map(slot => @item_at(slot))
+}
+
 pub fn Table.stats(self) -> Stats {
   claim result.open_items == @open_items().size
 
@@ -279,6 +292,7 @@ inline fn Table.apply(edit self, item: Item, change: Edit) -> Variation {
   prove ready.is_filed(target)
     and leads_to(ready.order_at(source), change, ready.order_at(target), @menu)
   @items.set(slot_of(u64(item)), target)
+  @queue.move(slot_of(u64(item)), source, target)
   @variations.release(source)
   @variations.hold(target)
   variation = Variation(@variations.number_at(target))
@@ -398,6 +412,8 @@ inline fn Table.intern_short(edit self, short: Short) -> Slot {
 fn Table.slot_held_by(self, item: Item) -> Slot? {
   if @is_open(item) { @items.at(slot_of(u64(item))) } else { none }
 }
+
+fn Table.item_at(self, slot: Slot) -> Item { Item(@items.number_at(slot)) }
 
 fn Table.variation_at(self, slot: Slot) -> Variation {
   proved require slot < @variations.records.size

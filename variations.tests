@@ -1,5 +1,6 @@
 import random
 import ./src/interner { add_worn_out_slots, index_size, overflow_size }
+import ./src/queue { guest_count, latecomer_count, line_count }
 import ./src/shelves { widest_shelf }
 import ./src/slots { cell_count }
 import ./src/transitions { place_count }
@@ -159,6 +160,7 @@ test "closing an item twice doesn't close the one that took its place" {
 test "an empty table knows no numbers" (number: u64) {
   var kitchen = Table(diner_menu())
   expect kitchen.total(Variation(number)) is none and kitchen.find(burger) is none
+  expect kitchen.items_of(Variation(number)).is_empty()
   expect kitchen.close(Item(number)) fails NotOpen { .. }
 }
 
@@ -214,6 +216,8 @@ test "each of the table's lists stays within what the busiest moment needs" (see
     slots = most_open + options.spare_variations + 2
     expect cell_count(kitchen.items) == most_open and kitchen.variations.records.size <= slots
     expect widest_shelf(kitchen.variations.shelves) <= most_open + 1
+    expect guest_count(kitchen.queue) == most_open and line_count(kitchen.queue) <= slots
+    expect latecomer_count(kitchen.queue) <= open.size
     expect index_size(kitchen.variations) < slots
     expect overflow_size(kitchen.variations) <= 2 * slots * longest + slots + longest
     expect place_count(kitchen.transitions) <= options.transitions

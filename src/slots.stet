@@ -82,7 +82,9 @@ pub spec fn Slots.has_expired(self, number: Number) -> Bool {
 
 pub fn Slots.is_used(self, slot: Slot) -> Bool { @cells[slot].generation % 2 == 1 }
 
-// The next three take a slot that's known to be in use.
+// The next four take a slot that's known to be in use.
+
+pub fn Slots.number_at(self, slot: Slot) -> Number { number_of(slot, @cells[slot].generation) }
 
 pub fn Slots.at(self, slot: Slot) -> u32 { @cells[slot].value }
 

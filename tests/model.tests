@@ -28,7 +28,7 @@ type Trial {
   kitchen: Table,
   options: Options,
   model: Model,
-  items: List<Item> = [],
+  items: List<Item> = [],  // In the order that they were opened.
   meanings: Map<Variation, Order> = Map(),  // What each number has ever stood for.
   spares: List<Variation> = [],  // Those that should be kept without an item, oldest first.
 }
@@ -45,6 +45,13 @@ fn Trial.of(take model: Model, options: Options) -> Trial {
 
 fn Trial.pick(self, n: u8) -> Item {
   if @items.is_empty() { Item(n) } else { @items[@items.size - 1 - Int(n) % @items.size] }
+}
+
+// The open items that a number stands for, oldest first. If it has been reclaimed there are none,
+// even if the same order is waiting under a new number.
+fn Trial.queue_for(self, variation: Variation) -> List<Item> {
+  if @kitchen.total(variation) is none { return [] }
+  @items.filter(item => @model.open.get(item) == @meanings[variation])
 }
 
 fn Trial.run(edit self, step: Step) {
@@ -69,6 +76,7 @@ fn Trial.check(edit self, act: fn(edit Trial) fails NotOpen) {
   @check_items()
   @check_totals()
   @check_old_numbers()
+  @check_lists()
   @check_spares(before.values().filter_map(variation => variation))
 }
 
@@ -151,6 +159,14 @@ fn Trial.check_old_numbers(self) {
   expect stats.variations == known and stats.open_items == @model.open.size
   expect spare <= @options.spare_variations
   if @meanings.size <= @options.spare_variations { expect known == @meanings.size }
+}
+
+fn Trial.check_lists(self) {
+  for variation, _ in @meanings {
+    queue = @queue_for(variation)
+    expect @kitchen.items_of(variation) == queue
+    expect @kitchen.items_of(variation, 2) == queue.first_items(2)
+  }
 }
 
 // A variation becomes a spare when its last item leaves it. Spares are only reclaimed for want of
