@@ -41,6 +41,13 @@ NotOpen is Shown {
   fn text(self) -> Text { "item {@item} isn't open" }
 }
 
+// Fewer items are waiting than were to be served. The call changed nothing.
+pub data TooFew { asked: Size, waiting: Size }
+
+TooFew is Shown {
+  fn text(self) -> Text { "can't serve {@asked} with only {@waiting} waiting" }
+}
+
 // How much memory to spend on making edits fast.
 pub data Options {
   transitions: Size = 16_384,  // The most that the table of transitions grows to, at 16 bytes each.
@@ -170,6 +177,20 @@ pub fn Table.close(edit self, item: Item) fails NotOpen {
   @variations.release(slot)
   @variations.trim()
   proof rules_outlast_counting(old @variations, @variations, @transitions.links, @menu)
+}
+
+// Closes that many of a variation's oldest items, and returns them, oldest first. If fewer are
+// waiting, it closes none. A variation that's reclaimed or unknown has none waiting.
+pub fn Table.serve(edit self, variation: Variation, count: Size) -> List<Item> fails TooFew {
+  waiting = @total(variation)?.waiting else 0
+  if waiting < count { fail TooFew { asked: count, waiting } }
+
+  served = @items_of(variation, count)
+  for item in served {
+    @close(item) catch _ { panic("a listed item is open") }
+  }
+
+  served
 }
 
 pub fn Table.is_open(self, item: Item) -> Bool {

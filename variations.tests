@@ -161,6 +161,8 @@ test "an empty table knows no numbers" (number: u64) {
   var kitchen = Table(diner_menu())
   expect kitchen.total(Variation(number)) is none and kitchen.find(burger) is none
   expect kitchen.items_of(Variation(number)).is_empty()
+  expect kitchen.serve(Variation(number), 0).is_empty()
+  expect kitchen.serve(Variation(number), 1) fails TooFew { asked: 1, waiting: 0 }
   expect kitchen.close(Item(number)) fails NotOpen { .. }
 }
 
@@ -172,6 +174,7 @@ test "dishes and modifiers can have any number" {
 }
 
 expect "{NotOpen { item: 7 }}" == "item 7 isn't open"
+expect "{TooFew { asked: 3, waiting: 2 }}" == "can't serve 3 with only 2 waiting"
 
 test "edits go on working while worn-out slots are retired" {
   var kitchen = Table(diner_menu(), Options { spare_variations: 0 }), given = Set<Variation>()
@@ -237,4 +240,29 @@ test "one-off orders don't grow the table of transitions, however high its limit
   }
 
   expect place_count(kitchen.transitions) == at_first
+}
+
+// What a table holds, and the numbers that it would give to some more items and variations.
+fn Table.outlook(self) -> Text {
+  var later = copy self
+  next = List.filled_by(12, n => later.open(Dish(n % 3), [no_onion]))
+  lines = later.totals().map(total => (total, later.items_of(total.variation)))
+  "{@stats()} {next} {lines}"
+}
+
+test "serving leaves the table just as closing the same items in turn would" (seed: u8) {
+  var kitchen = Table(diner_menu(), Options { spare_variations: seed % 2 }), rng = random.new(seed)
+  items = List.filled_by(12, _ => kitchen.open(burger, [Modifier(rng.between(1, 2))]))
+  for item in rng.sample(items, 6) { kitchen.choose(item, no_onion) }
+  variation = try kitchen.find(burger, [no_onion])
+  waiting = items.filter(item => kitchen.variation_of(item) == variation)
+  oldest = waiting.first_items(rng.below(12))
+
+  var one_by_one = copy kitchen
+  for item in oldest { one_by_one.close(item) }
+  expect kitchen.serve(variation, oldest.size) == oldest
+  expect kitchen.outlook() == one_by_one.outlook()
+
+  expect kitchen.serve(variation, waiting.size - oldest.size + 1) fails TooFew { .. }
+  expect kitchen.outlook() == one_by_one.outlook()
 }

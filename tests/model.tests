@@ -2,13 +2,14 @@
 // item and counts them when it's asked. It shares no code with the package.
 
 import random
-import variations { Dish, Item, Menu, Modifier, NotOpen, Options, Table, Variation }
+import variations { Dish, Item, Menu, Modifier, NotOpen, Options, Table, TooFew, Variation }
 
 // With so few numbers, steps often meet at the same variation.
 type Few = u32 where it < 5
 
 // A step's u8 picks one of the items that have been opened, even one that has since been closed.
-type Step = open(Bool, List<Few>) | choose(u8, Few) | remove(u8, Few) | close(u8)
+// To serve, it picks one of the variations that there have ever been.
+type Step = open(Bool, List<Few>) | choose(u8, Few) | remove(u8, Few) | close(u8) | serve(u8, Few)
 
 data Order { dish: Dish, modifiers: Set<Modifier> }
 
@@ -47,6 +48,11 @@ fn Trial.pick(self, n: u8) -> Item {
   if @items.is_empty() { Item(n) } else { @items[@items.size - 1 - Int(n) % @items.size] }
 }
 
+fn Trial.pick_variation(self, n: u8) -> Variation {
+  given = @meanings.keys()
+  if given.is_empty() { Variation(n) } else { given[given.size - 1 - Int(n) % given.size] }
+}
+
 // The open items that a number stands for, oldest first. If it has been reclaimed there are none,
 // even if the same order is waiting under a new number.
 fn Trial.queue_for(self, variation: Variation) -> List<Item> {
@@ -60,10 +66,11 @@ fn Trial.run(edit self, step: Step) {
     :choose(n, modifier) => trial.choose(trial.pick(n), Modifier(modifier))
     :remove(n, modifier) => trial.remove(trial.pick(n), Modifier(modifier))
     :close(n) => trial.close(trial.pick(n))
+    :serve(n, count) => trial.serve(trial.pick_variation(n), count)
   })
 }
 
-fn Trial.check(edit self, act: fn(edit Trial) fails NotOpen) {
+fn Trial.check(edit self, act: fn(edit Trial) fails NotOpen | TooFew) {
   before = Map.of(@model.open.keys(), item => (item, @kitchen.variation_of(item)))
   orders_before = copy @model.open
   act(edit self)
@@ -114,6 +121,16 @@ fn Trial.close(edit self, item: Item) {
     @kitchen.close(item)
   } else {
     expect @kitchen.close(item) fails NotOpen { .. }
+  }
+}
+
+fn Trial.serve(edit self, variation: Variation, count: Size) {
+  queue = @queue_for(variation)
+  if count <= queue.size {
+    expect @kitchen.serve(variation, count) == queue[..count]
+    for item in queue[..count] { _ = @model.open.swap_remove(item) }
+  } else {
+    expect @kitchen.serve(variation, count) fails TooFew { asked: count, waiting: queue.size }
   }
 }
 
@@ -201,6 +218,24 @@ test "the table agrees with the model through a long service" {
       1..=3 => :choose(n, modifier)
       4 | 5 => :remove(n, modifier)
       else => :close(n)
+    })
+  }
+}
+
+// With four variations, lines are long, and an edit seldom puts its item at the back of one.
+test "the table agrees with the model when guests change their minds in long lines" {
+  var trial = Trial([[0, 1]], Options { spare_variations: each(0, 9) })
+  var rng = random.new(each(0..3))
+  for _ in 0..25 { trial.run(:open(false, [])) }
+  for _ in 0..200 {
+    n = u8(rng.below(40))
+    modifier = Few(rng.between(1, 2))
+    trial.run(match rng.below(10) {
+      0..=2 => :open(false, [modifier])
+      3..=5 => :choose(n, modifier)
+      6 | 7 => :remove(n, modifier)
+      8 => :close(n)
+      else => :serve(n, Few(rng.below(5)))
     })
   }
 }
