@@ -31,8 +31,11 @@ pub type Variation = distinct u64
 // The number of one thing that was ordered, such as a single burger. A table never gives it twice.
 pub type Item = distinct u64
 
-// One line of a kitchen screen. Its modifiers are in ascending order, and borrowed from the table.
+// A variation and its count. Its modifiers are in ascending order, and borrowed from the table.
 pub data Total { variation: Variation, dish: Dish, modifiers: [Modifier], waiting: Size }
+
+// One line of a kitchen screen, with the item that has waited longest for it.
+pub data Line { total: Total, oldest: Item }
 
 // The item has been closed, or was never opened. The call changed nothing.
 pub data NotOpen { item: Item }
@@ -269,6 +272,15 @@ pub fn Table.totals(self) -> List<Total> {
   totals
 }
 
+// Returns a line for each variation that has open items, up to the limit. The line with the oldest
+// item is first, and so on down.
+pub fn Table.screen(self, limit: Size = Size.largest()) -> List<Line> {
+  var lines = @totals().map(total => Line { total, oldest: @oldest_of(total.variation) })
+  lines.sort_by_int(line => @queue.turn_of(slot_of(u64(line.oldest))))
+  lines.truncate(limit)
+  lines
+}
+
 // Returns a variation's open items, oldest first, up to the limit. A variation that's reclaimed or
 // unknown has none.
 pub fn Table.items_of(self, variation: Variation, limit: Size = Size.largest()) -> List<Item> {
@@ -432,6 +444,10 @@ inline fn Table.intern_short(edit self, short: Short) -> Slot {
 
 fn Table.slot_held_by(self, item: Item) -> Slot? {
   if @is_open(item) { @items.at(slot_of(u64(item))) } else { none }
+}
+
+fn Table.oldest_of(self, variation: Variation) -> Item {
+  @item_at(@queue.oldest(slot_of(u64(variation))))
 }
 
 fn Table.item_at(self, slot: Slot) -> Item { Item(@items.number_at(slot)) }

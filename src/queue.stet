@@ -55,6 +55,11 @@ pub inline fn Queue.move(edit self, item: Slot, source: Slot, target: Slot) {
 
 pub inline fn Queue.remove(edit self, item: Slot, line: Slot) { @leave(item + 1, line) }
 
+// The line has to have an item.
+pub fn Queue.oldest(self, line: Slot) -> Slot {
+  @older_of(@first_linked(line), @latecomer_after(line, 0)) - 1
+}
+
 // Returns a line's oldest items, in order. Any line may be asked about.
 pub fn Queue.list(self, line: Slot, limit: Size) -> List<Slot> {
   var items = List<Slot>(), linked = @first_linked(line), late = @latecomer_after(line, 0)

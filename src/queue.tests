@@ -50,6 +50,8 @@ test "each line is the waiting items that have it, in the order that they came" 
 
     for asked in 0..5 {
       expected = model.filter(waiting => waiting.1 == asked).map(waiting => waiting.0)
+      if expected.first() is some(oldest) { expect queue.oldest(Slot(asked)) == oldest }
+
       limit = rng.below(8)
       expect queue.list(Slot(asked), 99) == expected
       expect queue.list(Slot(asked), limit) == expected.first_items(limit)

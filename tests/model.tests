@@ -84,6 +84,7 @@ fn Trial.check(edit self, act: fn(edit Trial) fails NotOpen | TooFew) {
   @check_totals()
   @check_old_numbers()
   @check_lists()
+  @check_screen()
   @check_spares(before.values().filter_map(variation => variation))
 }
 
@@ -183,6 +184,25 @@ fn Trial.check_lists(self) {
     queue = @queue_for(variation)
     expect @kitchen.items_of(variation) == queue
     expect @kitchen.items_of(variation, 2) == queue.first_items(2)
+  }
+}
+
+// Going through the open items from the oldest, each order starts a line when it's first seen.
+fn Trial.check_screen(self) {
+  var seen = List<Order>(), oldest = List<Item>()
+  for item in @items {
+    if @model.open.get(item) is some(order) and not seen.has(order) {
+      seen.push(order)
+      oldest.push(item)
+    }
+  }
+
+  lines = @kitchen.screen()
+  expect lines.map(line => line.oldest) == oldest
+  expect @kitchen.screen(2) == lines.first_items(2)
+  for line in lines {
+    expect @kitchen.variation_of(line.oldest) == line.total.variation
+    expect @kitchen.total(line.total.variation) == line.total
   }
 }
 
