@@ -20,6 +20,11 @@ fn a_million_waiting() {
   totals = kitchen.totals()
   check(totals.size == 500_000, "each pair of modifiers has a line")
   check(totals.all(total => total.waiting == 2), "both orders of entry meet")
+  check(
+    kitchen.screen().map(line => line.oldest) == items.chunks(2).map(pair => pair[0]),
+    "the lines stand in the order that they were opened",
+  )
+
   for item in items { kitchen.close(item) }
   check(kitchen.totals().is_empty(), "nothing is left waiting")
   check(kitchen.stats().variations == 1024, "only the spare variations are kept")
