@@ -50,6 +50,16 @@ pub proof fn no_open_item_is_lost(kitchen: Table, item: Item) {
   if kitchen.variation_of(item) is some(variation) { count_is_right(kitchen, variation) }
 }
 
+// Of any two open items, one is the older, so there's only one right order to list them in.
+pub proof fn no_two_items_are_the_same_age(kitchen: Table, a: Item, b: Item) {
+  claim if kitchen.is_open(a) and kitchen.is_open(b) and a != b {
+    kitchen.is_older(a, b) or kitchen.is_older(b, a)
+  }
+
+  held_values_are_counted(kitchen.items, u64(a))
+  no_turn_is_shared(kitchen.queue, slot_of(u64(a)), slot_of(u64(b)))
+}
+
 pub proof fn a_reclaimed_number_means_nothing(kitchen: Table, variation: Variation) {
   claim if kitchen.was_reclaimed(variation) { kitchen.meaning_of(variation) is none }
 }

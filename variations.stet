@@ -8,12 +8,13 @@ part laws, proofs/variations
 import ./src/interner { Interner, recipe_is_sound, slots_are_sound }
 import ./src/menu { GroupFilter, Groups, joined_groups_include_both }
 import ./src/order { choices_make_no_clash, edits_make_no_clash, leads_to, same_set_same_list }
-import ./src/queue { Queue }
+import ./src/queue { Queue, no_turn_is_shared }
 import ./src/recipe { Edit, Recipe, is_ascending }
 import ./src/row { Short, dish_of, lanes_are_its_order, length_of, row_capacity, size_of, too_long }
 import ./src/shelves { shelf_is_exact }
 import ./src/slots {
-  Slot, Slots, generation_of, held_values_are_counted, numbers_are_those_in_use, slot_of,
+  Slot, Slots, generation_of, held_values_are_counted, no_slot, numbers_are_their_halves,
+  numbers_are_those_in_use, slot_of,
 }
 import ./src/transitions { Link, Transitions, link_of }
 
@@ -75,6 +76,7 @@ pub type Table {
   // Between calls, its parts agree. laws.stet says what that means for a caller.
   claim @filter.covers(@menu) and @variations.is_valid() and @variations.excess() <= 0
   claim counts_agree(@variations, @items)
+  claim queue_agrees(@queue, @items)
   claim keeps_to_menu(@variations, @menu)
   claim are_right(@transitions.links, @variations, @menu)
   // However long it runs, remembered edits take memory in proportion to the variations.
@@ -85,6 +87,8 @@ pub type Table {
       if (old self).was_closed(item) { @was_closed(item) }
     }
   }
+  // An item keeps its turn for as long as it's open.
+  claim every pub method { @keeps_the_turns_of(old self) }
   // A variation's number keeps its meaning until it's reclaimed, and then it stays reclaimed.
   claim every pub method {
     every variation: Variation {
@@ -122,6 +126,9 @@ pub simd fn Table.open(edit self, dish: Dish, choices: [Modifier] = []) -> Item 
   claim not (old self).is_open(result) and not (old self).was_closed(result)
   claim @order_for(result) is some(order) and order.comes_from(dish, choices, @declared())
   claim @leaves_the_others(old self, result)
+  claim every other: Item {
+    if (old self).is_open(other) { @is_older(other, result) }
+  }
 
   slot = @intern_choices(dish, choices)
   @variations.hold(slot)
@@ -185,11 +192,28 @@ pub fn Table.close(edit self, item: Item) fails NotOpen {
 // Closes that many of a variation's oldest items, and returns them, oldest first. If fewer are
 // waiting, it closes none. A variation that's reclaimed or unknown has none waiting.
 pub fn Table.serve(edit self, variation: Variation, count: Size) -> List<Item> fails TooFew {
+  spec before = old self
+  spec were_waiting = before.waiting_for(variation)
+  claim if were_waiting < count {
+    fails TooFew { asked, waiting } and asked == count and waiting == were_waiting
+  } else {
+    succeeds and result.size == count and before.are_first_in_line(result, variation)
+  }
+
+  claim if fails or count == 0 { identical(self, before) }
+  claim if succeeds { @has_closed_just(before, result) }
+
+  proof count_is_right(self, variation)
   waiting = @total(variation)?.waiting else 0
   if waiting < count { fail TooFew { asked: count, waiting } }
 
   served = @items_of(variation, count)
-  for item in served {
+  for done, item in served {
+    invariant @has_closed_just(before, served[..done]) and @follows_from(before)
+    invariant done > 0 or identical(self, before)
+
+    // So the panic never happens.
+    prove @is_open(item)
     @close(item) catch _ { panic("a listed item is open") }
   }
 
@@ -275,8 +299,27 @@ pub fn Table.totals(self) -> List<Total> {
 // Returns a line for each variation that has open items, up to the limit. The line with the oldest
 // item is first, and so on down.
 pub fn Table.screen(self, limit: Size = Size.largest()) -> List<Line> {
+  claim every line in result {
+    @is_described_by(line.total) and @is_first_in_line(line.oldest, line.total.variation)
+  }
+
+  claim result.size <= limit and every j in 0..result.size {
+    every i in 0..j { @is_older(result[i].oldest, result[j].oldest) }
+  }
+
+  // An item's line is only left out if the screen is full of older ones.
+  claim every item: Item {
+    if @variation_of(item) is some(variation) {
+      (any line in result { line.total.variation == variation })
+        or (result.size == limit and every line in result { @is_older(line.oldest, item) })
+    }
+  }
+
   var lines = @totals().map(total => Line { total, oldest: @oldest_of(total.variation) })
+  prove @has_each_line_once(lines)
   lines.sort_by_int(line => @queue.turn_of(slot_of(u64(line.oldest))))
+  prove @has_each_line_once(lines)
+  proof sorted_lines_pass_nobody_over(self, lines, min(limit, lines.size))
   lines.truncate(limit)
   lines
 }
@@ -284,8 +327,20 @@ pub fn Table.screen(self, limit: Size = Size.largest()) -> List<Line> {
 // Returns a variation's open items, oldest first, up to the limit. A variation that's reclaimed or
 // unknown has none.
 pub fn Table.items_of(self, variation: Variation, limit: Size = Size.largest()) -> List<Item> {
+  claim result.size == min(limit, @waiting_for(variation)) and @are_first_in_line(result, variation)
+  claim if limit >= @waiting_for(variation) {
+    every item: Item {
+      result.count_of(item) == Int(@variation_of(item) == variation)
+    }
+  }
+
+  proof count_is_right(self, variation)
   if not @variations.has(u64(variation)) { return [] }
-  @queue.list(slot_of(u64(variation)), limit).map(slot => @item_at(slot))
+  slots = @queue.list(slot_of(u64(variation)), limit)
+  items = slots.map(slot => @item_at(slot))
+  proof slots_in_line_are_items_in_line(self, variation, slots, items)
+  proof listed_items_are_counted(self, variation, items)
+  items
 }
 
 pub fn Table.stats(self) -> Stats {
@@ -303,6 +358,7 @@ inline fn Table.apply(edit self, item: Item, change: Edit) -> Variation {
     @order_for(item) is some(now) and leads_to(was, change, now, @menu)
   }
 
+  claim @keeps_the_turns_of(old self)
   claim @leaves_the_others(old self, item) and @variations.keeps_the_numbers_of(old @variations)
   claim every other: Item {
     if (old self).was_closed(other) { @was_closed(other) }
@@ -447,6 +503,12 @@ fn Table.slot_held_by(self, item: Item) -> Slot? {
 }
 
 fn Table.oldest_of(self, variation: Variation) -> Item {
+  proved require @waiting_for(variation) > 0
+
+  claim @is_first_in_line(result, variation)
+
+  proof count_is_right(self, variation)
+  proof line_is_its_items(self, variation)
   @item_at(@queue.oldest(slot_of(u64(variation))))
 }
 
@@ -515,6 +577,51 @@ pub spec fn Table.open_items(self) -> [Item] { @items.numbers().map(number => It
 pub spec fn Table.waiting_for(self, variation: Variation) -> Int {
   opaque
   @open_items().count(item => @variation_of(item) == variation)
+}
+
+// Whether one open item was opened before another. `open` claims that a new item is the youngest,
+// and Table claims that no call changes the order.
+pub spec fn Table.is_older(self, a: Item, b: Item) -> Bool { @turn_of(a) < @turn_of(b) }
+
+pub spec fn Table.turn_of(self, item: Item) -> Int { @queue.turn_at(slot_of(u64(item))) }
+
+pub spec fn Table.keeps_the_turns_of(self, before: Table) -> Bool {
+  every item: Item {
+    if before.is_open(item) { @turn_of(item) == before.turn_of(item) }
+  }
+}
+
+// Whether an item has this variation, and is older than every other that has it.
+pub spec fn Table.is_first_in_line(self, item: Item, variation: Variation) -> Bool {
+  @variation_of(item) == variation and every other: Item {
+    if @variation_of(other) == variation and other != item { @is_older(item, other) }
+  }
+}
+
+// Whether these items have this variation, oldest first, and nobody who has it was passed over.
+pub spec fn Table.are_first_in_line(self, items: [Item], variation: Variation) -> Bool {
+  (every item in items { @variation_of(item) == variation })
+    and (every j in 0..items.size {
+      every i in 0..j { @is_older(items[i], items[j]) }
+    })
+    and every other: Item {
+      if @variation_of(other) == variation and not items.has(other) {
+        every item in items { @is_older(item, other) }
+      }
+    }
+}
+
+// Whether these items are closed, and each other is as open as it was, with the same variation,
+// dish and modifiers.
+pub spec fn Table.has_closed_just(self, before: Table, items: [Item]) -> Bool {
+  every item: Item {
+    if items.has(item) {
+      @was_closed(item)
+    } else {
+      @variation_of(item) == before.variation_of(item)
+        and @order_for(item) == before.order_for(item)
+    }
+  }
 }
 
 // Whether a line has its variation's dish and modifiers, and counts just the open items that have

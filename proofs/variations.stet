@@ -153,3 +153,135 @@ proof fn one_variation_comes_from(kitchen: Table, entered: Order, dish: Dish, ch
     )
   }
 }
+
+// Each open item waits in its variation's line, and no other slot is in one.
+spec fn queue_agrees(queue: Queue, items: Slots) -> Bool {
+  every slot: Slot { queue.line_of(slot) == (items.held_at(slot) else no_slot) }
+}
+
+// What Table claims of every call, for a call that makes several.
+spec fn Table.follows_from(self, before: Table) -> Bool {
+  @keeps_the_turns_of(before)
+    and (every item: Item {
+      if before.was_closed(item) { @was_closed(item) }
+    })
+    and (every variation: Variation {
+      meaning = before.meaning_of(variation)
+      (meaning is none or @meaning_of(variation) == meaning or @was_reclaimed(variation))
+        and (not before.was_reclaimed(variation) or @was_reclaimed(variation))
+    })
+    and identical(@declared(), before.declared())
+    and @spare_limit() == before.spare_limit()
+    and @transitions.limit == before.transitions.limit
+}
+
+proof fn line_is_its_items(kitchen: Table, variation: Variation) {
+  require kitchen.variations.has(u64(variation))
+
+  spec line = slot_of(u64(variation))
+  claim line != no_slot
+  claim every item: Item {
+    (kitchen.variation_of(item) == variation)
+      == (kitchen.is_open(item) and kitchen.queue.line_of(slot_of(u64(item))) == line)
+  }
+
+  claim every slot: Slot {
+    if kitchen.queue.line_of(slot) == line {
+      kitchen.items.held_at(slot) == line
+        and kitchen.variation_of(kitchen.item_at(slot)) == variation
+    }
+  }
+}
+
+proof fn slots_in_line_are_items_in_line(
+  kitchen: Table,
+  variation: Variation,
+  slots: [Slot],
+  items: [Item],
+) {
+  require kitchen.variations.has(u64(variation)),
+    kitchen.queue.starts_with(slot_of(u64(variation)), slots)
+  require items.size == slots.size,
+    every i, item in items { kitchen.is_open(item) and slot_of(u64(item)) == slots[i] }
+
+  claim every item: Item {
+    if kitchen.is_open(item) { items.has(item) == slots.has(slot_of(u64(item))) }
+  }
+
+  claim kitchen.are_first_in_line(items, variation)
+
+  line_is_its_items(kitchen, variation)
+}
+
+// A list of a variation's items is as long as its count just when it leaves none out.
+proof fn listed_items_are_counted(kitchen: Table, variation: Variation, items: [Item]) {
+  require kitchen.are_first_in_line(items, variation)
+
+  claim items.size <= kitchen.waiting_for(variation)
+  claim (items.size == kitchen.waiting_for(variation)) == every item: Item {
+    if kitchen.variation_of(item) == variation { items.has(item) }
+  }
+
+  claim every item: Item { items.count_of(item) == Int(items.has(item)) }
+
+  spec waiting = kitchen.open_items().filter(item => kitchen.variation_of(item) == variation)
+  prove waiting.size == kitchen.waiting_for(variation)
+  prove every item: Item {
+    waiting.count_of(item) == Int(kitchen.variation_of(item) == variation)
+  } by {
+    open_items_has_each_once(kitchen, item)
+  }
+
+  pigeonhole(items, item => item, waiting)
+  if every item: Item {
+    if kitchen.variation_of(item) == variation { items.has(item) }
+  } {
+    pigeonhole(waiting, item => item, items)
+  }
+}
+
+spec fn Table.has_each_line_once(self, lines: [Line]) -> Bool {
+  (every line in lines {
+    @is_described_by(line.total) and @is_first_in_line(line.oldest, line.total.variation)
+  })
+    and every variation: Variation {
+      lines.count(line => line.total.variation == variation) == Int(@waiting_for(variation) > 0)
+    }
+}
+
+proof fn sorted_lines_pass_nobody_over(kitchen: Table, lines: [Line], shown: Int) {
+  require kitchen.has_each_line_once(lines), 0 <= shown <= lines.size
+  require every j in 0..lines.size {
+    every i in 0..j { not kitchen.is_older(lines[j].oldest, lines[i].oldest) }
+  }
+
+  claim every j in 0..lines.size {
+    every i in 0..j { kitchen.is_older(lines[i].oldest, lines[j].oldest) }
+  }
+
+  claim every item: Item {
+    if kitchen.variation_of(item) is some(variation) {
+      (any line in lines[..shown] { line.total.variation == variation })
+        or (shown < lines.size
+          and every line in lines[..shown] { kitchen.is_older(line.oldest, item) })
+    }
+  }
+
+  prove every j in 0..lines.size {
+    every i in 0..j { kitchen.is_older(lines[i].oldest, lines[j].oldest) }
+  } by {
+    spec variation = lines[i].total.variation
+    count_join(lines[..j], lines[j..], line => line.total.variation == variation)
+    prove lines[..j].count(line => line.total.variation == variation) > 0
+    prove lines[j].total.variation != variation
+    no_two_items_are_the_same_age(kitchen, lines[i].oldest, lines[j].oldest)
+  }
+
+  prove every item: Item {
+    if kitchen.variation_of(item) is some(variation) {
+      any line in lines { line.total.variation == variation }
+    }
+  } by {
+    no_open_item_is_lost(kitchen, item)
+  }
+}

@@ -7,8 +7,10 @@
 //
 // A line owns no memory, so a long one leaves nothing behind that another can't use.
 
+part proofs/queue
+
 import sorted { SortedMap }
-import ./slots { Slot, pick }
+import ./slots { Slot, no_slot, pick }
 
 // When an item was opened, counting from 1. At a billion items a second, it lasts for 292 years.
 pub type Turn = Int
@@ -20,7 +22,12 @@ type Guest = u32
 const nobody: Guest = 0
 
 // A latecomer is marked by being ahead of itself.
-type Place { turn: Turn = 0, ahead: Guest = nobody, behind: Guest = nobody }
+type Place {
+  turn: Turn = 0,
+  ahead: Guest = nobody,
+  behind: Guest = nobody,
+  line: ProofOnly<Slot> = proof_only(no_slot),  // It's no_slot unless the item is waiting.
+}
 
 type Ends { first: Guest = nobody, last: Guest = nobody }
 
@@ -30,15 +37,32 @@ pub type Queue {
   latecomers: SortedMap<(Int, Turn), Guest>,  // By line, and then by turn.
   last_turn: Turn,
 }
+  claim turns_differ(@places, @last_turn)
+  claim lists_are_in_order(@places, @lines)
+  claim @latecomers.is_valid() and has_the_latecomers(@latecomers.entries(), @places)
 
 pub fn Queue.new() -> Queue {
+  claim every item: Slot { result.line_of(item) == no_slot }
+
   Queue { places: [Place {}], lines: [], latecomers: SortedMap.new(), last_turn: 0 }
 }
 
-pub fn Queue.turn_of(self, item: Slot) -> Turn { @places[item + 1].turn }
+pub fn Queue.turn_of(self, item: Slot) -> Turn {
+  claim result == @turn_at(item)
+
+  @places[item + 1].turn
+}
 
 // Gives a new item the next turn.
 pub inline fn Queue.add(edit self, item: Slot, line: Slot) {
+  proved require @line_of(item) == no_slot and line != no_slot
+
+  claim @has_put(old self, item, line)
+  claim every other: Slot {
+    other == item
+      or (@turn_at(other) == (old self).turn_at(other) and @turn_at(other) < @turn_at(item))
+  }
+
   guest = item + 1
   @places.grow_to(Int(guest) + 1, Place {})
   @last_turn += 1
@@ -48,25 +72,57 @@ pub inline fn Queue.add(edit self, item: Slot, line: Slot) {
 
 // The item keeps its turn.
 pub inline fn Queue.move(edit self, item: Slot, source: Slot, target: Slot) {
+  proved require @line_of(item) == source and source != no_slot and target != no_slot
+
+  claim @has_put(old self, item, target) and @has_the_turns_of(old self)
+
   if source == target { return }
   @leave(item + 1, source)
   @join(item + 1, target)
 }
 
-pub inline fn Queue.remove(edit self, item: Slot, line: Slot) { @leave(item + 1, line) }
+pub inline fn Queue.remove(edit self, item: Slot, line: Slot) {
+  proved require @line_of(item) == line and line != no_slot
+
+  claim @has_put(old self, item, no_slot) and @has_the_turns_of(old self)
+
+  @leave(item + 1, line)
+}
 
 // The line has to have an item.
 pub fn Queue.oldest(self, line: Slot) -> Slot {
+  proved require line != no_slot
+
+  claim @line_of(result) == line
+  claim every item: Slot {
+    if @line_of(item) == line { @turn_at(result) <= @turn_at(item) }
+  }
+
   @older_of(@first_linked(line), @latecomer_after(line, 0)) - 1
 }
 
-// Returns a line's oldest items, in order. Any line may be asked about.
+// Returns a line's oldest items, in order. The line may never have had one.
 pub fn Queue.list(self, line: Slot, limit: Size) -> List<Slot> {
+  proved require line != no_slot
+
+  claim result.size <= limit and @starts_with(line, result)
+  claim if result.size < limit {
+    every item: Slot {
+      if @line_of(item) == line { result.has(item) }
+    }
+  }
+
   var items = List<Slot>(), linked = @first_linked(line), late = @latecomer_after(line, 0)
+  spec var reached: Turn = 0
   while items.size < limit {
+    invariant items.size <= limit and reached >= 0 and @has_listed(line, items, reached)
+    invariant is_next(@places, linked, line, reached, false)
+    invariant is_next(@places, late, line, reached, true)
+
     next = @older_of(linked, late)
     if next == nobody { break }
     items.push(next - 1)
+    spec reached = @places[next].turn
     if next == linked {
       linked = @places[linked].behind
     } else {
@@ -78,21 +134,30 @@ pub fn Queue.list(self, line: Slot, limit: Size) -> List<Slot> {
 }
 
 inline fn Queue.join(edit self, guest: Guest, line: Slot) {
+  proved require can_join(@places, guest) and line != no_slot
+
+  claim only_line_changed(old @places, @places, guest, line)
+
   @lines.grow_to(Int(line) + 1, Ends {})
   Ends { first, last } = @lines[line]
   turn = @places[guest].turn
   if turn < @places[last].turn { return @join_late(guest, line) }
 
-  @places[guest] = Place { turn, ahead: last, behind: nobody }
+  @places[guest] = Place { turn, ahead: last, behind: nobody, line: proof_only(line) }
   @places[last].behind = guest
   @lines[line] = Ends { first: pick(last == nobody, guest, first), last: guest }
 }
 
 inline fn Queue.leave(edit self, guest: Guest, line: Slot) {
+  proved require is_in(@places, guest, line)
+
+  claim only_line_changed(old @places, @places, guest, no_slot)
+
   Place { ahead, behind, .. } = @places[guest]
   if ahead == guest { return @leave_late(guest, line) }
 
   Ends { first, last } = @lines[line]
+  @places[guest].line = proof_only(no_slot)
   @places[ahead].behind = behind
   @places[behind].ahead = ahead
   @lines[line] = Ends {
@@ -102,20 +167,34 @@ inline fn Queue.leave(edit self, guest: Guest, line: Slot) {
 }
 
 fn Queue.join_late(edit self, guest: Guest, line: Slot) {
+  proved require can_join(@places, guest) and line != no_slot
+
+  claim only_line_changed(old @places, @places, guest, line)
+
+  @places[guest].line = proof_only(line)
   @places[guest].ahead = guest
   _ = @latecomers.put((Int(line), @places[guest].turn), guest)
 }
 
 fn Queue.leave_late(edit self, guest: Guest, line: Slot) {
+  proved require is_in(@places, guest, line) and is_late(@places, guest)
+
+  claim only_line_changed(old @places, @places, guest, no_slot)
+
+  @places[guest].line = proof_only(no_slot)
   _ = @latecomers.remove((Int(line), @places[guest].turn))
 }
 
 fn Queue.first_linked(self, line: Slot) -> Guest {
+  claim is_next(@places, result, line, 0, false)
+
   if line < @lines.size { @lines[line].first } else { nobody }
 }
 
 // Returns a line's oldest latecomer of those after a turn, or else nobody.
 fn Queue.latecomer_after(self, line: Slot, turn: Turn) -> Guest {
+  claim is_next(@places, result, line, turn, true)
+
   var later = @latecomers.iter().greater_than((Int(line), turn))
   if later.next() is some(entry) and entry.key.0 == line { entry.value } else { nobody }
 }
@@ -123,4 +202,42 @@ fn Queue.latecomer_after(self, line: Slot, turn: Turn) -> Guest {
 // Either may be nobody, and then it returns the other.
 fn Queue.older_of(self, a: Guest, b: Guest) -> Guest {
   if b == nobody or (a != nobody and @places[a].turn < @places[b].turn) { a } else { b }
+}
+
+// The line that an item is waiting in, or else no_slot.
+pub spec fn Queue.line_of(self, item: Slot) -> Slot {
+  if item + 1 < @places.size { @places[item + 1].line } else { no_slot }
+}
+
+// The turn of the latest item to have had this slot, or else 0.
+pub spec fn Queue.turn_at(self, item: Slot) -> Turn {
+  if item + 1 < @places.size { @places[item + 1].turn } else { 0 }
+}
+
+// Whether an item is now in this line, and every other is where it was.
+pub spec fn Queue.has_put(self, before: Queue, item: Slot, line: Slot) -> Bool {
+  every other: Slot {
+    @line_of(other) == if other == item { line } else { before.line_of(other) }
+  }
+}
+
+pub spec fn Queue.has_the_turns_of(self, before: Queue) -> Bool {
+  every item: Slot { @turn_at(item) == before.turn_at(item) }
+}
+
+// Whether these are a line's items in turn, and any that's left out comes after them all.
+pub spec fn Queue.starts_with(self, line: Slot, items: [Slot]) -> Bool {
+  (every item in items { @line_of(item) == line })
+    and (every j in 0..items.size {
+      every i in 0..j { @turn_at(items[i]) < @turn_at(items[j]) }
+    })
+    and every other: Slot {
+      if @line_of(other) == line and not items.has(other) {
+        every item in items { @turn_at(item) < @turn_at(other) }
+      }
+    }
+}
+
+pub proof fn no_turn_is_shared(queue: Queue, a: Slot, b: Slot) {
+  claim if queue.line_of(a) != no_slot and a != b { queue.turn_at(a) != queue.turn_at(b) }
 }

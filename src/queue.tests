@@ -48,7 +48,7 @@ test "each line is the waiting items that have it, in the order that they came" 
       some(at) => queue.remove(item, model.remove(at).1)
     }
 
-    for asked in 0..5 {
+    for asked in 1..5 {
       expected = model.filter(waiting => waiting.1 == asked).map(waiting => waiting.0)
       if expected.first() is some(oldest) { expect queue.oldest(Slot(asked)) == oldest }
 

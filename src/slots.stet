@@ -162,6 +162,12 @@ pub spec fn Slots.get(self, number: Number) -> u32? {
   if @has(number) { @cells[slot_of(number)].value } else { none }
 }
 
+// The same, for whichever number the slot has now.
+pub spec fn Slots.held_at(self, slot: Slot) -> u32? {
+  cell = try @cells.get(slot)
+  if cell.generation % 2 == 1 { cell.value } else { none }
+}
+
 // How many slots in use hold this value.
 pub spec fn Slots.count_of(self, value: u32) -> Int {
   opaque
