@@ -203,14 +203,12 @@ pub fn Table.serve(edit self, variation: Variation, count: Size) -> List<Item> f
   claim if fails or count == 0 { identical(self, before) }
   claim if succeeds { @has_closed_just(before, result) }
 
-  proof count_is_right(self, variation)
   waiting = @total(variation)?.waiting else 0
   if waiting < count { fail TooFew { asked: count, waiting } }
 
   served = @items_of(variation, count)
   for done, item in served {
     invariant @has_closed_just(before, served[..done]) and @follows_from(before)
-    invariant done > 0 or identical(self, before)
 
     // So the panic never happens.
     prove @is_open(item)
@@ -334,7 +332,6 @@ pub fn Table.items_of(self, variation: Variation, limit: Size = Size.largest()) 
     }
   }
 
-  proof count_is_right(self, variation)
   if not @variations.has(u64(variation)) { return [] }
   slots = @queue.list(slot_of(u64(variation)), limit)
   items = slots.map(slot => @item_at(slot))
@@ -378,6 +375,8 @@ inline fn Table.apply(edit self, item: Item, change: Edit) -> Variation {
   }
 
   spec ready = @variations
+
+  // Whether it was remembered or worked out, the target is where the edit leads.
   prove ready.is_filed(target)
     and leads_to(ready.order_at(source), change, ready.order_at(target), @menu)
   @items.set(slot_of(u64(item)), target)

@@ -225,7 +225,6 @@ proof fn listed_items_are_counted(kitchen: Table, variation: Variation, items: [
   claim every item: Item { items.count_of(item) == Int(items.has(item)) }
 
   spec waiting = kitchen.open_items().filter(item => kitchen.variation_of(item) == variation)
-  prove waiting.size == kitchen.waiting_for(variation)
   prove every item: Item {
     waiting.count_of(item) == Int(kitchen.variation_of(item) == variation)
   } by {
@@ -272,8 +271,6 @@ proof fn sorted_lines_pass_nobody_over(kitchen: Table, lines: [Line], shown: Int
   } by {
     spec variation = lines[i].total.variation
     count_join(lines[..j], lines[j..], line => line.total.variation == variation)
-    prove lines[..j].count(line => line.total.variation == variation) > 0
-    prove lines[j].total.variation != variation
     no_two_items_are_the_same_age(kitchen, lines[i].oldest, lines[j].oldest)
   }
 
