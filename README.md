@@ -1,6 +1,7 @@
 # variations
 A Stet package that gives each dish and set of modifications one number, so that a kitchen screen
-can show "7 x Burger, no onion, extra cheese" however each burger was entered.
+can show "7 x Burger, no onion, extra cheese" however each burger was entered. It keeps the queue
+too, so that the guests who have waited longest are served first.
 
 Add it to your program with `stet add DIR kitchen/variations`, where DIR is this folder. Dishes and
 modifiers are your own 32-bit numbers, and their names stay with you.
@@ -20,15 +21,22 @@ fn main() {
   second = orders.open(burger, [extra_cheese, extra_onion])
   orders.choose(second, no_onion)  // This replaces the extra onion.
 
-  for total in orders.totals() {
+  for line in orders.screen() {
+    total = line.total
     Console.print("{total.waiting} x dish {total.dish} with {total.modifiers}")
   }
 
-  orders.close(first)  // It has been served.
+  // The cook has finished one, and it goes to whoever has waited longest.
+  if orders.variation_of(second) is some(variation) {
+    served = orders.serve(variation, 1)
+    Console.print("{served == [first]}")
+  }
+
+  orders.close(second)  // It was canceled.
 }
 ```
-That prints `2 x dish 1 with [1, 3]`. demo/main.stet is a grill screen with names on it. To see it,
-run `stet build demo/main.stet -o tmp/demo && tmp/demo`.
+That prints `2 x dish 1 with [1, 3]`, and `true`. demo/main.stet is a grill screen with names on it.
+To see it, run `stet build demo/main.stet -o tmp/demo && tmp/demo`.
 
 | Call | What it does |
 |-|-|
@@ -37,17 +45,27 @@ run `stet build demo/main.stet -o tmp/demo && tmp/demo`.
 | `open(dish, choices)` | Opens an item and returns its number. Of two choices that clash, the later stays. |
 | `choose(item, modifier)` | Adds a modifier in place of any that clash with it, and returns the item's variation. |
 | `remove(item, modifier)` | Takes a modifier off, and returns the item's variation. |
-| `close(item)` | Closes an item that was served or canceled. |
+| `close(item)` | Closes an item that was served or canceled, wherever it stands in its line. |
+| `serve(variation, count)` | Closes that many of its oldest items, and returns them, oldest first. |
+| `items_of(variation, limit)` | Returns its open items, oldest first. The limit can be left out. |
+| `screen(limit)` | Returns a `Line` for each variation that has open items, with its `total` and its `oldest` item. The line with the oldest item is first. The limit can be left out. |
 | `is_open(item)`, `variation_of(item)` | Say whether an item is open, and which variation it has. |
 | `find(dish, choices)` | Returns the variation for those choices, if the table has it. |
 | `total(variation)` | Returns its dish, modifiers and waiting count, or none if it has been reclaimed. |
-| `totals()` | Returns the same for every variation that has open items, in no particular order. |
+| `totals()` | Returns the total of every variation that has open items, in no particular order. |
 | `stats()` | Counts open items, variations, and edits that weren't remembered. |
 
-`choose`, `remove` and `close` fail with `NotOpen` if the item isn't open. Items and variations are
-numbered with all 64 bits, so send them to JavaScript as text. A number only means something to the
-table that gave it, and nothing is saved across a restart. A new table gives out the same numbers
-again, so have tills drop theirs when the server restarts, or they may close someone else's item.
+`choose`, `remove` and `close` fail with `NotOpen` if the item isn't open. If too few are waiting,
+`serve` closes none, and fails with `TooFew`, whose `waiting` says how many there are. A variation
+that's reclaimed or unknown has none. Serving zero always succeeds, and a limit of zero gives nothing.
+
+An item is older than another if it was opened earlier, and an edit never changes that. A guest who
+changes their mind keeps their turn in the new line. An item's number says nothing about its age.
+
+Items and variations are numbered with all 64 bits, so send them to JavaScript as text. A number only
+means something to the table that gave it, and nothing is saved across a restart. A new table gives
+out the same numbers again, so have tills and screens drop theirs when the server restarts, or they
+may close or serve someone else's item.
 
 ## Memory and speed
 A variation keeps its number while any item has it. After that it's a spare, and may be reclaimed.
@@ -60,11 +78,18 @@ If it's then ordered again it gets a new number, and the old one finds nothing.
 
 Raise both if `stats().misses` is a large share of your edits. Memory follows the busiest moment, and
 is then reused: a service with rushes of 3,000 items and three million one-off orders in a row each
-ran in under 1 MB, and a million different items open at once took about 95 MB. `totals()` takes time
-in proportion to the lines that it returns. Their order changes as items come and go, so sort
-them for a screen. Positions are 32 bits, so a table panics at nearly four billion items, variations
-or stored modifiers. So that no number repeats, a place is given up after a billion or more uses,
-which costs under 100 bytes each time.
+ran in under 1 MB, as did 1,000 rushes of 10,000 items, each on a new line. A million different items
+open at once took about 120 MB. Positions are 32 bits, so a table panics at nearly four billion
+items, variations or stored modifiers. So that no number repeats, a place is given up after a billion
+or more uses, which costs under 100 bytes each time.
+
+`totals()` takes time in proportion to the lines that it returns, and their order changes as items
+come and go. `screen` sorts all the lines, whatever its limit, and looks at only the front of each.
+
+The queue takes 16 bytes for each item and 8 for each variation. Joining the back of a line, or
+leaving it, takes the same few steps however long it is. An item that an edit puts ahead of younger
+ones is kept in a sorted map instead, at about 50 bytes more. Moving, listing or closing it takes a
+search of that map, and reading a line takes one too.
 
 An item with up to six modifiers is edited as one vector. Longer ones work too, and are slower.
 Each spare keeps all its modifiers, so lower `spare_variations` if items have thousands.
@@ -77,23 +102,30 @@ These times are from a noisy machine. To get your own, run
 300 modifiers, with 300 to 3,000 items open. An item's time covers opening, editing and closing it,
 and its share of a screen that reads every total after each 50 items.
 
-| Argument | Load | An item |
-|-|-|-:|
-| | The service, with two modifiers an item on average | 135 ns |
-| `clashing` | Each dish's favorite modifiers clash | 160 ns |
-| `sparse` | The modifiers' numbers are far apart | 160 ns |
-| `cramped` | One transition, and no spares | 165 ns |
-| `long` | Eight more modifiers on every item | 870 ns |
-| `tiny` | A new table for every ten items | 470 ns |
+| Argument | Load | An item | Before it kept the queue |
+|-|-|-:|-:|
+| | The service, with two modifiers an item on average | 250 ns | 210 ns |
+| `clashing` | Each dish's favorite modifiers clash | 270 ns | 235 ns |
+| `sparse` | The modifiers' numbers are far apart | 260 ns | 235 ns |
+| `cramped` | One transition, and no spares | 275 ns | 240 ns |
+| `long` | Eight more modifiers on every item | 1,570 ns | 1,480 ns |
+| `tiny` | A new table for every ten items | 585 ns | 565 ns |
 
 bench/main.stet times single calls, beside a plain Map.
 
 | Load | Edits remembered | A call | With a plain Map | `totals()` |
 |-|-:|-:|-:|-:|
-| 300 open, 20 dishes, 8 modifiers | 95% | 18 ns | 60 ns | 3 µs |
-| 300 open, 80 dishes, 40 modifiers | 11% | 30 ns | 80 ns | 3 µs |
-| 300 open, nearly all one-offs | 1% | 30 ns | 85 ns | 5 µs |
-| A million open, nearly all one-offs | 1% | 100 ns | 180 ns | 20 ms |
+| 300 open, 20 dishes, 8 modifiers | 95% | 30 ns | 70 ns | 3 µs |
+| 300 open, 80 dishes, 40 modifiers | 11% | 45 ns | 90 ns | 4 µs |
+| 300 open, nearly all one-offs | 1% | 40 ns | 95 ns | 4 µs |
+| A million open, nearly all one-offs | 1% | 120 ns | 185 ns | 20 ms |
+
+bench/queue.stet times the queue. `screen()` takes 12 µs for 300 lines, and 150 ms for a million.
+
+| A line of 400,000 items | An edit into it | Listing 3 | Serving 1 |
+|-|-:|-:|-:|
+| They joined it in turn | 45 ns | 40 ns | 60 ns |
+| They joined it in a shuffled order | 600 ns | 300 ns | 230 ns |
 
 ## What's proved, and what's tested
 These are proved for any menu, options and series of calls. The claims are on
@@ -104,8 +136,8 @@ These are proved for any menu, options and series of calls. The claims are on
 - **Edits.** `choose` adds its modifier, and drops just those that were declared in a group with it.
   `open` makes its choices that way, in turn, and `remove` drops just the one. That's so for short
   and long items, and whether or not the edit was remembered. No variation has two that clash.
-- **Other items.** A call leaves every other item open or closed as it was, with the same variation,
-  dish and modifiers.
+- **Other items.** A call leaves every item that it doesn't open, edit or close as it was, open or
+  closed, with the same variation, dish and modifiers.
 - **Counts.** Each waiting count equals the open items that have that variation. `totals()` has one
   line for each variation that has any, and no other lines. `stats().open_items` counts them all.
 - **Reclaiming.** An open item's variation is never reclaimed. A number keeps its meaning until it's
@@ -115,6 +147,15 @@ These are proved for any menu, options and series of calls. The claims are on
   option. Past 1,024, it has at most 64 for each place that has been made for a variation.
 - **Items' numbers.** None is given twice, and a closed item is never open again. `choose`, `remove`
   and `close` fail exactly when `is_open` says no, and then change nothing.
+- **Age.** A new item is younger than every open one, and no call changes the open items' order.
+- **Lists.** `items_of` gives a variation's oldest open items, oldest first, and passes none over. It
+  gives as many as the variation counts, or as the limit if that's less. So with no limit, every open
+  item is listed once, under its own variation.
+- **Serving.** `serve` fails exactly when too few are waiting, and then says how many. Otherwise it
+  returns as many as were asked for, the oldest first, and closes just those. If it fails, or serves
+  zero, it changes nothing.
+- **The screen.** Each line has its variation's total and oldest item, and the lines stand in the
+  order of those items. A waiting variation is only left out if the limit is filled by older lines.
 
 The proofs are about calls that return. They don't show that a call ends, or that it doesn't panic.
 Indexes and sums that aren't proved to be in range are checked at run time, and the proof that a
@@ -124,8 +165,10 @@ orders to reach, a transition's two generations, is proved not to overflow.
 Only tested:
 - Calls end, and don't panic short of the limits above. The tests run a plain model of the spec
   beside tables so small that reclaiming and overwriting happen all the time (tests/model.tests),
-  and try slots on their last generation, hash collisions, a million open items (test/scale.stet)
-  and the benchmark's service (test/service.stet).
+  and try slots on their last generation, hash collisions, a million open items (test/scale.stet),
+  long lines (test/queue.stet) and the benchmark's service (test/service.stet).
+- Long lines stay fast.
+- Serving leaves the same spares, and the same numbers to come, as closing those items in turn.
 - Places for items and variations are reused, so that memory follows the busiest moment.
 - Different variations seldom share a hash, which keeps a search fast.
 - Spares are kept while there's room, and the one unused for longest goes first.
@@ -133,4 +176,4 @@ Only tested:
 - `stats().variations` and `stats().misses`.
 
 The times and sizes in this file were measured by hand. Your program's first `stet prove` checks
-some of this package's proofs again, which took about 40 seconds here.
+some of this package's proofs again, which took about 50 seconds here.
