@@ -1,13 +1,18 @@
 # Notes
 
 ## Open questions about the spec
-None.
+- What should a swap do with an item whose other modifiers clash with the stand-in, such as a burger
+  with cheddar and a sauce that the menu declares incompatible with Swiss? The ticket gives every such
+  item the stand-in and keeps its other modifiers, which would ask a cook for two that clash (rule 2).
+  Dropping the sauce would break rule 12. For now, the item loses the cheddar, doesn't get the Swiss,
+  and is in the swap's list. Leaving it alone would keep those rules too, but the cook would still be
+  asked for cheddar, and no waiter would be sent to that guest.
 
 ## Rules that must always hold
 1. The same dish with the same final modifications has one number, however it was entered, and
    different ones never share a number.
-2. Choosing a modifier replaces those that the menu declares incompatible with it, and no others. So
-   no cook is asked for two that clash.
+2. Choosing a modifier replaces those that the menu declares incompatible with it, and no others. No
+   cook is asked for two that clash, even after a swap.
 3. Each waiting count equals the open items of that variation. No item is lost or counted twice.
 4. A remembered transition never leads to a reclaimed variation, and remembering never changes what
    an edit does.
@@ -16,12 +21,15 @@ None.
 6. Memory depends on the busiest moment, and not on how long the kitchen has been open. The one
    exception serves rule 5: a place is given up after a billion or more uses, at under 100 bytes.
 7. No guest is passed over. A variation's items are listed and served in the order that they were
-   opened, and the screen's lines stand in the order of their oldest items, whatever was edited or
-   closed, and however many items the table has seen.
+   opened, and the screen's lines stand in the order of their oldest items, whatever was edited,
+   swapped or closed, and however many items the table has seen.
 8. Every open item is listed once, under its own variation, and a variation lists as many as it counts.
 9. Serving closes exactly the items that it gives back, or none at all.
 10. Opening, editing or closing an item, and listing or serving a few, don't take time in proportion
     to a line's length or to the whole table. The screen may look at every line, but not at every item.
+    A swap may look at every line, but only at the items of those that have the modifier that ran out.
+11. A swap gives back exactly the items that it changed, each once, oldest first.
+12. A swap never changes an item's dish, its turn, or any modifier but its two.
 
 ## Other rules
 - A clash holds on every dish, and in both directions. A modifier that should clash on one dish alone
@@ -37,3 +45,6 @@ None.
 - Choosing a modifier that an item has, or removing one that it lacks, succeeds and changes nothing.
 - A modifier is either on an item or not. Double cheese is a modifier of its own.
 - Any modifier can go on any dish, and one that the menu doesn't mention clashes with nothing.
+- A swap moves each item straight to its new variation, oldest first. The lines that it empties become
+  spares in that order, and it makes no variation that no item ends up with.
+- A swap isn't remembered as a transition, and doesn't count in `stats().misses`.
