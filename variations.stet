@@ -174,6 +174,17 @@ pub simd fn Table.remove(edit self, item: Item, modifier: Modifier) -> ignorable
   @apply(item, :remove(modifier))
 }
 
+// Takes a modifier that has run out off every open item that has it, and adds its stand-in. Returns
+// those items, oldest first. Their other modifiers stay, so an item with one that's incompatible
+// with the stand-in only loses the first. If the two are the same, it changes nothing.
+pub fn Table.swap(edit self, gone: Modifier, stand_in: Modifier) -> List<Item> {
+  if gone == stand_in { return [] }
+
+  changed = @items_with(gone)
+  for item in changed { @swap_on(item, gone, stand_in) }
+  changed
+}
+
 // Closes an item that has been served or canceled.
 pub fn Table.close(edit self, item: Item) fails NotOpen {
   claim fails == not (old self).is_open(item)
@@ -379,15 +390,30 @@ inline fn Table.apply(edit self, item: Item, change: Edit) -> Variation {
   // Whether it was remembered or worked out, the target is where the edit leads.
   prove ready.is_filed(target)
     and leads_to(ready.order_at(source), change, ready.order_at(target), @menu)
+  variation = @move(item, source, target)
+  proof rules_outlast_counting(ready, @variations, old @transitions.links, @menu)
+  proof new_link_is_right(ready, @variations, source, change, target, @menu)
+  proof others_are_left(old self, self, item)
+  variation
+}
+
+// This is one move and not two edits, since the variation in between would push out a spare.
+fn Table.swap_on(edit self, item: Item, gone: Modifier, stand_in: Modifier) {
+  source = @items.at(slot_of(u64(item)))
+  @variations.load(source, edit @scratch)
+  @scratch.swap(gone, stand_in, @menu.rivals_of(stand_in))
+  target = @intern_scratch()
+  _ = @move(item, source, target)
+}
+
+// Takes an item from its variation's slot to another, and returns the variation that it has then.
+inline fn Table.move(edit self, item: Item, source: Slot, target: Slot) -> Variation {
   @items.set(slot_of(u64(item)), target)
   @queue.move(slot_of(u64(item)), source, target)
   @variations.release(source)
   @variations.hold(target)
   variation = Variation(@variations.number_at(target))
   @variations.trim()
-  proof rules_outlast_counting(ready, @variations, old @transitions.links, @menu)
-  proof new_link_is_right(ready, @variations, source, change, target, @menu)
-  proof others_are_left(old self, self, item)
   variation
 }
 
@@ -499,6 +525,17 @@ inline fn Table.intern_short(edit self, short: Short) -> Slot {
 
 fn Table.slot_held_by(self, item: Item) -> Slot? {
   if @is_open(item) { @items.at(slot_of(u64(item))) } else { none }
+}
+
+// Returns the open items that have a modifier, oldest first.
+fn Table.items_with(self, modifier: Modifier) -> List<Item> {
+  var items = List<Item>()
+  for total in @totals() {
+    if total.modifiers.has(modifier) { items.append(@items_of(total.variation)) }
+  }
+
+  items.sort_by_int(item => @queue.turn_of(slot_of(u64(item))))
+  items
 }
 
 fn Table.oldest_of(self, variation: Variation) -> Item {

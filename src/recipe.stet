@@ -92,6 +92,13 @@ pub fn Recipe.remove(edit self, modifier: Modifier) {
   @hash -%= modifier_term(modifier)
 }
 
+// Takes one modifier off, and adds its stand-in unless any of the stand-in's rivals is left. Those
+// have to be sorted.
+pub fn Recipe.swap(edit self, gone: Modifier, stand_in: Modifier, rivals: [Modifier]) {
+  @remove(gone)
+  if not @modifiers.any(held => is_among(rivals, held)) { @choose(stand_in, []) }
+}
+
 pub spec fn Recipe.order(self) -> Order { Order { dish: @dish, modifiers: @modifiers } }
 
 pub spec fn Recipe.is_valid(self) -> Bool { is_ascending(@modifiers) and @hash == @order().hash() }

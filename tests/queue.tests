@@ -1,6 +1,7 @@
 // The queue as a cook sees it. Items are lettered in the order that they're opened.
 
-import variations { Dish, Item, Menu, Modifier, NotOpen, Options, Table, TooFew }
+import variations { Dish, Menu, Modifier, NotOpen, Options, Table, TooFew }
+import ./screen { shown }
 
 const burger = Dish(1)
 const steak = Dish(2)
@@ -14,15 +15,6 @@ fn new_table(options: Options = Options {}) -> Table {
   var menu = Menu.new()
   menu.declare_incompatible([no_onion, extra_onion])
   Table(menu, options)
-}
-
-// A line's count, dish, modifiers and oldest item.
-type Seen = (Int, Dish, List<Modifier>, Item)
-
-fn shown(kitchen: Table, limit: Size = 99) -> List<Seen> {
-  kitchen.screen(limit).map(line => {
-    (Int(line.total.waiting), line.total.dish, line.total.modifiers.list(), line.oldest)
-  })
 }
 
 test "seven burgers are served in the order that they were opened, however they were entered" {
