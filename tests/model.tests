@@ -9,7 +9,13 @@ type Few = u32 where it < 5
 
 // A step's u8 picks one of the items that have been opened, even one that has since been closed.
 // To serve, it picks one of the variations that there have ever been.
-type Step = open(Bool, List<Few>) | choose(u8, Few) | remove(u8, Few) | close(u8) | serve(u8, Few)
+type Step =
+  | open(Bool, List<Few>)
+  | choose(u8, Few)
+  | remove(u8, Few)
+  | close(u8)
+  | serve(u8, Few)
+  | swap(Few, Few)
 
 data Order { dish: Dish, modifiers: Set<Modifier> }
 
@@ -25,6 +31,13 @@ fn Model.with_choice(self, take order: Order, modifier: Modifier) -> Order {
   order
 }
 
+// The guest's other modifiers stay, so it's the stand-in that gives way if there's a clash.
+fn Model.with_swap(self, take order: Order, gone: Modifier, stand_in: Modifier) -> Order {
+  order.modifiers.retain(held => held != gone)
+  if order.modifiers.all(held => not @clash(held, stand_in)) { order.modifiers.add(stand_in) }
+  order
+}
+
 type Trial {
   kitchen: Table,
   options: Options,
@@ -32,6 +45,7 @@ type Trial {
   items: List<Item> = [],  // In the order that they were opened.
   meanings: Map<Variation, Order> = Map(),  // What each number has ever stood for.
   spares: List<Variation> = [],  // Those that should be kept without an item, oldest first.
+  reclaimed: Set<Variation> = Set(),
 }
 
 fn Trial.new(groups: [List<Few>], options: Options) -> Trial {
@@ -67,6 +81,7 @@ fn Trial.run(edit self, step: Step) {
     :remove(n, modifier) => trial.remove(trial.pick(n), Modifier(modifier))
     :close(n) => trial.close(trial.pick(n))
     :serve(n, count) => trial.serve(trial.pick_variation(n), count)
+    :swap(gone, stand_in) => trial.swap(Modifier(gone), Modifier(stand_in))
   })
 }
 
@@ -132,6 +147,26 @@ fn Trial.serve(edit self, variation: Variation, count: Size) {
     for item in queue[..count] { _ = @model.open.swap_remove(item) }
   } else {
     expect @kitchen.serve(variation, count) fails TooFew { asked: count, waiting: queue.size }
+  }
+}
+
+// A swap can empty many lines, so the spares are followed from one item to the next.
+fn Trial.swap(edit self, gone: Modifier, stand_in: Modifier) {
+  before = copy @kitchen
+  changed = @items.filter(item => {
+    gone != stand_in and @model.open.get(item) is some(order) and order.modifiers.has(gone)
+  })
+
+  expect @kitchen.swap(gone, stand_in) == changed
+  for item in changed {
+    was = @model.open[item]
+    now = @model.with_swap(was, gone, stand_in)
+    @model.open[item] = now
+    @spares.retain(spare => @meanings[spare] != now)
+    if @model.open.all((_, order) => order != was) {
+      @spares.push(before.variation_of(item) else panic("the item was open"))
+      @trim_spares()
+    }
   }
 }
 
@@ -211,10 +246,17 @@ fn Trial.check_screen(self) {
 fn Trial.check_spares(edit self, waiting_before: [Variation]) {
   waiting = @kitchen.totals().map(total => total.variation)
   for variation in waiting_before { @spares.push_unique(variation) }
-  @spares.retain(spare => not waiting.has(spare))
-  if @spares.size > @options.spare_variations { expect @kitchen.total(@spares.remove(0)) is none }
+  @spares.retain(spare => not waiting.has(spare) and not @reclaimed.has(spare))
+  @trim_spares()
   expect @spares.all(spare => @kitchen.total(spare) is not none)
   expect @kitchen.stats().variations == waiting.size + @spares.size
+}
+
+fn Trial.trim_spares(edit self) {
+  if @spares.size <= @options.spare_variations { return }
+  oldest = @spares.remove(0)
+  expect @kitchen.total(oldest) is none
+  @reclaimed.add(oldest)
 }
 
 test "the table agrees with the model" (
@@ -260,6 +302,26 @@ test "the table agrees with the model when guests change their minds in long lin
   }
 }
 
+// Each swap finds several lines, and many of their items have a rival of the stand-in. With
+// padding, items are on both sides of the most that fit in a row.
+test "the table agrees with the model when modifiers keep running out" {
+  var trial = Trial([[0, 1], [1, 2, 3]], Options { spare_variations: each(0, 3, 1000) })
+  var rng = random.new(each(0..3))
+  padding = List.filled_by(each(0, 5), n => Modifier(0xffff_ffff - n))
+  for _ in 0..120 {
+    item = trial.pick(u8(rng.below(20)))
+    dish = Dish(rng.below(2))
+    choices = List.filled_by(3, _ => Modifier(rng.below(5)))
+    kind = rng.below(8)
+    trial.check((edit it) => match kind {
+      0..=2 => it.open(dish, padding + choices)
+      3 => it.choose(item, choices[0])
+      4 | 5 => it.swap(choices[0], choices[1])
+      else => it.close(item)
+    })
+  }
+}
+
 // Items grow past ten modifiers and shrink again. The numbers include both ends of their range.
 test "the table agrees with the model on long items" {
   options = Options { transitions: 50, spare_variations: each(0, 5) }
@@ -290,11 +352,12 @@ test "the table agrees with the model on a large menu" (seed: u16, room: (Few, F
     item = trial.pick(u8(rng.below(3)))
     choices = rng.sample(numbers, rng.between(5, 9))
     held = trial.model.open.get(item)?.modifiers.keys().first() else choices[0]
-    kind = rng.below(6)
+    kind = rng.below(7)
     trial.check((edit it) => match kind {
       0 => it.open(0, choices)
       1 | 2 => it.choose(item, choices[0])
       3 | 4 => it.remove(item, held)
+      5 => it.swap(held, choices[0])
       else => it.close(item)
     })
   }
