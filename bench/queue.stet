@@ -1,10 +1,12 @@
-// Times the queue's calls on one long line, and the screen on many short ones.
+// Times the queue's calls on one long line, the screen on many short ones, and swaps.
 
 import random
-import variations { Menu, Modifier, Table }
+import variations { Dish, Menu, Modifier, Table }
 
 const line_size = 400_000
 const extra_cheese = Modifier(3)
+const cheddar = Modifier(4)
+const swiss = Modifier(5)
 
 // Runs something that makes this many calls, and prints the time of each.
 fn time<E>(name: Str, calls: Int, run: fn() fails E) fails E {
@@ -56,9 +58,27 @@ fn many_lines(count: Int) {
   })
 }
 
+// The items take turns to have cheddar and Swiss, so each that's swapped joins the middle of a
+// line.
+fn one_swap(pairs: Int, dishes: Int, other_modifiers: Int) {
+  var kitchen = Table.new(Menu.new())
+  others = List.filled_by(other_modifiers, n => Modifier(100 + n))
+  for n in 0..pairs {
+    for cheese in [cheddar, swiss] { _ = kitchen.open(Dish(n % dishes), [cheese] + others) }
+  }
+
+  Console.print("A swap of {pairs} items in {dishes} lines, with {others.size} other modifiers:")
+  time("an item", pairs, () => {
+    if kitchen.swap(cheddar, swiss).size != pairs { panic("the swap is short") }
+  })
+}
+
 fn main() {
   one_long_line(false)
   one_long_line(true)
   many_lines(300)
   many_lines(1_000_000)
+  one_swap(200_000, 1, 0)
+  one_swap(200_000, 1, 100)
+  one_swap(500_000, 500_000, 0)
 }

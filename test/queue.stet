@@ -6,6 +6,8 @@ import variations { Item, Menu, Modifier, Table, Variation }
 const burger = 1
 const steak = 2
 const extra_cheese = Modifier(3)
+const cheddar = Modifier(4)
+const swiss = Modifier(5)
 
 fn check(holds: Bool, rule: Str) {
   if not holds { panic("it isn't true that {rule}") }
@@ -53,7 +55,36 @@ fn a_steak_outlasts_the_rushes() {
   }
 }
 
+fn a_swap_joins_two_long_lines() {
+  start = Clock.monotonic()
+  var kitchen = Table.new(Menu.new())
+  items =
+    List.filled_by(400_000, n => kitchen.open(burger, [if n % 2 == 0 { cheddar } else { swiss }]))
+  had_cheddar = items.chunks(2).map(pair => pair[0])
+  check(kitchen.swap(cheddar, swiss) == had_cheddar, "the swap gives those that had cheddar")
+
+  [line] = kitchen.screen() else panic("there's one line")
+  check(kitchen.serve(line.total.variation, 400_000) == items, "they all keep their turns")
+  check(Clock.monotonic() - start < 5s, "it all takes under 5 seconds")
+}
+
+// A look at every item for each swap would take minutes.
+fn swaps_pass_a_long_line_by() {
+  start = Clock.monotonic()
+  var kitchen = Table.new(Menu.new())
+  for _ in 0..400_000 { _ = kitchen.open(burger, [extra_cheese]) }
+  item = kitchen.open(steak, [cheddar])
+  for _ in 0..100_000 {
+    check(kitchen.swap(cheddar, swiss) == [item], "only the steak has cheddar")
+    check(kitchen.swap(swiss, cheddar) == [item], "only the steak has Swiss")
+  }
+
+  check(Clock.monotonic() - start < 5s, "it all takes under 5 seconds")
+}
+
 fn main() {
   half_join_the_middle()
   a_steak_outlasts_the_rushes()
+  a_swap_joins_two_long_lines()
+  swaps_pass_a_long_line_by()
 }

@@ -30,6 +30,20 @@ fn a_million_waiting() {
   check(kitchen.stats().variations == 1024, "only the spare variations are kept")
 }
 
+fn a_swap_of_a_million_lines() {
+  var kitchen = Table.new(Menu.new())
+  items = List.filled_by(1_000_000, n => kitchen.open(0, [0, Modifier(2 + n)]))
+  check(kitchen.swap(0, 1) == items, "every item is swapped, oldest first")
+
+  lines = kitchen.screen()
+  check(lines.map(line => line.oldest) == items, "the lines stand as they did")
+  for n, line in lines {
+    check(line.total.modifiers == [1, Modifier(2 + n)], "each has the stand-in")
+  }
+
+  check(kitchen.stats().variations == 1_001_024, "only the spare variations are kept")
+}
+
 fn years_of_one_off_orders() {
   var kitchen = Table.new(Menu.new())
   forgotten = kitchen.open(1, [7, 8])
@@ -57,6 +71,7 @@ fn an_item_with_every_modifier() {
 
 fn main() {
   a_million_waiting()
+  a_swap_of_a_million_lines()
   years_of_one_off_orders()
   an_item_with_every_modifier()
 }
