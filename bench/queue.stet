@@ -63,8 +63,9 @@ fn many_lines(count: Int) {
 fn one_swap(pairs: Int, dishes: Int, other_modifiers: Int) {
   var kitchen = Table.new(Menu.new())
   others = List.filled_by(other_modifiers, n => Modifier(100 + n))
+  orders = [[cheddar] + others, [swiss] + others]
   for n in 0..pairs {
-    for cheese in [cheddar, swiss] { _ = kitchen.open(Dish(n % dishes), [cheese] + others) }
+    for choices in orders { _ = kitchen.open(Dish(n % dishes), choices) }
   }
 
   Console.print("A swap of {pairs} items in {dishes} lines, with {others.size} other modifiers:")
