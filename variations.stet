@@ -7,7 +7,10 @@ part laws, proofs/variations
 
 import ./src/interner { Interner, recipe_is_sound, slots_are_sound }
 import ./src/menu { GroupFilter, Groups, joined_groups_include_both }
-import ./src/order { choices_make_no_clash, edits_make_no_clash, leads_to, same_set_same_list }
+import ./src/order {
+  choices_make_no_clash, edits_make_no_clash, leads_to, same_set_same_list, swaps_make_no_clash,
+  swaps_to,
+}
 import ./src/queue { Queue, no_turn_is_shared }
 import ./src/recipe { Edit, Recipe, is_ascending }
 import ./src/row { Short, dish_of, lanes_are_its_order, length_of, row_capacity, size_of, too_long }
@@ -178,10 +181,41 @@ pub simd fn Table.remove(edit self, item: Item, modifier: Modifier) -> ignorable
 // those items, oldest first. Their other modifiers stay, so an item with one that's incompatible
 // with the stand-in only loses the first. If the two are the same, it changes nothing.
 pub fn Table.swap(edit self, gone: Modifier, stand_in: Modifier) -> List<Item> {
+  spec before = old self
+  claim every item: Item {
+    result.has(item) == (gone != stand_in and before.has_modifier(item, gone))
+  }
+
+  claim @has_swapped_just(before, result, gone, stand_in)
+  claim if result.is_empty() { identical(self, before) }
+
+  // Waiters are sent once to each guest whose order has changed, oldest first, and to no others.
+  claim before.are_oldest_first(result) and every item: Item {
+    result.has(item) == (@order_for(item) != before.order_for(item))
+  }
+
+  // No guest loses their item or anything else that they asked for, or gets anything else.
+  claim every item: Item {
+    if before.order_for(item) is some(was) {
+      @order_for(item) is some(now) and now.dish == was.dish and every other: Modifier {
+        other == gone or other == stand_in or now.modifiers.has(other) == was.modifiers.has(other)
+      }
+    }
+  }
+
+  // No cook is still asked for what has run out.
+  claim every item: Item { gone == stand_in or not @has_modifier(item, gone) }
+
   if gone == stand_in { return [] }
 
   changed = @items_with(gone)
-  for item in changed { @swap_on(item, gone, stand_in) }
+  for done, item in changed {
+    invariant @has_swapped_just(before, changed[..done], gone, stand_in) and @follows_from(before)
+    invariant done > 0 or identical(self, before)
+
+    @swap_on(item, gone, stand_in)
+  }
+
   changed
 }
 
@@ -390,7 +424,7 @@ inline fn Table.apply(edit self, item: Item, change: Edit) -> Variation {
   // Whether it was remembered or worked out, the target is where the edit leads.
   prove ready.is_filed(target)
     and leads_to(ready.order_at(source), change, ready.order_at(target), @menu)
-  variation = @move(item, source, target)
+  variation = move(edit @items, edit @queue, edit @variations, item, source, target)
   proof rules_outlast_counting(ready, @variations, old @transitions.links, @menu)
   proof new_link_is_right(ready, @variations, source, change, target, @menu)
   proof others_are_left(old self, self, item)
@@ -399,21 +433,52 @@ inline fn Table.apply(edit self, item: Item, change: Edit) -> Variation {
 
 // This is one move and not two edits, since the variation in between would push out a spare.
 fn Table.swap_on(edit self, item: Item, gone: Modifier, stand_in: Modifier) {
+  proved require @is_open(item)
+
+  claim @has_swapped(old self, item, gone, stand_in)
+  claim @leaves_the_others(old self, item) and @follows_from(old self)
+
   source = @items.at(slot_of(u64(item)))
+  proof {
+    held_values_are_counted(@items, u64(item))
+    slots_are_sound(@variations)
+  }
+
   @variations.load(source, edit @scratch)
-  @scratch.swap(gone, stand_in, @menu.rivals_of(stand_in))
+  @scratch.swap(@menu, gone, stand_in)
+  proof swaps_make_no_clash(@variations.order_at(source), gone, stand_in, @scratch.order(), @menu)
   target = @intern_scratch()
-  _ = @move(item, source, target)
+  proof slots_are_sound(@variations)
+  spec ready = @variations
+  _ = move(edit @items, edit @queue, edit @variations, item, source, target)
+  proof rules_outlast_counting(ready, @variations, @transitions.links, @menu)
+  proof others_are_left(old self, self, item)
 }
 
 // Takes an item from its variation's slot to another, and returns the variation that it has then.
-inline fn Table.move(edit self, item: Item, source: Slot, target: Slot) -> Variation {
-  @items.set(slot_of(u64(item)), target)
-  @queue.move(slot_of(u64(item)), source, target)
-  @variations.release(source)
-  @variations.hold(target)
-  variation = Variation(@variations.number_at(target))
-  @variations.trim()
+// It's given the table's parts, since a new transition is only right once its target is held.
+inline fn move(
+  edit items: Slots,
+  edit queue: Queue,
+  edit variations: Interner,
+  item: Item,
+  source: Slot,
+  target: Slot,
+) -> Variation {
+  proved require items.get(u64(item)) == source and queue_agrees(queue, items)
+  proved require variations.is_valid()
+    and variations.is_filed(source)
+    and variations.is_filed(target)
+  proved require variations.records[source].tally.waiting > 0
+
+  claim queue_agrees(queue, items)
+
+  items.set(slot_of(u64(item)), target)
+  queue.move(slot_of(u64(item)), source, target)
+  variations.release(source)
+  variations.hold(target)
+  variation = Variation(variations.number_at(target))
+  variations.trim()
   variation
 }
 
@@ -529,12 +594,31 @@ fn Table.slot_held_by(self, item: Item) -> Slot? {
 
 // Returns the open items that have a modifier, oldest first.
 fn Table.items_with(self, modifier: Modifier) -> List<Item> {
+  claim every item: Item { result.has(item) == @has_modifier(item, modifier) }
+  claim @are_oldest_first(result)
+
+  totals = @totals()
   var items = List<Item>()
-  for total in @totals() {
+  for done, total in totals {
+    invariant every item: Item {
+      items.count_of(item)
+        == if @has_modifier(item, modifier) {
+          totals[..done].count(line => @variation_of(item) == line.variation)
+        } else {
+          0
+        }
+    }
+
     if total.modifiers.has(modifier) { items.append(@items_of(total.variation)) }
   }
 
+  prove every item: Item { items.count_of(item) == Int(@has_modifier(item, modifier)) } by {
+    no_open_item_is_lost(self, item)
+  }
+
   items.sort_by_int(item => @queue.turn_of(slot_of(u64(item))))
+  prove every item: Item { items.count_of(item) == Int(@has_modifier(item, modifier)) }
+  proof sorted_items_are_oldest_first(self, items)
   items
 }
 
@@ -607,6 +691,11 @@ pub spec fn Table.meaning_of(self, variation: Variation) -> Order? {
 
 pub spec fn Table.order_for(self, item: Item) -> Order? { @meaning_of(try @variation_of(item)) }
 
+// Whether an item is open, and has this modifier.
+pub spec fn Table.has_modifier(self, item: Item, modifier: Modifier) -> Bool {
+  @order_for(item) is some(order) and order.modifiers.has(modifier)
+}
+
 // Each open item, once.
 pub spec fn Table.open_items(self) -> [Item] { @items.numbers().map(number => Item(number)) }
 
@@ -624,6 +713,13 @@ pub spec fn Table.turn_of(self, item: Item) -> Int { @queue.turn_at(slot_of(u64(
 pub spec fn Table.keeps_the_turns_of(self, before: Table) -> Bool {
   every item: Item {
     if before.is_open(item) { @turn_of(item) == before.turn_of(item) }
+  }
+}
+
+// Whether each of these is older than all that come after it, so none is there twice.
+pub spec fn Table.are_oldest_first(self, items: [Item]) -> Bool {
+  every j in 0..items.size {
+    every i in 0..j { @is_older(items[i], items[j]) }
   }
 }
 
@@ -658,6 +754,37 @@ pub spec fn Table.has_closed_just(self, before: Table, items: [Item]) -> Bool {
         and @order_for(item) == before.order_for(item)
     }
   }
+}
+
+// Whether these items have had a swap, and each other is as open as it was, with the same
+// variation, dish and modifiers.
+pub spec fn Table.has_swapped_just(
+  self,
+  before: Table,
+  items: [Item],
+  gone: Modifier,
+  stand_in: Modifier,
+) -> Bool {
+  every item: Item {
+    if items.has(item) {
+      @has_swapped(before, item, gone, stand_in)
+    } else {
+      @variation_of(item) == before.variation_of(item)
+        and @order_for(item) == before.order_for(item)
+    }
+  }
+}
+
+pub spec fn Table.has_swapped(
+  self,
+  before: Table,
+  item: Item,
+  gone: Modifier,
+  stand_in: Modifier,
+) -> Bool {
+  before.order_for(item) is some(was)
+    and @order_for(item) is some(now)
+    and swaps_to(was, gone, stand_in, now, before.declared())
 }
 
 // Whether a line has its variation's dish and modifiers, and counts just the open items that have

@@ -282,3 +282,19 @@ proof fn sorted_lines_pass_nobody_over(kitchen: Table, lines: [Line], shown: Int
     no_open_item_is_lost(kitchen, item)
   }
 }
+
+proof fn sorted_items_are_oldest_first(kitchen: Table, items: [Item]) {
+  require every item in items { kitchen.is_open(item) and items.count_of(item) == 1 }
+  require every j in 0..items.size {
+    every i in 0..j { not kitchen.is_older(items[j], items[i]) }
+  }
+
+  claim kitchen.are_oldest_first(items)
+
+  prove every j in 0..items.size {
+    every i in 0..j { kitchen.is_older(items[i], items[j]) }
+  } by {
+    count_join(items[..j], items[j..], item => item == items[i])
+    no_two_items_are_the_same_age(kitchen, items[i], items[j])
+  }
+}

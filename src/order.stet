@@ -22,6 +22,22 @@ pub spec fn leads_to(before: Order, change: Edit, after: Order, menu: Menu) -> B
   }
 }
 
+// Whether a swap turns one order into the other. The stand-in is left out if it would clash.
+pub spec fn swaps_to(
+  before: Order,
+  gone: Modifier,
+  stand_in: Modifier,
+  after: Order,
+  menu: Menu,
+) -> Bool {
+  opaque
+  fits = every other in before.modifiers { other == gone or not menu.clash(stand_in, other) }
+  after.dish == before.dish and every modifier: Modifier {
+    after.modifiers.has(modifier)
+      == ((modifier == stand_in and fits) or (modifier != gone and before.modifiers.has(modifier)))
+  }
+}
+
 // Whether making these choices in turn, on the plain dish, gives this order.
 pub spec fn Order.comes_from(self, dish: Dish, choices: [Modifier], menu: Menu) -> Bool {
   opaque
@@ -59,6 +75,17 @@ pub spec fn terms(modifiers: [Modifier]) -> Int {
 
 pub proof fn edits_make_no_clash(before: Order, change: Edit, after: Order, menu: Menu) {
   require before.has_no_clash(menu), leads_to(before, change, after, menu)
+  claim after.has_no_clash(menu)
+}
+
+pub proof fn swaps_make_no_clash(
+  before: Order,
+  gone: Modifier,
+  stand_in: Modifier,
+  after: Order,
+  menu: Menu,
+) {
+  require before.has_no_clash(menu), swaps_to(before, gone, stand_in, after, menu)
   claim after.has_no_clash(menu)
 }
 

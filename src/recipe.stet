@@ -2,7 +2,7 @@
 // with a hash that doesn't depend on the order of the edits.
 
 import ./menu { Dish, Menu, Modifier }
-import ./order { Order, same_set_same_list, terms }
+import ./order { Order, same_set_same_list, swaps_to, terms }
 
 pub type Edit = choose(Modifier) | remove(Modifier)
 
@@ -92,10 +92,14 @@ pub fn Recipe.remove(edit self, modifier: Modifier) {
   @hash -%= modifier_term(modifier)
 }
 
-// Takes one modifier off, and adds its stand-in unless any of the stand-in's rivals is left. Those
-// have to be sorted.
-pub fn Recipe.swap(edit self, gone: Modifier, stand_in: Modifier, rivals: [Modifier]) {
+// Takes one modifier off, and adds its stand-in unless that clashes with any that are left.
+pub fn Recipe.swap(edit self, menu: Menu, gone: Modifier, stand_in: Modifier) {
+  proved require @is_valid()
+
+  claim @is_valid() and swaps_to((old self).order(), gone, stand_in, @order(), menu)
+
   @remove(gone)
+  rivals = menu.rivals_of(stand_in)
   if not @modifiers.any(held => is_among(rivals, held)) { @choose(stand_in, []) }
 }
 
