@@ -448,7 +448,6 @@ fn Table.swap_on(edit self, item: Item, gone: Modifier, stand_in: Modifier) {
   @scratch.swap(@menu, gone, stand_in)
   proof swaps_make_no_clash(@variations.order_at(source), gone, stand_in, @scratch.order(), @menu)
   target = @intern_scratch()
-  proof slots_are_sound(@variations)
   spec ready = @variations
   _ = move(edit @items, edit @queue, edit @variations, item, source, target)
   proof rules_outlast_counting(ready, @variations, @transitions.links, @menu)

@@ -294,7 +294,6 @@ proof fn sorted_items_are_oldest_first(kitchen: Table, items: [Item]) {
   prove every j in 0..items.size {
     every i in 0..j { kitchen.is_older(items[i], items[j]) }
   } by {
-    count_join(items[..j], items[j..], item => item == items[i])
     no_two_items_are_the_same_age(kitchen, items[i], items[j])
   }
 }
