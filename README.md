@@ -45,6 +45,7 @@ To see it, run `stet build demo/main.stet -o tmp/demo && tmp/demo`.
 | `open(dish, choices)` | Opens an item and returns its number. Of two choices that clash, the later stays. |
 | `choose(item, modifier)` | Adds a modifier in place of any that clash with it, and returns the item's variation. |
 | `remove(item, modifier)` | Takes a modifier off, and returns the item's variation. |
+| `swap(gone, stand_in)` | Replaces a modifier that has run out, on every open item that has it, and returns those items, oldest first. |
 | `close(item)` | Closes an item that was served or canceled, wherever it stands in its line. |
 | `serve(variation, count)` | Closes that many of its oldest items, and returns them, oldest first. |
 | `items_of(variation, limit)` | Returns its open items, oldest first. The limit can be left out. |
@@ -61,6 +62,16 @@ that's reclaimed or unknown has none. Serving zero always succeeds, and a limit 
 
 An item is older than another if it was opened earlier, and an edit never changes that. A guest who
 changes their mind keeps their turn in the new line. An item's number says nothing about its age.
+
+When the cheddar runs out, `orders.swap(cheddar, swiss)` changes every waiting item that has it, on
+any dish, and returns them so that waiters can tell those guests. Each keeps its number, its turn, its
+dish and its other modifiers. One that has both just loses the cheddar. If no item has cheddar, or the
+two are the same, the list is empty and nothing changes. It happens once, so later orders and edits
+can still have cheddar.
+
+**A swapped item may not get the stand-in.** If one of its other modifiers is incompatible with Swiss,
+it keeps that modifier, loses the cheddar, and goes without Swiss. It's still in the list, so read what
+it has now, by `variation_of` and `total`, before you tell its guest.
 
 Items and variations are numbered with all 64 bits, so send them to JavaScript as text. A number only
 means something to the table that gave it, and nothing is saved across a restart. A new table gives
@@ -127,6 +138,10 @@ bench/queue.stet times the queue. `screen()` takes 12 µs for 300 lines, and 150
 | They joined it in turn | 45 ns | 40 ns | 60 ns |
 | They joined it in a shuffled order | 600 ns | 300 ns | 230 ns |
 
+`swap` reads every line's modifiers, and then sorts and moves only the items that it changes. With
+200,000 of them in one line, it takes 100 ns for each, or 300 ns if they have 100 other modifiers. With
+500,000 that each have their own line, it takes 550 ns for each.
+
 ## What's proved, and what's tested
 These are proved for any menu, options and series of calls. The claims are on
 `Table`'s methods, and in laws.stet, proved.stet and src/menu.stet.
@@ -136,8 +151,12 @@ These are proved for any menu, options and series of calls. The claims are on
 - **Edits.** `choose` adds its modifier, and drops just those that were declared in a group with it.
   `open` makes its choices that way, in turn, and `remove` drops just the one. That's so for short
   and long items, and whether or not the edit was remembered. No variation has two that clash.
-- **Other items.** A call leaves every item that it doesn't open, edit or close as it was, open or
-  closed, with the same variation, dish and modifiers.
+- **Swaps.** `swap` takes the first modifier off every open item that has it, and adds the stand-in
+  unless that clashes with one that's left. It changes no item's dish, turn or other modifiers. It
+  returns exactly the items that it changed, each once, oldest first. If no item has the first, or the
+  two are the same, it changes nothing.
+- **Other items.** A call leaves every item that it doesn't open, edit, swap or close as it was, open
+  or closed, with the same variation, dish and modifiers.
 - **Counts.** Each waiting count equals the open items that have that variation. `totals()` has one
   line for each variation that has any, and no other lines. `stats().open_items` counts them all.
 - **Reclaiming.** An open item's variation is never reclaimed. A number keeps its meaning until it's
@@ -167,7 +186,8 @@ Only tested:
   beside tables so small that reclaiming and overwriting happen all the time (tests/model.tests),
   and try slots on their last generation, hash collisions, a million open items (test/scale.stet),
   long lines (test/queue.stet) and the benchmark's service (test/service.stet).
-- Long lines stay fast.
+- Long lines stay fast, and a swap spends no time on the items of lines that it doesn't change.
+- A swap makes no variation that no item ends up with.
 - Serving leaves the same spares, and the same numbers to come, as closing those items in turn.
 - Places for items and variations are reused, so that memory follows the busiest moment.
 - Different variations seldom share a hash, which keeps a search fast.
