@@ -143,14 +143,15 @@ bench/queue.stet times the queue. `screen()` takes 12 µs for 300 lines, and 150
 500,000 that each have their own line, it takes 550 ns for each.
 
 ## What's proved, and what's tested
-These are proved for any menu, options and series of calls. The claims are on
-`Table`'s methods, and in laws.stet, proved.stet and src/menu.stet.
+These are proved for any menu, options and series of calls on one table. They don't protect you from
+a number that another table gave, or one from before a restart. The claims are on `Table`'s methods,
+and in laws.stet, proved.stet and src/menu.stet.
 - **One number.** Two variations in a table have the same number exactly when they have the same
-  dish and modifiers. So choices that don't clash give the same variation in any order of entry, and
-  `find` returns it exactly when the table has it.
-- **Edits.** `choose` adds its modifier, and drops just those that were declared in a group with it.
-  `open` makes its choices that way, in turn, and `remove` drops just the one. That's so for short
-  and long items, and whether or not the edit was remembered. No variation has two that clash.
+  dish and modifiers. So choices that don't clash give the same number in any order of entry, until
+  that variation is reclaimed. `find` returns the number exactly when the table has it.
+- **Edits.** `choose` adds its modifier, and drops just those that were declared incompatible with
+  it. `open` makes its choices that way, in turn, and `remove` drops just the one. That's so whether
+  or not the edit was remembered. No variation has two modifiers that clash.
 - **Swaps.** `swap` takes the first modifier off every open item that has it, and adds the stand-in
   unless that clashes with one that's left. It changes no item's dish, turn or other modifiers. It
   returns exactly the items that it changed, each once, oldest first. If no item has the first, or the
@@ -161,9 +162,9 @@ These are proved for any menu, options and series of calls. The claims are on
   line for each variation that has any, and no other lines. `stats().open_items` counts them all.
 - **Reclaiming.** An open item's variation is never reclaimed. A number keeps its meaning until it's
   reclaimed, and then finds nothing ever again. No more spares are kept than the option allows.
-- **Transitions.** One is only followed between the very two variations, by their numbers, that it
-  was remembered for, and only while the table has both. The table of transitions stays within its
-  option. Past 1,024, it has at most 64 for each place that has been made for a variation.
+- **Remembered edits.** One never leads to a reclaimed variation, or to another that has taken its
+  place. No more are kept than the `transitions` option allows. Past 1,024, there are also at most 64
+  for each variation that the table has made room for.
 - **Items' numbers.** None is given twice, and a closed item is never open again. `choose`, `remove`
   and `close` fail exactly when `is_open` says no, and then change nothing.
 - **Age.** A new item is younger than every open one, and no call changes the open items' order.
@@ -173,19 +174,18 @@ These are proved for any menu, options and series of calls. The claims are on
 - **Serving.** `serve` fails exactly when too few are waiting, and then says how many. Otherwise it
   returns as many as were asked for, the oldest first, and closes just those. If it fails, or serves
   zero, it changes nothing.
-- **The screen.** Each line has its variation's total and oldest item, and the lines stand in the
-  order of those items. A waiting variation is only left out if the limit is filled by older lines.
+- **The screen.** Each line has its variation's total and oldest item, and the line with the older
+  item comes first. A waiting variation is only left out if the limit is filled by older lines.
 
-The proofs are about calls that return. They don't show that a call ends, or that it doesn't panic.
-Indexes and sums that aren't proved to be in range are checked at run time, and the proof that a
-search misses nothing assumes that comparing two variations returns. One sum that would take a billion
-orders to reach, a transition's two generations, is proved not to overflow.
+The proofs say what a call has done once it returns. They don't show that it ends, or that it doesn't
+panic, and they assume that comparing two variations always returns. An index or a sum that isn't
+proved to be in range is checked at run time, and panics if it's out of range.
 
 Only tested:
 - Calls end, and don't panic short of the limits above. The tests run a plain model of the spec
   beside tables so small that reclaiming and overwriting happen all the time (tests/model.tests),
-  and try slots on their last generation, hash collisions, a million open items (test/scale.stet),
-  long lines (test/queue.stet) and the benchmark's service (test/service.stet).
+  and try places that are about to be given up, hash collisions, a million open items
+  (test/scale.stet), long lines (test/queue.stet) and the benchmark's service (test/service.stet).
 - Long lines stay fast, and a swap spends no time on the items of lines that it doesn't change.
 - A swap makes no variation that no item ends up with.
 - Serving leaves the same spares, and the same numbers to come, as closing those items in turn.
@@ -193,7 +193,7 @@ Only tested:
 - Different variations seldom share a hash, which keeps a search fast.
 - Spares are kept while there's room, and the one unused for longest goes first.
 - Edits do get remembered. A table that forgot them all would satisfy the proofs.
-- `stats().variations` and `stats().misses`.
+- `stats().variations` and `stats().misses` count correctly.
 
 The times and sizes in this file were measured by hand. Your program's first `stet prove` checks
 some of this package's proofs again, which took about 50 seconds here.
