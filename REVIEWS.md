@@ -35,3 +35,60 @@ README.md or NOTES.md names each of these gaps, but for the last. The worst is f
    20,000 modifiers took 220 MB. A group of 1,000 took 4 MB, and an item of 2,000 took 15 MB.
 6. **NOTES.md's rule 10 holds on average, and not for every call.** While a table fills, its slowest
    `open` grows with it: under 0.05 ms on the way to 3,000 lines, and 10 to 16 ms to a million.
+
+## 2027-01-09, at 190a032: one bug
+This review looked where the last one didn't, through programs that add the package. None is committed.
+
+### Bug: a program that calls `swap` can't be released
+Make a project by `stet new DIR tool`, delete its sample tests, add the package as README.md says, and
+put this in src/main.stet. Then run `stet release`.
+```stet
+import kitchen/variations { Menu, Table }
+
+fn main() {
+  var orders = Table.new(Menu.new())
+  _ = orders.open(1, [4])
+  Console.print("{orders.swap(4, 5)}")
+}
+```
+- **The right answer** is a release in out/. SPEC.md asks for a package that other programs import,
+  and README.md offers them `swap` and calls it proved. The caller has no claim of its own here.
+- **What it did:** it exits with 1 and builds nothing, so the kitchen can't ship the new call.
+  ```
+  deps/kitchen.variations/src/counts.stet:55: not proved: the proof obligation on variations.stet:238 isn't proved. The search reached its limit at variations.stet:238.
+  release: FAILED: the claim at deps/kitchen.variations/src/counts.stet:55 isn't proved.
+  ```
+  The line that it quotes is 238 of proofs/variations.stet. The caller's `stet prove` fails there too.
+- All four programs that called `swap` failed so. `--thorough` and `--fresh` don't help, and nor does
+  running `stet prove deps` first, though that passes. README.md's example is released, even with every
+  other call added, and fails once it has a `swap`. A plain `stet build` works, and swaps rightly.
+
+### What held up
+- 600,000 random calls agreed with a new model, and gave the same numbers in six builds: plain,
+  `--dev`, `--min`, `--no-avx512`, JavaScript and Wasm. They included copying a table, going on with
+  both copies, and changing the menu after the table was made.
+- 32 tasks shared a table through a port, and ordered, edited, swapped, canceled and served at once.
+  Each of their 64,000 items was closed exactly once.
+- Passing a total's own modifiers back to `open` is refused by the compiler, and works with `copy`.
+- Times were fine with one modifier that clashes with 20,000 others, a group of 300 declared 1,000
+  times, and 300,000 lines whose ages lie in clusters up to 100 million orders apart.
+- Raising both options cut one load's misses from 92% to 5%, as README.md advises.
+- bench/service.stet gives the same checksums as before swaps were added, in about the same times.
+- Not tried: the limits near four billion, and builds for other processors.
+
+### For the owner to decide
+These add to the last review's list. The worst is first.
+1. **An item's number that goes through JavaScript as a number can close someone else's.** README.md
+   says to send text, but `json.encode(item)` writes a bare number, and that works for a long time. Open
+   a burger and a steak, and close the steak and then the burger, over and over. After 2,097,152 orders
+   the steak is 9007203549708289, which JavaScript reads as 9007203549708288. Closing that closes the
+   burger, with no error.
+2. **Going back to a copy of a table gives numbers out again.** Copy a table, open a burger, put the
+   copy back, as an undo would, and open a steak. Both items get the same number. README.md warns of
+   this for a restart, and doesn't mention copies.
+3. **Orders that are picked to share a hash are slow.** Among modifiers 1 to 300, {109} hashes like
+   {1, 57, 77}, and at least 33 more such pairs share no modifier. Opening 65,536 orders made from 16 of
+   them took 6.7 s, against 0.07 s on different dishes. It takes an attacker who can leave them open.
+4. **Slow single calls outlast a rush.** After a million lines had been opened and closed, about one
+   in 50,000 `open`s of a 20-modifier item took 2 to 4 ms, with nothing else waiting. So NOTES.md's rule 10
+   holds only on average even when the table isn't growing.
