@@ -30,6 +30,7 @@
     A swap may look at every line, but only at the items of those that have the modifier that ran out.
 11. A swap gives back exactly the items that it changed, each once, oldest first.
 12. A swap never changes an item's dish, its turn, or any modifier but its two.
+13. A program can be released whichever of the package's calls it makes.
 
 ## Other rules
 - A clash holds on every dish, and in both directions. A modifier that should clash on one dish alone

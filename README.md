@@ -186,6 +186,9 @@ Only tested:
   beside tables so small that reclaiming and overwriting happen all the time (tests/model.tests),
   and try places that are about to be given up, hash collisions, a million open items
   (test/scale.stet), long lines (test/queue.stet) and the benchmark's service (test/service.stet).
+- A program that adds the package can be released. test/release.sh releases one that swaps, and
+  slow/releases.sh tries the example above, each call alone, and all of them together. Run that after
+  you change a proof, since one that only just passes here can fail in a caller.
 - Long lines stay fast, and a swap spends no time on the items of lines that it doesn't change.
 - A swap makes no variation that no item ends up with.
 - Serving leaves the same spares, and the same numbers to come, as closing those items in turn.

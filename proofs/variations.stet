@@ -231,12 +231,19 @@ proof fn listed_items_are_counted(kitchen: Table, variation: Variation, items: [
     open_items_has_each_once(kitchen, item)
   }
 
-  pigeonhole(items, item => item, waiting)
-  if every item: Item {
-    if kitchen.variation_of(item) == variation { items.has(item) }
-  } {
-    pigeonhole(waiting, item => item, items)
-  }
+  a_part_is_no_longer(items, waiting)
+}
+
+// This is kept apart from Table, whose claims make the search too long for a caller's release.
+proof fn a_part_is_no_longer(part: [Item], whole: [Item]) {
+  require part.all_distinct(item => item), every item in part { whole.has(item) }
+  require every item: Item { whole.count_of(item) <= 1 }
+
+  claim part.size <= whole.size
+  claim (part.size == whole.size) == every item in whole { part.has(item) }
+
+  pigeonhole(part, item => item, whole)
+  if every item in whole { part.has(item) } { pigeonhole(whole, item => item, part) }
 }
 
 spec fn Table.has_each_line_once(self, lines: [Line]) -> Bool {

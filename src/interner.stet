@@ -259,9 +259,19 @@ fn Interner.compact(edit self) {
       start = Modifier(packed.size)
       packed.extend(@modifiers_at(slot))
       @records[slot].row[0] = start
-      proof rows_outlast_growth(earlier, before.order_at(n).modifiers)
       prove is_stored(@records[n].row, packed)
         and order_of(@records[n].row, packed) == before.order_at(n)
+
+      // The prover can find this, but by a search that's too long to count on in a caller.
+      prove every i in 0..n { has_moved(before.records[i], @overflow, @records[i], packed) } by {
+        move_outlasts_growth(
+          before.records[i],
+          @overflow,
+          @records[i],
+          earlier,
+          before.order_at(n).modifiers,
+        )
+      }
     } else {
       @forget(slot)
     }

@@ -37,6 +37,19 @@ proof fn rows_outlast_growth(overflow: [Modifier], more: [Modifier]) {
   }
 }
 
+proof fn move_outlasts_growth(
+  was: Record,
+  overflow: [Modifier],
+  now: Record,
+  packed: [Modifier],
+  more: [Modifier],
+) {
+  require has_moved(was, overflow, now, packed)
+  claim has_moved(was, overflow, now, packed + more)
+
+  rows_outlast_growth(packed, more)
+}
+
 proof fn overflow_may_grow(before: Interner, after: Interner, more: [Modifier]) {
   require before.has_each_recipe_once(), after.records == before.records
   require after.overflow == before.overflow + more
