@@ -41,6 +41,9 @@ pub data Total { variation: Variation, dish: Dish, modifiers: [Modifier], waitin
 // One line of a kitchen screen, with the item that has waited longest for it.
 pub data Line { total: Total, oldest: Item }
 
+// An item that a swap changed. If it doesn't have the stand-in, its guest has neither modifier.
+pub data Swapped { item: Item, has_stand_in: Bool }
+
 // The item has been closed, or was never opened. The call changed nothing.
 pub data NotOpen { item: Item }
 
@@ -180,18 +183,18 @@ pub simd fn Table.remove(edit self, item: Item, modifier: Modifier) -> ignorable
 // Takes a modifier that has run out off every open item that has it, and adds its stand-in. Returns
 // those items, oldest first. Their other modifiers stay, so an item with one that's incompatible
 // with the stand-in only loses the first. If the two are the same, it changes nothing.
-pub fn Table.swap(edit self, gone: Modifier, stand_in: Modifier) -> List<Item> {
+pub fn Table.swap(edit self, gone: Modifier, stand_in: Modifier) -> List<Swapped> {
   spec before = old self
   claim every item: Item {
-    result.has(item) == (gone != stand_in and before.has_modifier(item, gone))
+    items_in(result).has(item) == (gone != stand_in and before.has_modifier(item, gone))
   }
 
-  claim @has_swapped_just(before, result, gone, stand_in)
+  claim @has_swapped_just(before, items_in(result), gone, stand_in)
   claim if result.is_empty() { identical(self, before) }
 
   // Waiters are sent once to each guest whose order has changed, oldest first, and to no others.
-  claim before.are_oldest_first(result) and every item: Item {
-    result.has(item) == (@order_for(item) != before.order_for(item))
+  claim before.are_oldest_first(items_in(result)) and every item: Item {
+    items_in(result).has(item) == (@order_for(item) != before.order_for(item))
   }
 
   // No guest loses their item or anything else that they asked for, or gets anything else.
@@ -216,7 +219,7 @@ pub fn Table.swap(edit self, gone: Modifier, stand_in: Modifier) -> List<Item> {
     @swap_on(item, gone, stand_in)
   }
 
-  changed
+  changed.map(item => Swapped { item, has_stand_in: true })
 }
 
 // Closes an item that has been served or canceled.
@@ -754,6 +757,9 @@ pub spec fn Table.has_closed_just(self, before: Table, items: [Item]) -> Bool {
     }
   }
 }
+
+// The items that a swap's answer lists, in its order.
+pub spec fn items_in(answer: [Swapped]) -> [Item] { answer.map(swapped => swapped.item) }
 
 // Whether these items have had a swap, and each other is as open as it was, with the same
 // variation, dish and modifiers.

@@ -1,13 +1,14 @@
 // Runs the built package on long lines.
 
 import random
-import variations { Item, Menu, Modifier, Table, Variation }
+import variations { Item, Menu, Modifier, Swapped, Table, Variation }
 
 const burger = 1
 const steak = 2
 const extra_cheese = Modifier(3)
 const cheddar = Modifier(4)
 const swiss = Modifier(5)
+const bacon = Modifier(6)
 
 fn check(holds: Bool, rule: Str) {
   if not holds { panic("it isn't true that {rule}") }
@@ -60,11 +61,29 @@ fn a_swap_joins_two_long_lines() {
   var kitchen = Table.new(Menu.new())
   items =
     List.filled_by(400_000, n => kitchen.open(burger, [if n % 2 == 0 { cheddar } else { swiss }]))
-  had_cheddar = items.chunks(2).map(pair => pair[0])
+  had_cheddar = items.chunks(2).map(pair => Swapped { item: pair[0], has_stand_in: true })
   check(kitchen.swap(cheddar, swiss) == had_cheddar, "the swap gives those that had cheddar")
 
   [line] = kitchen.screen() else panic("there's one line")
   check(kitchen.serve(line.total.variation, 400_000) == items, "they all keep their turns")
+  check(Clock.monotonic() - start < 5s, "it all takes under 5 seconds")
+}
+
+fn half_go_without_the_stand_in() {
+  start = Clock.monotonic()
+  var menu = Menu.new()
+  menu.declare_incompatible([swiss, bacon])
+  var kitchen = Table.new(menu), expected = List<Swapped>()
+  for _ in 0..200_000 {
+    expected.push(Swapped { item: kitchen.open(burger, [cheddar]), has_stand_in: true })
+    expected.push(Swapped { item: kitchen.open(burger, [cheddar, bacon]), has_stand_in: false })
+  }
+
+  check(kitchen.swap(cheddar, swiss) == expected, "they take turns to have Swiss and go without")
+  check(
+    kitchen.screen().map(line => line.total.waiting) == [200_000, 200_000],
+    "half are in each line",
+  )
   check(Clock.monotonic() - start < 5s, "it all takes under 5 seconds")
 }
 
@@ -73,10 +92,10 @@ fn swaps_pass_a_long_line_by() {
   start = Clock.monotonic()
   var kitchen = Table.new(Menu.new())
   for _ in 0..400_000 { _ = kitchen.open(burger, [extra_cheese]) }
-  item = kitchen.open(steak, [cheddar])
+  swapped = Swapped { item: kitchen.open(steak, [cheddar]), has_stand_in: true }
   for _ in 0..100_000 {
-    check(kitchen.swap(cheddar, swiss) == [item], "only the steak has cheddar")
-    check(kitchen.swap(swiss, cheddar) == [item], "only the steak has Swiss")
+    check(kitchen.swap(cheddar, swiss) == [swapped], "only the steak has cheddar")
+    check(kitchen.swap(swiss, cheddar) == [swapped], "only the steak has Swiss")
   }
 
   check(Clock.monotonic() - start < 5s, "it all takes under 5 seconds")
@@ -86,5 +105,6 @@ fn main() {
   half_join_the_middle()
   a_steak_outlasts_the_rushes()
   a_swap_joins_two_long_lines()
+  half_go_without_the_stand_in()
   swaps_pass_a_long_line_by()
 }

@@ -4,7 +4,7 @@
 set -eu
 . test/helpers/caller.sh
 
-release_and_run '[4294967296]' <<'END'
+release_and_run '[Swapped { item: 4294967296, has_stand_in: true }]' <<'END'
 import kitchen/variations { Menu, Table }
 
 fn main() {

@@ -1,6 +1,6 @@
 // Runs the built package at sizes that the other tests don't reach.
 
-import variations { Dish, Item, Menu, Modifier, Table }
+import variations { Dish, Item, Menu, Modifier, Swapped, Table }
 
 fn check(holds: Bool, rule: Str) {
   if not holds { panic("it isn't true that {rule}") }
@@ -33,7 +33,8 @@ fn a_million_waiting() {
 fn a_swap_of_a_million_lines() {
   var kitchen = Table.new(Menu.new())
   items = List.filled_by(1_000_000, n => kitchen.open(0, [0, Modifier(2 + n)]))
-  check(kitchen.swap(0, 1) == items, "every item is swapped, oldest first")
+  swapped = items.map(item => Swapped { item, has_stand_in: true })
+  check(kitchen.swap(0, 1) == swapped, "every item is swapped, oldest first")
 
   lines = kitchen.screen()
   check(lines.map(line => line.oldest) == items, "the lines stand as they did")

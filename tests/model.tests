@@ -157,7 +157,7 @@ fn Trial.swap(edit self, gone: Modifier, stand_in: Modifier) {
     gone != stand_in and @model.open.get(item) is some(order) and order.modifiers.has(gone)
   })
 
-  expect @kitchen.swap(gone, stand_in) == changed
+  expect @kitchen.swap(gone, stand_in).map(swapped => swapped.item) == changed
   for item in changed {
     was = @model.open[item]
     now = @model.with_swap(was, gone, stand_in)

@@ -1,6 +1,6 @@
 // Swapping a modifier that has run out. Items are lettered in the order that they're opened.
 
-import variations { Dish, Menu, Modifier, Options, Table }
+import variations { Dish, Item, Menu, Modifier, Options, Swapped, Table }
 import ./screen { shown }
 
 const burger = Dish(1)
@@ -12,6 +12,9 @@ const swiss = Modifier(2)
 const no_onion = Modifier(3)
 const bacon = Modifier(4)
 
+fn got(item: Item) -> Swapped { Swapped { item, has_stand_in: true } }
+fn went_without(item: Item) -> Swapped { Swapped { item, has_stand_in: false } }
+
 test "swapped items keep their turns, and are totaled with identical ones" {
   var kitchen = Table(Menu.new())
   a = kitchen.open(burger, [cheddar])
@@ -21,7 +24,7 @@ test "swapped items keep their turns, and are totaled with identical ones" {
   e = kitchen.open(fries)
   noted = try kitchen.variation_of(b)
 
-  expect kitchen.swap(cheddar, swiss) == [a, c, d]
+  expect kitchen.swap(cheddar, swiss) == [got(a), got(c), got(d)]
   expect shown(kitchen)
     == [(3, burger, [swiss], a), (1, steak, [swiss, no_onion], c), (1, fries, [], e)]
   expect kitchen.screen()[0].total.variation == noted and kitchen.items_of(noted) == [a, b, d]
@@ -32,7 +35,7 @@ test "an item that has both just loses the first" {
   a = kitchen.open(burger, [cheddar, swiss])
   b = kitchen.open(burger, [cheddar])
   _ = kitchen.open(burger, [swiss])
-  expect kitchen.swap(cheddar, swiss) == [a, b]
+  expect kitchen.swap(cheddar, swiss) == [got(a), got(b)]
   expect shown(kitchen) == [(3, burger, [swiss], a)]
   expect kitchen.swap(cheddar, swiss).is_empty()
 }
@@ -54,7 +57,7 @@ test "a swap only changes the items that have the modifier at that moment" {
   c = kitchen.open(burger, [cheddar])
   kitchen.close(a)
   kitchen.remove(b, cheddar)
-  expect kitchen.swap(cheddar, swiss) == [c]
+  expect kitchen.swap(cheddar, swiss) == [got(c)]
 
   _ = kitchen.open(burger, [cheddar])
   kitchen.choose(b, cheddar)
@@ -68,7 +71,7 @@ test "the variations that a swap empties are reclaimed" {
   c = kitchen.open(burger, [cheddar])
   noted = [try kitchen.variation_of(a), try kitchen.variation_of(b)]
 
-  expect kitchen.swap(cheddar, swiss) == [a, b, c]
+  expect kitchen.swap(cheddar, swiss) == [got(a), got(b), got(c)]
   expect shown(kitchen) == [(2, burger, [swiss], a), (1, steak, [swiss], b)]
   expect noted.all(variation => kitchen.total(variation) is none)
   expect kitchen.stats().variations == 2
@@ -79,7 +82,7 @@ test "a stand-in may clash with the modifier that it stands in for" {
   menu.declare_incompatible([cheddar, swiss])
   var kitchen = Table(menu)
   a = kitchen.open(burger, [cheddar, bacon])
-  expect kitchen.swap(cheddar, swiss) == [a]
+  expect kitchen.swap(cheddar, swiss) == [got(a)]
   expect shown(kitchen) == [(1, burger, [swiss, bacon], a)]
 }
 
@@ -90,14 +93,36 @@ test "an item keeps a modifier that clashes with the stand-in, and goes without 
   a = kitchen.open(burger, [cheddar, bacon])
   b = kitchen.open(burger, [cheddar])
   _ = kitchen.open(burger, [bacon])
-  expect kitchen.swap(cheddar, swiss) == [a, b]
+  expect kitchen.swap(cheddar, swiss) == [went_without(a), got(b)]
   expect shown(kitchen) == [(2, burger, [bacon], a), (1, burger, [swiss], b)]
+}
+
+test "a swap says who went without the stand-in, on any dish" {
+  var menu = Menu.new()
+  menu.declare_incompatible([swiss, bacon])
+  menu.declare_incompatible([swiss, cheddar])
+  var kitchen = Table(menu)
+  a = kitchen.open(burger, [cheddar, bacon])
+  b = kitchen.open(burger, [cheddar])
+  c = kitchen.open(steak, [cheddar, bacon])
+  _ = kitchen.open(burger, [bacon])
+  expect kitchen.swap(cheddar, swiss) == [went_without(a), got(b), went_without(c)]
+  expect shown(kitchen)
+    == [(2, burger, [bacon], a), (1, burger, [swiss], b), (1, steak, [bacon], c)]
+}
+
+test "an item that had the stand-in already is said to have it" {
+  var kitchen = Table(Menu.new())
+  a = kitchen.open(burger, [cheddar, swiss])
+  b = kitchen.open(burger, [cheddar, bacon])
+  expect kitchen.swap(cheddar, swiss) == [got(a), got(b)]
+  expect kitchen.swap(cheddar, swiss).is_empty()
 }
 
 test "a swap makes no variation on the way, and isn't counted as a missed edit" {
   var kitchen = Table(Menu.new())
   a = kitchen.open(burger, [cheddar])
-  expect kitchen.swap(cheddar, swiss) == [a]
+  expect kitchen.swap(cheddar, swiss) == [got(a)]
   expect kitchen.find(burger) is none
   expect kitchen.stats().variations == 2 and kitchen.stats().misses == 0
 }
