@@ -197,6 +197,11 @@ pub fn Table.swap(edit self, gone: Modifier, stand_in: Modifier) -> List<Swapped
     items_in(result).has(item) == (@order_for(item) != before.order_for(item))
   }
 
+  // No guest is promised a stand-in that they aren't getting, or denied one that they are.
+  claim every swapped in result {
+    swapped.has_stand_in == @has_modifier(swapped.item, stand_in)
+  }
+
   // No guest loses their item or anything else that they asked for, or gets anything else.
   claim every item: Item {
     if before.order_for(item) is some(was) {

@@ -157,10 +157,12 @@ fn Trial.swap(edit self, gone: Modifier, stand_in: Modifier) {
     gone != stand_in and @model.open.get(item) is some(order) and order.modifiers.has(gone)
   })
 
-  expect @kitchen.swap(gone, stand_in).map(swapped => swapped.item) == changed
-  for item in changed {
+  answer = @kitchen.swap(gone, stand_in)
+  expect answer.map(swapped => swapped.item) == changed
+  for n, item in changed {
     was = @model.open[item]
     now = @model.with_swap(was, gone, stand_in)
+    expect answer[n].has_stand_in == now.modifiers.has(stand_in)
     @model.open[item] = now
     @spares.retain(spare => @meanings[spare] != now)
     if @model.open.all((_, order) => order != was) {
