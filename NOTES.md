@@ -1,12 +1,7 @@
 # Notes
 
 ## Open questions about the spec
-- What should a swap do with an item whose other modifiers clash with the stand-in, such as a burger
-  with cheddar and a sauce that the menu declares incompatible with Swiss? The ticket gives every such
-  item the stand-in and keeps its other modifiers, which would ask a cook for two that clash (rule 2).
-  Dropping the sauce would break rule 12. For now, the item loses the cheddar, doesn't get the Swiss,
-  and is in the swap's list. Leaving it alone would keep those rules too, but the cook would still be
-  asked for cheddar, and no waiter would be sent to that guest.
+None.
 
 ## Rules that must always hold
 1. The same dish with the same final modifications has one number, however it was entered, and
@@ -31,6 +26,7 @@
 11. A swap gives back exactly the items that it changed, each once, oldest first.
 12. A swap never changes an item's dish, its turn, or any modifier but its two.
 13. A program can be released whichever of the package's calls it makes.
+14. A swap says that an item has the stand-in exactly when it does.
 
 ## Other rules
 - A clash holds on every dish, and in both directions. A modifier that should clash on one dish alone

@@ -45,7 +45,7 @@ To see it, run `stet build demo/main.stet -o tmp/demo && tmp/demo`.
 | `open(dish, choices)` | Opens an item and returns its number. Of two choices that clash, the later stays. |
 | `choose(item, modifier)` | Adds a modifier in place of any that clash with it, and returns the item's variation. |
 | `remove(item, modifier)` | Takes a modifier off, and returns the item's variation. |
-| `swap(gone, stand_in)` | Replaces a modifier that has run out, on every open item that has it, and returns those items, oldest first. |
+| `swap(gone, stand_in)` | Replaces a modifier that has run out, on every open item that has it. Returns a `Swapped` for each, oldest first, with its `item` and whether it now `has_stand_in`. |
 | `close(item)` | Closes an item that was served or canceled, wherever it stands in its line. |
 | `serve(variation, count)` | Closes that many of its oldest items, and returns them, oldest first. |
 | `items_of(variation, limit)` | Returns its open items, oldest first. The limit can be left out. |
@@ -70,8 +70,14 @@ two are the same, the list is empty and nothing changes. It happens once, so lat
 can still have cheddar.
 
 **A swapped item may not get the stand-in.** If one of its other modifiers is incompatible with Swiss,
-it keeps that modifier, loses the cheddar, and goes without Swiss. It's still in the list, so read what
-it has now, by `variation_of` and `total`, before you tell its guest.
+it keeps that modifier, loses the cheddar, and goes without Swiss. It's still in the list, with
+`has_stand_in` false. That's true for every other, including one that had Swiss already.
+```stet
+for swapped in orders.swap(cheddar, swiss) {
+  cheese = if swapped.has_stand_in { "Swiss" } else { "no cheese" }
+  Console.print("Item {swapped.item} is getting {cheese}")
+}
+```
 
 Items and variations are numbered with all 64 bits, so send them to JavaScript as text. A number only
 means something to the table that gave it, and nothing is saved across a restart. A new table gives
@@ -154,8 +160,8 @@ and in laws.stet, proved.stet and src/menu.stet.
   or not the edit was remembered. No variation has two modifiers that clash.
 - **Swaps.** `swap` takes the first modifier off every open item that has it, and adds the stand-in
   unless that clashes with one that's left. It changes no item's dish, turn or other modifiers. It
-  returns exactly the items that it changed, each once, oldest first. If no item has the first, or the
-  two are the same, it changes nothing.
+  returns exactly the items that it changed, each once, oldest first, and says that one has the
+  stand-in exactly when it does. If no item has the first, or the two are the same, it changes nothing.
 - **Other items.** A call leaves every item that it doesn't open, edit, swap or close as it was, open
   or closed, with the same variation, dish and modifiers.
 - **Counts.** Each waiting count equals the open items that have that variation. `totals()` has one

@@ -12,7 +12,7 @@ import ./src/order {
   swaps_to,
 }
 import ./src/queue { Queue, no_turn_is_shared }
-import ./src/recipe { Edit, Recipe, is_ascending }
+import ./src/recipe { Edit, Recipe, is_among, is_ascending }
 import ./src/row { Short, dish_of, lanes_are_its_order, length_of, row_capacity, size_of, too_long }
 import ./src/shelves { shelf_is_exact }
 import ./src/slots {
@@ -182,7 +182,8 @@ pub simd fn Table.remove(edit self, item: Item, modifier: Modifier) -> ignorable
 
 // Takes a modifier that has run out off every open item that has it, and adds its stand-in. Returns
 // those items, oldest first. Their other modifiers stay, so an item with one that's incompatible
-// with the stand-in only loses the first. If the two are the same, it changes nothing.
+// with the stand-in goes without it, and its answer says so. If the two are the same, it changes
+// nothing.
 pub fn Table.swap(edit self, gone: Modifier, stand_in: Modifier) -> List<Swapped> {
   spec before = old self
   claim every item: Item {
@@ -217,14 +218,22 @@ pub fn Table.swap(edit self, gone: Modifier, stand_in: Modifier) -> List<Swapped
   if gone == stand_in { return [] }
 
   changed = @items_with(gone)
+  var answer = List<Swapped>()
+  answer.reserve(changed.size)
   for done, item in changed {
     invariant @has_swapped_just(before, changed[..done], gone, stand_in) and @follows_from(before)
     invariant done > 0 or identical(self, before)
+    invariant items_in(answer) == changed[..done]
+    invariant every swapped in answer {
+      swapped.has_stand_in == @has_modifier(swapped.item, stand_in)
+    }
 
-    @swap_on(item, gone, stand_in)
+    prove every swapped in answer { swapped.item != item }
+    answer.push(Swapped { item, has_stand_in: @swap_on(item, gone, stand_in) })
   }
 
-  changed.map(item => Swapped { item, has_stand_in: true })
+  prove items_in(answer) == changed
+  answer
 }
 
 // Closes an item that has been served or canceled.
@@ -439,11 +448,13 @@ inline fn Table.apply(edit self, item: Item, change: Edit) -> Variation {
   variation
 }
 
-// This is one move and not two edits, since the variation in between would push out a spare.
-fn Table.swap_on(edit self, item: Item, gone: Modifier, stand_in: Modifier) {
+// Returns whether the item then has the stand-in. This is one move and not two edits, since the
+// variation in between would push out a spare.
+fn Table.swap_on(edit self, item: Item, gone: Modifier, stand_in: Modifier) -> Bool {
   proved require @is_open(item)
 
   claim @has_swapped(old self, item, gone, stand_in)
+  claim result == @has_modifier(item, stand_in)
   claim @leaves_the_others(old self, item) and @follows_from(old self)
 
   source = @items.at(slot_of(u64(item)))
@@ -455,11 +466,13 @@ fn Table.swap_on(edit self, item: Item, gone: Modifier, stand_in: Modifier) {
   @variations.load(source, edit @scratch)
   @scratch.swap(@menu, gone, stand_in)
   proof swaps_make_no_clash(@variations.order_at(source), gone, stand_in, @scratch.order(), @menu)
+  has_stand_in = is_among(@scratch.modifiers, stand_in)
   target = @intern_scratch()
   spec ready = @variations
   _ = move(edit @items, edit @queue, edit @variations, item, source, target)
   proof rules_outlast_counting(ready, @variations, @transitions.links, @menu)
   proof others_are_left(old self, self, item)
+  has_stand_in
 }
 
 // Takes an item from its variation's slot to another, and returns the variation that it has then.
