@@ -1,5 +1,6 @@
 // Runs the built package at sizes that the other tests don't reach.
 
+import json
 import variations { Dish, Item, Menu, Modifier, Swapped, Table }
 
 fn check(holds: Bool, rule: Str) {
@@ -70,9 +71,27 @@ fn an_item_with_every_modifier() {
   check(total.modifiers == List.filled_by(10_001, n => Modifier(2 * n)), "0 replaces the odd ones")
 }
 
+// The steak's number is the first that a browser would round, and it would round to the burger's.
+fn a_late_number_goes_through_json() {
+  var kitchen = Table.new(Menu.new())
+  for _ in 0..1_048_576 {
+    (burger, steak) = (kitchen.open(1), kitchen.open(2))
+    kitchen.close(steak)
+    kitchen.close(burger)
+  }
+
+  (burger, steak) = (kitchen.open(1), kitchen.open(2))
+  sent = json.encode(steak)
+  check("{steak}" == "9007203549708289", "its number prints as plain digits")
+  check(sent == `"9007203549708289"`, "its JSON is a string")
+  kitchen.close(json.decode<Item>(sent))
+  check(kitchen.is_open(burger) and not kitchen.is_open(steak), "just the steak is closed")
+}
+
 fn main() {
   a_million_waiting()
   a_swap_of_a_million_lines()
   years_of_one_off_orders()
   an_item_with_every_modifier()
+  a_late_number_goes_through_json()
 }
