@@ -1,8 +1,9 @@
 // Rules about several calls, each proved of a function that makes them as any caller would. Nothing
 // imports this file.
 
+import json
 import ./src/order { survives }
-import ./variations { Dish, Menu, Modifier, Table, one_number_for_each_order }
+import ./variations { Dish, Item, Menu, Modifier, Table, Variation, one_number_for_each_order }
 
 // The same choices give the same variation in any order, whether they're passed to `open` or made
 // one at a time, as long as none replaces another.
@@ -44,6 +45,14 @@ pub fn enter_both_ways(
   }
 
   kitchen.variation_of(at_once) == kitchen.variation_of(one_by_one)
+}
+
+// A number is read back from its own JSON, and from a JSON string of its digits.
+pub proof fn numbers_come_back_from_json(item: Item, variation: Variation) {
+  claim json.try_decode<Item>(json.encode(item)) == item
+  claim json.try_decode<Item>(json.encode("{u64(item)}")) == item
+  claim json.try_decode<Variation>(json.encode(variation)) == variation
+  claim json.try_decode<Variation>(json.encode("{u64(variation)}")) == variation
 }
 
 spec fn are_compatible(choices: [Modifier], menu: Menu) -> Bool {

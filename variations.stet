@@ -5,6 +5,7 @@ pub module
 
 part laws, proofs/variations
 
+import json { Json }
 import ./src/interner { Interner, recipe_is_sound, slots_are_sound }
 import ./src/menu { GroupFilter, Groups, joined_groups_include_both }
 import ./src/order {
@@ -42,7 +43,7 @@ pub data Total { variation: Variation, dish: Dish, modifiers: [Modifier], waitin
 pub data Line { total: Total, oldest: Item }
 
 // An item that a swap changed. If it doesn't have the stand-in, its guest has neither modifier.
-pub data Swapped { item: Item, has_stand_in: Bool }
+pub data Swapped is Json { item: Item, has_stand_in: Bool }
 
 // The item has been closed, or was never opened. The call changed nothing.
 pub data NotOpen { item: Item }
