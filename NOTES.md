@@ -27,6 +27,7 @@ None.
 12. A swap never changes an item's dish, its turn, or any modifier but its two.
 13. A program can be released whichever of the package's calls it makes.
 14. A swap says that an item has the stand-in exactly when it does.
+15. A number that goes out and comes back as JSON is the same number, even through a browser.
 
 ## Other rules
 - A clash holds on every dish, and in both directions. A modifier that should clash on one dish alone
@@ -45,3 +46,4 @@ None.
 - A swap moves each item straight to its new variation, oldest first. The lines that it empties become
   spares in that order, and it makes no variation that no item ends up with.
 - A swap isn't remembered as a transition, and doesn't count in `stats().misses`.
+- A number's JSON string is read even if it has leading zeros, but not with a sign or spaces.

@@ -79,10 +79,14 @@ for swapped in orders.swap(cheddar, swiss) {
 }
 ```
 
-Items and variations are numbered with all 64 bits, so send them to JavaScript as text. A number only
-means something to the table that gave it, and nothing is saved across a restart. A new table gives
-out the same numbers again, so have tills and screens drop theirs when the server restarts, or they
-may close or serve someone else's item.
+Items and variations are numbered with all 64 bits, which a browser would round. So wherever one stands
+in JSON, it's written as a string of digits, such as `"4294967296"`, and a bare number is refused. Keep
+it a string in JavaScript. Printed as plain text it has no quotes. Dishes and modifiers are bare
+numbers everywhere.
+
+A number only means something to the table that gave it, and nothing is saved across a restart. A new
+table gives out the same numbers again, so have tills and screens drop theirs when the server restarts,
+or they may close or serve someone else's item.
 
 ## Memory and speed
 A variation keeps its number while any item has it. After that it's a spare, and may be reclaimed.
@@ -182,6 +186,8 @@ and in laws.stet, proved.stet and src/menu.stet.
   zero, it changes nothing.
 - **The screen.** Each line has its variation's total and oldest item, and the line with the older
   item comes first. A waiting variation is only left out if the limit is filled by older lines.
+- **JSON.** Every item's and variation's number reads back the same from its own JSON, and from a JSON
+  string of its digits.
 
 The proofs say what a call has done once it returns. They don't show that it ends, or that it doesn't
 panic, and they assume that comparing two variations always returns. An index or a sum that isn't
@@ -195,6 +201,8 @@ Only tested:
 - A program that adds the package can be released. test/release.sh releases one that swaps, and
   slow/releases.sh tries the example above, each call alone, and all of them together. Run that after
   you change a proof, since one that only just passes here can fail in a caller.
+- JSON has those numbers in quotes wherever they stand, so that a browser can't round them, and refuses
+  bare ones (tests/json.tests, which has a model of a browser).
 - Long lines stay fast, and a swap spends no time on the items of lines that it doesn't change.
 - A swap makes no variation that no item ends up with.
 - Serving leaves the same spares, and the same numbers to come, as closing those items in turn.

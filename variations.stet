@@ -6,6 +6,7 @@ pub module
 part laws, proofs/variations
 
 import json { Json }
+import ./src/digits
 import ./src/interner { Interner, recipe_is_sound, slots_are_sound }
 import ./src/menu { GroupFilter, Groups, joined_groups_include_both }
 import ./src/order {
@@ -35,6 +36,20 @@ pub type Variation = distinct u64
 
 // The number of one thing that was ordered, such as a single burger. A table never gives it twice.
 pub type Item = distinct u64
+
+// What a format writes for either number, which in JSON is a string. They aren't FromText
+// themselves, since a log would then quote one that begins a line.
+pub type Digits = digits.Digits
+
+pub Variation is StandIn {
+  fn stand_in(self) -> Digits { Digits(u64(self)) }
+  fn from_stand_in(take number: Digits) -> Variation? { Variation(u64(number)) }
+}
+
+pub Item is StandIn {
+  fn stand_in(self) -> Digits { Digits(u64(self)) }
+  fn from_stand_in(take number: Digits) -> Item? { Item(u64(number)) }
+}
 
 // A variation and its count. Its modifiers are in ascending order, and borrowed from the table.
 pub data Total { variation: Variation, dish: Dish, modifiers: [Modifier], waiting: Size }

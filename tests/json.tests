@@ -31,6 +31,9 @@ test "a bare number is refused, and so is a string that isn't a 64-bit number" {
   expect json.decode<Variation>(text) fails json.Error { .. }
 }
 
+expect json.try_decode<Item>(`"007"`) == Item(7)
+expect json.try_decode<Item>(`"+7"`) is none and json.try_decode<Item>(`" 7"`) is none
+
 // A number in each kind of place where a caller might put one.
 data Everywhere is Json {
   ticket: Ticket,
@@ -80,6 +83,8 @@ test "any number is written as a string of its digits, and is refused bare" (n: 
 
 test "any number prints as its digits, and is still a number in Stet's binary format" (n: u64) {
   expect "{Item(n)} {[Variation(n)]}" == "{n} [{n}]"
+  line: LogLine = "{Item(n)} {Variation(n)}"
+  expect "{line}" == "{n} {n}"
   expect bytes.encode(Item(n)) == bytes.encode(n) and bytes.encode(Variation(n)) == bytes.encode(n)
 }
 
