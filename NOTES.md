@@ -12,7 +12,8 @@ None.
 4. A remembered transition never leads to a reclaimed variation, and remembering never changes what
    an edit does.
 5. A variation that someone is waiting for is never reclaimed, and an old number never comes to mean
-   another variation or another item.
+   another variation or another item. That's within one table. A copy is another table, which shares
+   just the numbers given before it was made.
 6. Memory depends on the busiest moment, and not on how long the kitchen has been open. The one
    exception serves rule 5: a place is given up after a billion or more uses, at under 100 bytes.
 7. No guest is passed over. A variation's items are listed and served in the order that they were
@@ -36,8 +37,8 @@ None.
   show half-entered items collects the choices, and passes them all to `open`.
 - A table keeps the menu that it was made with.
 - Incompatible groups need only suit some hundreds of modifiers.
-- A number only means something to the table that gave it. Refusing one from before a restart is the
-  caller's job, and README.md has to warn of that.
+- A number only means something to the table that gave it. Refusing one from before a restart, or from
+  a copy that has gone its own way, is the caller's job, and README.md has to warn of both.
 - Incompatibility isn't transitive. Bacon and cheese can each clash with vegan, and still go together.
 - Removing a modifier doesn't bring back those that it replaced.
 - Choosing a modifier that an item has, or removing one that it lacks, succeeds and changes nothing.

@@ -88,6 +88,10 @@ A number only means something to the table that gave it, and nothing is saved ac
 table gives out the same numbers again, so have tills and screens drop theirs when the server restarts,
 or they may close or serve someone else's item.
 
+A copy of a table is another table, which shares just the numbers given before it was made. After that,
+each may give the same number to a different item or variation. So if you go back to a copy, as an undo
+would, have tills and screens drop every number that was given since it was made.
+
 ## Memory and speed
 A variation keeps its number while any item has it. After that it's a spare, and may be reclaimed.
 If it's then ordered again it gets a new number, and the old one finds nothing.
@@ -154,8 +158,8 @@ bench/queue.stet times the queue. `screen()` takes 12 µs for 300 lines, and 150
 
 ## What's proved, and what's tested
 These are proved for any menu, options and series of calls on one table. They don't protect you from
-a number that another table gave, or one from before a restart. The claims are on `Table`'s methods,
-and in laws.stet, proved.stet and src/menu.stet.
+a number that another table gave, even a copy of this one, or from one given before a restart. The
+claims are on `Table`'s methods, and in laws.stet, proved.stet and src/menu.stet.
 - **One number.** Two variations in a table have the same number exactly when they have the same
   dish and modifiers. So choices that don't clash give the same number in any order of entry, until
   that variation is reclaimed. `find` returns the number exactly when the table has it.
@@ -175,8 +179,8 @@ and in laws.stet, proved.stet and src/menu.stet.
 - **Remembered edits.** One never leads to a reclaimed variation, or to another that has taken its
   place. No more are kept than the `transitions` option allows. Past 1,024, there are also at most 64
   for each variation that the table has made room for.
-- **Items' numbers.** None is given twice, and a closed item is never open again. `choose`, `remove`
-  and `close` fail exactly when `is_open` says no, and then change nothing.
+- **Items' numbers.** One table never gives one twice, and a closed item is never open again in it.
+  `choose`, `remove` and `close` fail exactly when `is_open` says no, and then change nothing.
 - **Age.** A new item is younger than every open one, and no call changes the open items' order.
 - **Lists.** `items_of` gives a variation's oldest open items, oldest first, and passes none over. It
   gives as many as the variation counts, or as the limit if that's less. So with no limit, every open

@@ -86,6 +86,7 @@ pub data Stats {
   misses: Int,  // How many edits have had to be worked out, for want of a remembered transition.
 }
 
+// A copy is another table, which shares just the numbers given before it was made.
 pub type Table {
   menu: Menu,
   filter: GroupFilter,

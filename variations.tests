@@ -157,6 +157,17 @@ test "closing an item twice doesn't close the one that took its place" {
   expect kitchen.variation_of(served) is none and kitchen.total_for(next).waiting == 1
 }
 
+test "a copy is another table, which shares the numbers given before it was made" {
+  var kitchen = Table(diner_menu())
+  a = kitchen.open(burger)
+  variation = try kitchen.variation_of(a)
+  var other = copy kitchen
+  kitchen.close(a)
+
+  expect other.is_open(a) and not kitchen.is_open(a)
+  expect other.serve(variation, 1) == [a]
+}
+
 test "an empty table knows no numbers" (number: u64) {
   var kitchen = Table(diner_menu())
   expect kitchen.total(Variation(number)) is none and kitchen.find(burger) is none
