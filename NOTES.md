@@ -22,7 +22,8 @@ None.
 8. Every open item is listed once, under its own variation, and a variation lists as many as it counts.
 9. Serving closes exactly the items that it gives back, or none at all.
 10. Opening, editing or closing an item, and listing or serving a few, don't take time in proportion
-    to a line's length or to the whole table. The screen may look at every line, but not at every item.
+    to a line's length or to the whole table. That holds on average over many calls, and not for orders
+    that are picked to collide. The screen may look at every line, but not at every item.
     A swap may look at every line, but only at the items of those that have the modifier that ran out.
 11. A swap gives back exactly the items that it changed, each once, oldest first.
 12. A swap never changes an item's dish, its turn, or any modifier but its two.

@@ -108,13 +108,19 @@ open at once took about 120 MB. Positions are 32 bits, so a table panics at near
 items, variations or stored modifiers. So that no number repeats, a place is given up after a billion
 or more uses, which costs under 100 bytes each time.
 
+Opening, editing or closing an item, and listing or serving a few, don't take time in proportion to a
+line's length or to the whole table. **That holds on average over many calls, and not for orders that
+are picked to collide.** One opening took 20 ms on the way to a million lines, and after they were all
+closed, an occasional item of 20 modifiers still took 2 ms. Opening 65,536 orders that were picked to
+share a hash took 5.7 s, against 0.07 s on different dishes.
+
 `totals()` takes time in proportion to the lines that it returns, and their order changes as items
 come and go. `screen` sorts all the lines, whatever its limit, and looks at only the front of each.
 
 The queue takes 16 bytes for each item and 8 for each variation. Joining the back of a line, or
-leaving it, takes the same few steps however long it is. An item that an edit puts ahead of younger
-ones is kept in a sorted map instead, at about 50 bytes more. Moving, listing or closing it takes a
-search of that map, and reading a line takes one too.
+leaving it, takes the same few steps on average, however long it is. An item that an edit puts ahead of
+younger ones is kept in a sorted map instead, at about 50 bytes more. Moving, listing or closing it
+takes a search of that map, and reading a line takes one too.
 
 An item with up to six modifiers is edited as one vector. Longer ones work too, and are slower.
 Each spare keeps all its modifiers, so lower `spare_variations` if items have thousands.
@@ -207,11 +213,11 @@ Only tested:
   you change a proof, since one that only just passes here can fail in a caller.
 - JSON has those numbers in quotes wherever they stand, so that a browser can't round them, and refuses
   bare ones (tests/json.tests, which has a model of a browser).
-- Long lines stay fast, and a swap spends no time on the items of lines that it doesn't change.
+- Long lines stay fast on average, and a swap spends no time on the items of lines that it doesn't change.
 - A swap makes no variation that no item ends up with.
 - Serving leaves the same spares, and the same numbers to come, as closing those items in turn.
 - Places for items and variations are reused, so that memory follows the busiest moment.
-- Different variations seldom share a hash, which keeps a search fast.
+- Different variations seldom share a hash unless they're picked to, which keeps a search fast.
 - Spares are kept while there's room, and the one unused for longest goes first.
 - Edits do get remembered. A table that forgot them all would satisfy the proofs.
 - `stats().variations` and `stats().misses` count correctly.
