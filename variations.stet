@@ -448,7 +448,6 @@ inline fn Table.apply(edit self, item: Item, change: Edit) -> Variation {
 
   target = @transitions.recall(source, change, @variations.records) else {
     worked_out = @work_out(source, change)
-    proof slots_are_sound(@variations)
     @transitions.remember(source, change, worked_out, @variations.records)
     worked_out
   }

@@ -128,7 +128,6 @@ pub inline fn Index.remove(edit self, slot: Slot, edit entry: Entry) {
   }
 
   @entries = proof_only(@entries.with_item_at(slot, entry))
-  proof one_entry_changed(before.entries, slot, entry, size)
 }
 
 inline fn Index.insert(edit self, slot: Slot, hash: u32) -> Entry {

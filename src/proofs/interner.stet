@@ -46,8 +46,6 @@ proof fn move_outlasts_growth(
 ) {
   require has_moved(was, overflow, now, packed)
   claim has_moved(was, overflow, now, packed + more)
-
-  rows_outlast_growth(packed, more)
 }
 
 proof fn overflow_may_grow(before: Interner, after: Interner, more: [Modifier]) {
