@@ -14,7 +14,7 @@ import ./src/order {
   swaps_to,
 }
 import ./src/queue { Queue, no_turn_is_shared }
-import ./src/recipe { Edit, Recipe, is_among, is_ascending }
+import ./src/recipe { Edit, Recipe, is_ascending }
 import ./src/row { Short, dish_of, lanes_are_its_order, length_of, row_capacity, size_of, too_long }
 import ./src/shelves { shelf_is_exact }
 import ./src/slots {
@@ -480,9 +480,8 @@ fn Table.swap_on(edit self, item: Item, gone: Modifier, stand_in: Modifier) -> B
   }
 
   @variations.load(source, edit @scratch)
-  @scratch.swap(@menu, gone, stand_in)
+  has_stand_in = @scratch.swap(@menu, gone, stand_in)
   proof swaps_make_no_clash(@variations.order_at(source), gone, stand_in, @scratch.order(), @menu)
-  has_stand_in = is_among(@scratch.modifiers, stand_in)
   target = @intern_scratch()
   spec ready = @variations
   _ = move(edit @items, edit @queue, edit @variations, item, source, target)

@@ -92,15 +92,19 @@ pub fn Recipe.remove(edit self, modifier: Modifier) {
   @hash -%= modifier_term(modifier)
 }
 
-// Takes one modifier off, and adds its stand-in unless that clashes with any that are left.
-pub fn Recipe.swap(edit self, menu: Menu, gone: Modifier, stand_in: Modifier) {
+// Takes one modifier off, and adds its stand-in unless that clashes with any that are left. Returns
+// whether it then has the stand-in.
+pub fn Recipe.swap(edit self, menu: Menu, gone: Modifier, stand_in: Modifier) -> Bool {
   proved require @is_valid()
 
   claim @is_valid() and swaps_to((old self).order(), gone, stand_in, @order(), menu)
+  claim if (old self).order().has_no_clash(menu) { result == @modifiers.has(stand_in) }
 
   @remove(gone)
   rivals = menu.rivals_of(stand_in)
-  if not @modifiers.any(held => is_among(rivals, held)) { @choose(stand_in, []) }
+  if @modifiers.any(held => is_among(rivals, held)) { return false }
+  @choose(stand_in, [])
+  true
 }
 
 pub spec fn Recipe.order(self) -> Order { Order { dish: @dish, modifiers: @modifiers } }
