@@ -71,7 +71,7 @@ can still have cheddar.
 
 **A swapped item may not get the stand-in.** If one of its other modifiers is incompatible with Swiss,
 it keeps that modifier, loses the cheddar, and goes without Swiss. It's still in the list, with
-`has_stand_in` false. That's true for every other, including one that had Swiss already.
+`has_stand_in` false. Every other listed item has it true, even one that had Swiss already.
 ```stet
 for swapped in orders.swap(cheddar, swiss) {
   cheese = if swapped.has_stand_in { "Swiss" } else { "no cheese" }
@@ -211,9 +211,10 @@ Only tested:
 - A program that adds the package can be released. test/release.sh releases one that swaps, and
   slow/releases.sh tries the example above, each call alone, and all of them together. Run that after
   you change a proof, since one that only just passes here can fail in a caller.
-- JSON has those numbers in quotes wherever they stand, so that a browser can't round them, and refuses
-  bare ones (tests/json.tests, which has a model of a browser).
-- Long lines stay fast on average, and a swap spends no time on the items of lines that it doesn't change.
+- JSON has items' and variations' numbers in quotes wherever they stand, so that a browser can't round
+  them, and refuses bare ones (tests/json.tests, which has a model of a browser).
+- Long lines stay fast on average, and a swap spends no time on the items of lines that it doesn't
+  change.
 - A swap makes no variation that no item ends up with.
 - Serving leaves the same spares, and the same numbers to come, as closing those items in turn.
 - Places for items and variations are reused, so that memory follows the busiest moment.
@@ -222,5 +223,5 @@ Only tested:
 - Edits do get remembered. A table that forgot them all would satisfy the proofs.
 - `stats().variations` and `stats().misses` count correctly.
 
-The times and sizes in this file were measured by hand. Your program's first `stet prove` checks
-some of this package's proofs again, which took about 50 seconds here.
+The times and sizes in this file were measured by hand. Your program's first `stet prove` or
+release checks some of this package's proofs again, which took about 30 seconds here.
