@@ -60,6 +60,11 @@ To see it, run `stet build demo/main.stet -o tmp/demo && tmp/demo`.
 `serve` closes none, and fails with `TooFew`, whose `waiting` says how many there are. A variation
 that's reclaimed or unknown has none. Serving zero always succeeds, and a limit of zero gives nothing.
 
+A table keeps the menu that it was made with, so declare every clash first.
+
+An item waits from when it's opened, even while it's still being entered. A till that shouldn't show
+half-entered items collects the choices, and passes them all to `open`.
+
 An item is older than another if it was opened earlier, and an edit never changes that. A guest who
 changes their mind keeps their turn in the new line. An item's number says nothing about its age.
 
@@ -116,6 +121,7 @@ share a hash took 5.7 s, against 0.07 s on different dishes.
 
 `totals()` takes time in proportion to the lines that it returns, and their order changes as items
 come and go. `screen` sorts all the lines, whatever its limit, and looks at only the front of each.
+Calling `screen(1)` and serving that line until none is left took 6 s for 30,000 lines.
 
 The queue takes 16 bytes for each item and 8 for each variation. Joining the back of a line, or
 leaving it, takes the same few steps on average, however long it is. An item that an edit puts ahead of
@@ -123,10 +129,11 @@ younger ones is kept in a sorted map instead, at about 50 bytes more. Moving, li
 takes a search of that map, and reading a line takes one too.
 
 An item with up to six modifiers is edited as one vector. Longer ones work too, and are slower.
-Each spare keeps all its modifiers, so lower `spare_variations` if items have thousands.
+Each spare keeps all its modifiers, so lower `spare_variations` if items have thousands. One item that
+was built up to 20,000 modifiers took 220 MB.
 
-A menu's memory grows with the square of each incompatible group's size. A group of 1,000 modifiers
-takes 4 MB, and one of 10,000 takes 400 MB.
+Incompatible groups are meant for up to some hundreds of modifiers, since a menu's memory grows with the
+square of each group's size. A group of 1,000 takes 4 MB, and one of 10,000 takes 400 MB.
 
 These times are from a noisy machine. To get your own, run
 `stet build bench/service.stet -o tmp/service && tmp/service`. It's a busy service of 120 dishes and
