@@ -4,31 +4,10 @@ import ./src/queue { guest_count, latecomer_count, line_count }
 import ./src/shelves { widest_shelf }
 import ./src/slots { cell_count }
 import ./src/transitions { place_count }
-
-const burger = Dish(1)
-const steak = Dish(2)
-
-const no_onion = Modifier(1)
-const extra_onion = Modifier(2)
-const extra_cheese = Modifier(3)
-const no_cheese = Modifier(4)
-const vegan = Modifier(5)
-const bacon = Modifier(6)
-
-// Bacon and extra cheese are both incompatible with vegan, but not with each other.
-fn diner_menu() -> Menu {
-  var diner = Menu.new()
-  diner.declare_incompatible([no_onion, extra_onion])
-  diner.declare_incompatible([extra_cheese, no_cheese])
-  diner.declare_incompatible([vegan, extra_cheese])
-  diner.declare_incompatible([vegan, bacon])
-  diner
+import /test/helpers/diner {
+  bacon, burger, diner_menu, extra_cheese, extra_onion, no_onion, steak, vegan,
 }
-
-fn Table.total_for(self, item: Item) -> Total {
-  variation = @variation_of(item) else panic("the item is open")
-  @total(variation) else panic("an open item's variation is in the table")
-}
+import ./tests/helpers { total_for }
 
 test "identical items make one line, however they were entered" {
   var kitchen = Table(diner_menu())
@@ -54,19 +33,19 @@ test "an edit moves one item to another line" {
   a = kitchen.open(burger, [bacon])
   b = kitchen.open(burger, [bacon])
   expect kitchen.choose(b, no_onion) == kitchen.find(burger, [no_onion, bacon])
-  expect kitchen.total_for(a).waiting == 1 and kitchen.total_for(b).waiting == 1
+  expect total_for(kitchen, a).waiting == 1 and total_for(kitchen, b).waiting == 1
 
   expect kitchen.remove(b, no_onion) == kitchen.variation_of(a)
-  expect kitchen.total_for(a).waiting == 2 and kitchen.totals().size == 1
+  expect total_for(kitchen, a).waiting == 2 and kitchen.totals().size == 1
 }
 
 test "a choice replaces all that clash with it, and removing it doesn't bring them back" {
   var kitchen = Table(diner_menu())
   item = kitchen.open(burger, [bacon, no_onion, extra_cheese])
   kitchen.choose(item, vegan)
-  expect kitchen.total_for(item).modifiers == [no_onion, vegan]
+  expect total_for(kitchen, item).modifiers == [no_onion, vegan]
   kitchen.remove(item, vegan)
-  expect kitchen.total_for(item).modifiers == [no_onion]
+  expect total_for(kitchen, item).modifiers == [no_onion]
 }
 
 test "choosing what an item has, or removing what it lacks, changes nothing" {
@@ -74,7 +53,7 @@ test "choosing what an item has, or removing what it lacks, changes nothing" {
   item = kitchen.open(burger, [bacon])
   before = try kitchen.variation_of(item)
   expect kitchen.choose(item, bacon) == before and kitchen.remove(item, vegan) == before
-  expect kitchen.total_for(item).waiting == 1
+  expect total_for(kitchen, item).waiting == 1
 }
 
 test "an edit is only worked out the first time" {
@@ -101,8 +80,8 @@ test "a remembered edit doesn't lead to whatever took a reclaimed variation's sl
   expect kitchen.total(reclaimed) is none
 
   expect kitchen.choose(patient, bacon) != reclaimed
-  expect kitchen.total_for(patient).dish == burger
-  expect kitchen.total_for(patient).modifiers == [bacon]
+  expect total_for(kitchen, patient).dish == burger
+  expect total_for(kitchen, patient).modifiers == [bacon]
 }
 
 test "a variation doesn't inherit the transitions of the one whose slot it took" {
@@ -114,7 +93,7 @@ test "a variation doesn't inherit the transitions of the one whose slot it took"
   second = kitchen.open(steak)
   expect slot_of(u64(try kitchen.variation_of(second))) == slot_of(u64(reclaimed))
   kitchen.choose(second, bacon)
-  expect kitchen.total_for(second).dish == steak
+  expect total_for(kitchen, second).dish == steak
 }
 
 test "a reclaimed variation that's ordered again gets a new number" {
@@ -154,7 +133,7 @@ test "closing an item twice doesn't close the one that took its place" {
 
   next = kitchen.open(burger)
   expect kitchen.close(served) fails NotOpen { item: served }
-  expect kitchen.variation_of(served) is none and kitchen.total_for(next).waiting == 1
+  expect kitchen.variation_of(served) is none and total_for(kitchen, next).waiting == 1
 }
 
 test "a copy is another table, which shares the numbers given before it was made" {
@@ -180,8 +159,8 @@ test "an empty table knows no numbers" (number: u64) {
 test "dishes and modifiers can have any number" {
   var kitchen = Table(Menu.new())
   item = kitchen.open(0xffff_ffff, [0xffff_ffff, 0])
-  expect kitchen.total_for(item).dish == 0xffff_ffff
-  expect kitchen.total_for(item).modifiers == [0, 0xffff_ffff]
+  expect total_for(kitchen, item).dish == 0xffff_ffff
+  expect total_for(kitchen, item).modifiers == [0, 0xffff_ffff]
 }
 
 expect "{NotOpen { item: 7 }}" == "item 7 isn't open"
@@ -196,12 +175,12 @@ test "edits go on working while worn-out slots are retired" {
     variation = kitchen.choose(item, bacon)
     expect not given.has(variation) and given.all(other => kitchen.total(other) is none)
     given.add(variation)
-    expect kitchen.total_for(item)
+    expect total_for(kitchen, item)
       == Total { variation, dish: burger, modifiers: [bacon], waiting: 1 }
     kitchen.close(item)
   }
 
-  expect kitchen.totals() == [kitchen.total_for(patient)]
+  expect kitchen.totals() == [total_for(kitchen, patient)]
   expect kitchen.variations.records.size == 7
 }
 
@@ -220,7 +199,7 @@ test "each of the table's lists stays within what the busiest moment needs" (see
     }
 
     for item in open {
-      longest = max(longest, kitchen.total_for(item).modifiers.size + 1)
+      longest = max(longest, total_for(kitchen, item).modifiers.size + 1)
       kitchen.choose(item, Modifier(rng.below(20)))
       kitchen.remove(item, Modifier(rng.below(20)))
     }

@@ -2,13 +2,7 @@
 
 import random
 import variations { Item, Menu, Modifier, Swapped, Table, Variation }
-
-const burger = 1
-const steak = 2
-const extra_cheese = Modifier(3)
-const cheddar = Modifier(4)
-const swiss = Modifier(5)
-const bacon = Modifier(6)
+import /test/helpers/diner { bacon, burger, cheddar, extra_cheese, steak, swiss }
 
 fn check(holds: Bool, rule: Str) {
   if not holds { panic("it isn't true that {rule}") }

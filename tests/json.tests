@@ -3,8 +3,7 @@
 import bytes
 import json { Json }
 import variations { Dish, Item, Line, Menu, Swapped, Table, Variation }
-
-const burger = Dish(1)
+import /test/helpers/diner { burger }
 
 data Ticket is Json { item: Item, variation: Variation, dish: Dish }
 

@@ -1,24 +1,11 @@
 // The queue as a cook sees it. Items are lettered in the order that they're opened.
 
-import variations { Dish, Menu, Modifier, NotOpen, Options, Table, TooFew }
-import ./screen { shown }
-
-const burger = Dish(1)
-const steak = Dish(2)
-const fries = Dish(3)
-
-const no_onion = Modifier(1)
-const extra_onion = Modifier(2)
-const extra_cheese = Modifier(3)
-
-fn new_table(options: Options = Options {}) -> Table {
-  var menu = Menu.new()
-  menu.declare_incompatible([no_onion, extra_onion])
-  Table(menu, options)
-}
+import variations { NotOpen, Options, Table, TooFew }
+import /test/helpers/diner { burger, diner_menu, extra_cheese, extra_onion, fries, no_onion, steak }
+import ./helpers { shown }
 
 test "seven burgers are served in the order that they were opened, however they were entered" {
-  var kitchen = new_table()
+  var kitchen = Table(diner_menu())
   a = kitchen.open(burger, [no_onion, extra_cheese])
   b = kitchen.open(burger, [extra_onion])
   c = kitchen.open(burger, [extra_onion])
@@ -39,7 +26,7 @@ test "seven burgers are served in the order that they were opened, however they 
 }
 
 test "a guest who changes their mind takes their turn to another line" {
-  var kitchen = new_table()
+  var kitchen = Table(diner_menu())
   a = kitchen.open(burger, [extra_onion])
   b = kitchen.open(steak)
   c = kitchen.open(burger, [no_onion])
@@ -56,7 +43,7 @@ test "a guest who changes their mind takes their turn to another line" {
 }
 
 test "items join the middle of a line, and can be closed there" {
-  var kitchen = new_table()
+  var kitchen = Table(diner_menu())
   a = kitchen.open(burger)
   b = kitchen.open(burger, [extra_cheese])
   c = kitchen.open(burger)
@@ -72,7 +59,7 @@ test "items join the middle of a line, and can be closed there" {
 }
 
 test "a line moves down when its oldest item goes, and a new item in that slot is the youngest" {
-  var kitchen = new_table()
+  var kitchen = Table(diner_menu())
   a = kitchen.open(burger)
   b = kitchen.open(steak)
   c = kitchen.open(burger)
@@ -88,7 +75,7 @@ test "a line moves down when its oldest item goes, and a new item in that slot i
 }
 
 test "serving more than are waiting serves nobody" {
-  var kitchen = new_table()
+  var kitchen = Table(diner_menu())
   a = kitchen.open(burger)
   b = kitchen.open(burger)
   plain = try kitchen.find(burger)
@@ -102,7 +89,7 @@ test "serving more than are waiting serves nobody" {
 }
 
 test "a reclaimed number doesn't list or serve the items of the variation that took its slot" {
-  var kitchen = new_table(Options { spare_variations: 0 })
+  var kitchen = Table(diner_menu(), Options { spare_variations: 0 })
   a = kitchen.open(burger)
   noted = try kitchen.variation_of(a)
   expect kitchen.serve(noted, 1) == [a]
@@ -116,7 +103,7 @@ test "a reclaimed number doesn't list or serve the items of the variation that t
 }
 
 test "the largest limit or count sets no memory aside" {
-  var kitchen = new_table()
+  var kitchen = Table(diner_menu())
   a = kitchen.open(burger)
   plain = try kitchen.find(burger)
   expect kitchen.items_of(plain, Size.largest()) == [a]

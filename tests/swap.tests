@@ -1,16 +1,8 @@
 // Swapping a modifier that has run out. Items are lettered in the order that they're opened.
 
-import variations { Dish, Item, Menu, Modifier, Options, Swapped, Table }
-import ./screen { shown }
-
-const burger = Dish(1)
-const steak = Dish(2)
-const fries = Dish(3)
-
-const cheddar = Modifier(1)
-const swiss = Modifier(2)
-const no_onion = Modifier(3)
-const bacon = Modifier(4)
+import variations { Item, Menu, Options, Swapped, Table }
+import /test/helpers/diner { bacon, burger, cheddar, fries, no_onion, steak, swiss }
+import ./helpers { shown }
 
 fn got(item: Item) -> Swapped { Swapped { item, has_stand_in: true } }
 fn went_without(item: Item) -> Swapped { Swapped { item, has_stand_in: false } }
@@ -26,7 +18,7 @@ test "swapped items keep their turns, and are totaled with identical ones" {
 
   expect kitchen.swap(cheddar, swiss) == [got(a), got(c), got(d)]
   expect shown(kitchen)
-    == [(3, burger, [swiss], a), (1, steak, [swiss, no_onion], c), (1, fries, [], e)]
+    == [(3, burger, [swiss], a), (1, steak, [no_onion, swiss], c), (1, fries, [], e)]
   expect kitchen.screen()[0].total.variation == noted and kitchen.items_of(noted) == [a, b, d]
 }
 
