@@ -6,6 +6,16 @@ fn entered(dish: Dish, choices: [Modifier], menu: Menu = Menu.new()) -> Recipe {
   recipe
 }
 
+// Returns the modifiers that these bits pick from a series.
+fn subset(bits: Int, first: u32, step: u32) -> List<Modifier> {
+  var choices = List<Modifier>()
+  for n in 0..14 {
+    if ((bits >> n) & 1) == 1 { choices.push(Modifier(first +% u32(n) *% step)) }
+  }
+
+  choices
+}
+
 test "the order of entry changes nothing" (dish: Dish, choices: List<Modifier>, seed: u8) {
   var shuffled = choices + choices, rng = random.new(seed)
   rng.shuffle(edit shuffled)
@@ -29,15 +39,7 @@ test "a removed modifier leaves no trace in the hash" (choices: List<Modifier>, 
 
 test "sets of small numbers spread evenly over the hash's low bits" {
   var buckets = [0; 256]
-  for bits in 0..4096 {
-    var choices = List<Modifier>()
-    for n in 0..12 {
-      if ((bits >> n) & 1) == 1 { choices.push(Modifier(n)) }
-    }
-
-    buckets[entered(0, choices).hash % 256] += 1
-  }
-
+  for bits in 0..4096 { buckets[entered(0, subset(bits, 0, 1)).hash % 256] += 1 }
   expect buckets.all(count => 4 <= count <= 32)  // The mean is 16.
 }
 
@@ -45,16 +47,6 @@ test "sets of small numbers spread evenly over the hash's low bits" {
 test "the ways to top one dish from fourteen toppings all have different hashes" {
   hashes = List.filled_by(1 << 14, bits => entered(0, subset(bits, 0, 1)).hash)
   expect Set.of(hashes).size == hashes.size
-}
-
-// Returns the modifiers that these bits pick from a series.
-fn subset(bits: Int, first: u32, step: u32) -> List<Modifier> {
-  var choices = List<Modifier>()
-  for n in 0..14 {
-    if ((bits >> n) & 1) == 1 { choices.push(Modifier(first +% u32(n) *% step)) }
-  }
-
-  choices
 }
 
 // Menus number things in a series, such as 1, 2, 3 or 100, 110, 120. By chance, three of these

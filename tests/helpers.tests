@@ -1,6 +1,6 @@
 // Reads a table in forms that a test can write out.
 
-import variations { Dish, Item, Modifier, Table, Total }
+import variations { Dish, Item, Modifier, Table, Total, Variation }
 
 // A line's count, dish, modifiers and oldest item.
 pub type Seen = (Int, Dish, List<Modifier>, Item)
@@ -15,3 +15,6 @@ pub fn total_for(kitchen: Table, item: Item) -> Total {
   variation = kitchen.variation_of(item) else panic("the item is open")
   kitchen.total(variation) else panic("an open item's variation is in the table")
 }
+
+// A reclaimed variation's slot goes to a new one, whose number has the same low half.
+pub fn variation_slot(variation: Variation) -> u32 { u32.wrap(u64(variation)) }

@@ -1,6 +1,7 @@
 // The queue as a cook sees it. Items are lettered in the order that they're opened.
 
-import variations { NotOpen, Options, Table, TooFew }
+import random
+import variations { Dish, Modifier, NotOpen, Options, Table, TooFew }
 import /test/helpers/diner { burger, diner_menu, extra_cheese, extra_onion, fries, no_onion, steak }
 import ./helpers { shown }
 
@@ -110,3 +111,30 @@ test "the largest limit or count sets no memory aside" {
   expect shown(kitchen, Size.largest()) == [(1, burger, [], a)]
   expect kitchen.serve(plain, Size.largest()) fails TooFew { asked: Size.largest(), waiting: 1 }
 }
+
+// What a table holds, and the numbers that it would give to some more items and variations.
+fn outlook(kitchen: Table) -> Text {
+  var later = copy kitchen
+  next = List.filled_by(12, n => later.open(Dish(n % 3), [no_onion]))
+  lines = later.totals().map(total => (total, later.items_of(total.variation)))
+  "{kitchen.stats()} {next} {lines}"
+}
+
+test "serving leaves the table just as closing the same items in turn would" (seed: u8) {
+  var kitchen = Table(diner_menu(), Options { spare_variations: seed % 2 }), rng = random.new(seed)
+  items = List.filled_by(12, _ => kitchen.open(burger, [Modifier(rng.between(1, 2))]))
+  for item in rng.sample(items, 6) { kitchen.choose(item, no_onion) }
+  variation = try kitchen.find(burger, [no_onion])
+  waiting = items.filter(item => kitchen.variation_of(item) == variation)
+  oldest = waiting.first_items(rng.below(12))
+
+  var one_by_one = copy kitchen
+  for item in oldest { one_by_one.close(item) }
+  expect kitchen.serve(variation, oldest.size) == oldest
+  expect outlook(kitchen) == outlook(one_by_one)
+
+  expect kitchen.serve(variation, waiting.size - oldest.size + 1) fails TooFew { .. }
+  expect outlook(kitchen) == outlook(one_by_one)
+}
+
+expect "{TooFew { asked: 3, waiting: 2 }}" == "can't serve 3 with only 2 waiting"
