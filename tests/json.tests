@@ -2,8 +2,8 @@
 
 import bytes
 import json { Json }
-import variations { Dish, Item, Line, Menu, Swapped, Table, Variation }
-import /test/helpers/diner { burger }
+import variations { Dish, Item, Line, Menu, NotOpen, Swapped, Table, Variation }
+import /test/helpers/diner { burger, steak }
 
 data Ticket is Json { item: Item, variation: Variation, dish: Dish }
 
@@ -16,6 +16,19 @@ test "numbers are written in quotes, however small, and dishes aren't" {
   expect json.encode(Ticket { item, variation, dish: burger })
     == `{"item":"4294967296","variation":"4294967297","dish":1}`
   expect json.encode(burger) == "1"
+}
+
+test "a closed item's number is still read, and doesn't close the item that took its slot" {
+  var kitchen = Table(Menu.new())
+  a = kitchen.open(burger)
+  sent = json.encode(a)
+  kitchen.close(a)
+  b = kitchen.open(steak)
+  expect json.encode(b) == `"12884901888"`
+
+  read_back = json.decode<Item>(sent)
+  expect kitchen.close(read_back) fails NotOpen { item: a }
+  expect kitchen.is_open(b)
 }
 
 test "the least and greatest numbers are read, and written back the same" {

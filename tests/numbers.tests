@@ -2,9 +2,10 @@
 
 import variations { Item, Menu, NotOpen, Table, TooFew, Total, Variation }
 import /test/helpers/diner {
-  bacon, burger, diner_menu, extra_cheese, extra_onion, no_onion, steak, vegan,
+  bacon, burger, cheddar, diner_menu, extra_cheese, extra_onion, fries, no_onion, steak, swiss,
+  vegan,
 }
-import ./helpers { total_for }
+import ./helpers { shown, total_for }
 
 test "identical items make one line, however they were entered" {
   var kitchen = Table(diner_menu())
@@ -52,6 +53,19 @@ test "a copy is another table, which shares the numbers given before it was made
 
   expect other.is_open(a) and not kitchen.is_open(a)
   expect other.serve(variation, 1) == [a]
+}
+
+test "a table and its copy go their own ways, and may give the same number to different items" {
+  var kitchen = Table(Menu.new())
+  a = kitchen.open(burger, [cheddar])
+  var other = copy kitchen
+  _ = other.swap(cheddar, swiss)
+  c = other.open(fries)
+  b = kitchen.open(steak)
+
+  expect b == c
+  expect shown(kitchen) == [(1, burger, [cheddar], a), (1, steak, [], b)]
+  expect shown(other) == [(1, burger, [swiss], a), (1, fries, [], c)]
 }
 
 test "an empty table knows no numbers" (number: u64) {

@@ -1,7 +1,7 @@
 // Which variations are kept as spares, and what becomes of a reclaimed one's number.
 
-import variations { Modifier, Options, Table }
-import /test/helpers/diner { bacon, burger, diner_menu, steak }
+import variations { Menu, Modifier, Options, Table }
+import /test/helpers/diner { bacon, burger, diner_menu, fries, steak }
 import ./helpers { variation_slot }
 
 test "a reclaimed variation that's ordered again gets a new number" {
@@ -31,4 +31,17 @@ test "one-off orders are reclaimed, while a waiting one and a popular one stay" 
 
   expect kitchen.stats().variations == 9
   expect kitchen.variation_of(slow) == slow_variation and kitchen.find(burger) == popular
+}
+
+test "the spare that's unused for longest goes first, and looking one up isn't using it" {
+  var kitchen = Table(Menu.new(), Options { spare_variations: 2 })
+  kitchen.close(kitchen.open(burger))
+  kitchen.close(kitchen.open(steak))
+  noted = try kitchen.find(burger)
+  expect kitchen.total(noted)?.waiting == 0
+  expect kitchen.find(fries) is none and kitchen.stats().variations == 2
+
+  kitchen.close(kitchen.open(fries))
+  expect kitchen.total(noted) is none and kitchen.find(burger) is none
+  expect kitchen.find(steak) is not none and kitchen.find(fries) is not none
 }

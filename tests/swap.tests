@@ -69,6 +69,27 @@ test "the variations that a swap empties are reclaimed" {
   expect kitchen.stats().variations == 2
 }
 
+test "the lines that a swap empties become spares in the order that they empty" {
+  var kitchen = Table(Menu.new(), Options { spare_variations: 1 })
+  a = kitchen.open(burger, [cheddar])
+  b = kitchen.open(steak, [cheddar])
+  _ = kitchen.open(burger, [cheddar])
+  (of_burger, of_steak) = (try kitchen.variation_of(a), try kitchen.variation_of(b))
+
+  _ = kitchen.swap(cheddar, swiss)
+  expect kitchen.total(of_steak) is none and kitchen.total(of_burger)?.waiting == 0
+  expect kitchen.variation_of(kitchen.open(burger, [cheddar])) == of_burger
+}
+
+test "a long item that a swap shortens joins the line of identical short ones" {
+  var kitchen = Table(Menu.new())
+  a = kitchen.open(burger, [1, 2, 3, 4, 5, 6, 7])
+  b = kitchen.open(burger, [6, 5, 4, 3, 2, 1])
+  noted = try kitchen.variation_of(b)
+  expect kitchen.swap(7, 1) == [got(a)]
+  expect kitchen.variation_of(a) == noted and kitchen.items_of(noted) == [a, b]
+}
+
 test "a stand-in may clash with the modifier that it stands in for" {
   var menu = Menu.new()
   menu.declare_incompatible([cheddar, swiss])
