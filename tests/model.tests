@@ -1,21 +1,11 @@
 // Runs the package beside a plain model of the spec, which keeps a set of modifiers for each open
 // item and counts them when it's asked. It shares no code with the package.
+//
+// A test makes its calls on a Trial. Each goes to both the table and the model, and then all that
+// they hold is compared.
 
 import random
 import variations { Dish, Item, Menu, Modifier, NotOpen, Options, Table, TooFew, Variation }
-
-// With so few numbers, steps often meet at the same variation.
-type Few = u32 where it < 5
-
-// A step's u8 picks one of the items that have been opened, even one that has since been closed.
-// To serve, it picks one of the variations that there have ever been.
-type Step =
-  | open(Bool, List<Few>)
-  | choose(u8, Few)
-  | remove(u8, Few)
-  | close(u8)
-  | serve(u8, Few)
-  | swap(Few, Few)
 
 data Order { dish: Dish, modifiers: Set<Modifier> }
 
@@ -46,22 +36,21 @@ type Trial {
   meanings: Map<Variation, Order> = Map(),  // What each number has ever stood for.
   spares: List<Variation> = [],  // Those that should be kept without an item, oldest first.
   reclaimed: Set<Variation> = Set(),
+  last_seen: Map<Item, (Order, Variation)> = Map(),  // The open items, as of the last check.
 }
 
-fn Trial.new(groups: [List<Few>], options: Options) -> Trial {
-  Trial.of(Model { groups: groups.map(group => group.map(n => Modifier(n))) }, options)
-}
-
-fn Trial.of(take model: Model, options: Options) -> Trial {
+fn Trial.new(take groups: List<List<Modifier>>, options: Options) -> Trial {
   var menu = Menu.new()
-  for group in model.groups { menu.declare_incompatible(group) }
-  Trial { kitchen: Table(menu, options), options, model }
+  for group in groups { menu.declare_incompatible(group) }
+  Trial { kitchen: Table(menu, options), options, model: Model { groups } }
 }
 
+// Picks one of the items that have been opened, even one that has since been closed.
 fn Trial.pick(self, n: u8) -> Item {
   if @items.is_empty() { Item(n) } else { @items[@items.size - 1 - Int(n) % @items.size] }
 }
 
+// Picks one of the variations that there have ever been.
 fn Trial.pick_variation(self, n: u8) -> Variation {
   given = @meanings.keys()
   if given.is_empty() { Variation(n) } else { given[given.size - 1 - Int(n) % given.size] }
@@ -74,35 +63,6 @@ fn Trial.queue_for(self, variation: Variation) -> List<Item> {
   @items.filter(item => @model.open.get(item) == @meanings[variation])
 }
 
-fn Trial.run(edit self, step: Step) {
-  @check((edit trial) => match step {
-    :open(is_steak, choices) => trial.open(Dish(Int(is_steak)), choices.map(n => Modifier(n)))
-    :choose(n, modifier) => trial.choose(trial.pick(n), Modifier(modifier))
-    :remove(n, modifier) => trial.remove(trial.pick(n), Modifier(modifier))
-    :close(n) => trial.close(trial.pick(n))
-    :serve(n, count) => trial.serve(trial.pick_variation(n), count)
-    :swap(gone, stand_in) => trial.swap(Modifier(gone), Modifier(stand_in))
-  })
-}
-
-fn Trial.check(edit self, act: fn(edit Trial) fails NotOpen | TooFew) {
-  before = Map.of(@model.open.keys(), item => (item, @kitchen.variation_of(item)))
-  orders_before = copy @model.open
-  act(edit self)
-
-  // An item that didn't change keeps its variation's number.
-  for item, order in @model.open {
-    if orders_before.get(item) == order { expect @kitchen.variation_of(item) == before[item] }
-  }
-
-  @check_items()
-  @check_totals()
-  @check_old_numbers()
-  @check_lists()
-  @check_screen()
-  @check_spares(before.values().filter_map(variation => variation))
-}
-
 fn Trial.open(edit self, dish: Dish, choices: [Modifier]) {
   item = @kitchen.open(dish, choices)
   expect not @items.has(item)
@@ -112,6 +72,7 @@ fn Trial.open(edit self, dish: Dish, choices: [Modifier]) {
   var order = Order { dish, modifiers: Set() }
   for modifier in choices { order = @model.with_choice(order, modifier) }
   @model.open[item] = order
+  @check()
 }
 
 fn Trial.choose(edit self, item: Item, modifier: Modifier) {
@@ -121,6 +82,8 @@ fn Trial.choose(edit self, item: Item, modifier: Modifier) {
   } else {
     expect @kitchen.choose(item, modifier) fails NotOpen { .. }
   }
+
+  @check()
 }
 
 fn Trial.remove(edit self, item: Item, modifier: Modifier) {
@@ -130,6 +93,8 @@ fn Trial.remove(edit self, item: Item, modifier: Modifier) {
   } else {
     expect @kitchen.remove(item, modifier) fails NotOpen { .. }
   }
+
+  @check()
 }
 
 fn Trial.close(edit self, item: Item) {
@@ -138,6 +103,8 @@ fn Trial.close(edit self, item: Item) {
   } else {
     expect @kitchen.close(item) fails NotOpen { .. }
   }
+
+  @check()
 }
 
 fn Trial.serve(edit self, variation: Variation, count: Size) {
@@ -148,11 +115,12 @@ fn Trial.serve(edit self, variation: Variation, count: Size) {
   } else {
     expect @kitchen.serve(variation, count) fails TooFew { asked: count, waiting: queue.size }
   }
+
+  @check()
 }
 
 // A swap can empty many lines, so the spares are followed from one item to the next.
 fn Trial.swap(edit self, gone: Modifier, stand_in: Modifier) {
-  before = copy @kitchen
   changed = @items.filter(item => {
     gone != stand_in and @model.open.get(item) is some(order) and order.modifiers.has(gone)
   })
@@ -166,10 +134,29 @@ fn Trial.swap(edit self, gone: Modifier, stand_in: Modifier) {
     @model.open[item] = now
     @spares.retain(spare => @meanings[spare] != now)
     if @model.open.all((_, order) => order != was) {
-      @spares.push(before.variation_of(item) else panic("the item was open"))
+      @spares.push(@last_seen[item].1)
       @trim_spares()
     }
   }
+
+  @check()
+}
+
+fn Trial.check(edit self) {
+  // An item that didn't change keeps its variation's number.
+  for item, (order, variation) in @last_seen {
+    if @model.open.get(item) == order { expect @kitchen.variation_of(item) == variation }
+  }
+
+  @check_items()
+  @check_totals()
+  @check_old_numbers()
+  @check_lists()
+  @check_screen()
+  @check_spares(@last_seen.map((_, seen) => seen.1))
+  @last_seen = Map.of_pairs(@model.open.map((item, order) => {
+    (item, (order, @kitchen.variation_of(item) else panic("the item is open")))
+  }))
 }
 
 // Items share a number exactly when they're the same, and no number has ever meant anything else.
@@ -261,13 +248,37 @@ fn Trial.trim_spares(edit self) {
   @reclaimed.add(oldest)
 }
 
+// With so few numbers, steps often meet at the same variation.
+type Few = u32 where it < 5
+
+// A generated call. Its u8 picks an item, or for serving, a variation.
+type Step =
+  | open(Bool, List<Few>)
+  | choose(u8, Few)
+  | remove(u8, Few)
+  | close(u8)
+  | serve(u8, Few)
+  | swap(Few, Few)
+
+fn modifiers(numbers: [Few]) -> List<Modifier> { numbers.map(n => Modifier(n)) }
+
 test "the table agrees with the model" (
   groups: List<List<Few>>,
   steps: List<Step>,
   room: (Few, Few),
 ) {
-  var trial = Trial(groups, Options { transitions: Int(room.0) + 1, spare_variations: room.1 })
-  for step in steps { trial.run(step) }
+  options = Options { transitions: Int(room.0) + 1, spare_variations: room.1 }
+  var trial = Trial(groups.map(modifiers), options)
+  for step in steps {
+    match step {
+      :open(is_steak, choices) => trial.open(Dish(Int(is_steak)), modifiers(choices))
+      :choose(n, modifier) => trial.choose(trial.pick(n), Modifier(modifier))
+      :remove(n, modifier) => trial.remove(trial.pick(n), Modifier(modifier))
+      :close(n) => trial.close(trial.pick(n))
+      :serve(n, count) => trial.serve(trial.pick_variation(n), count)
+      :swap(gone, stand_in) => trial.swap(Modifier(gone), Modifier(stand_in))
+    }
+  }
 }
 
 // Generated lists are short, and often stop before an item has been edited twice.
@@ -275,14 +286,17 @@ test "the table agrees with the model through a long service" {
   options = Options { transitions: each(1, 1000), spare_variations: each(0, 3, 1000) }
   var trial = Trial([[0, 1], [1, 2, 3]], options), rng = random.new(each(0..4))
   for _ in 0..400 {
-    n = u8(rng.below(6))
-    modifier = Few(rng.below(5))
-    trial.run(match rng.below(8) {
-      0 => :open(rng.chance(0.5), List.filled_by(rng.below(4), _ => Few(rng.below(5))))
-      1..=3 => :choose(n, modifier)
-      4 | 5 => :remove(n, modifier)
-      else => :close(n)
-    })
+    item = trial.pick(u8(rng.below(6)))
+    modifier = Modifier(rng.below(5))
+    match rng.below(8) {
+      0 => {
+        dish = Dish(Int(rng.chance(0.5)))
+        trial.open(dish, List.filled_by(rng.below(4), _ => Modifier(rng.below(5))))
+      }
+      1..=3 => trial.choose(item, modifier)
+      4 | 5 => trial.remove(item, modifier)
+      else => trial.close(item)
+    }
   }
 }
 
@@ -290,17 +304,17 @@ test "the table agrees with the model through a long service" {
 test "the table agrees with the model when guests change their minds in long lines" {
   var trial = Trial([[0, 1]], Options { spare_variations: each(0, 9) })
   var rng = random.new(each(0..3))
-  for _ in 0..25 { trial.run(:open(false, [])) }
+  for _ in 0..25 { trial.open(0, []) }
   for _ in 0..200 {
     n = u8(rng.below(40))
-    modifier = Few(rng.between(1, 2))
-    trial.run(match rng.below(10) {
-      0..=2 => :open(false, [modifier])
-      3..=5 => :choose(n, modifier)
-      6 | 7 => :remove(n, modifier)
-      8 => :close(n)
-      else => :serve(n, Few(rng.below(5)))
-    })
+    modifier = Modifier(rng.between(1, 2))
+    match rng.below(10) {
+      0..=2 => trial.open(0, [modifier])
+      3..=5 => trial.choose(trial.pick(n), modifier)
+      6 | 7 => trial.remove(trial.pick(n), modifier)
+      8 => trial.close(trial.pick(n))
+      else => trial.serve(trial.pick_variation(n), rng.below(5))
+    }
   }
 }
 
@@ -314,13 +328,12 @@ test "the table agrees with the model when modifiers keep running out" {
     item = trial.pick(u8(rng.below(20)))
     dish = Dish(rng.below(2))
     choices = List.filled_by(3, _ => Modifier(rng.below(5)))
-    kind = rng.below(8)
-    trial.check((edit it) => match kind {
-      0..=2 => it.open(dish, padding + choices)
-      3 => it.choose(item, choices[0])
-      4 | 5 => it.swap(choices[0], choices[1])
-      else => it.close(item)
-    })
+    match rng.below(8) {
+      0..=2 => trial.open(dish, padding + choices)
+      3 => trial.choose(item, choices[0])
+      4 | 5 => trial.swap(choices[0], choices[1])
+      else => trial.close(item)
+    }
   }
 }
 
@@ -333,13 +346,12 @@ test "the table agrees with the model on long items" {
     item = trial.pick(u8(rng.below(3)))
     modifier = numbers[rng.below(numbers.size)]
     choices = List.filled_by(rng.below(16), _ => numbers[rng.below(numbers.size)])
-    kind = rng.below(8)
-    trial.check((edit it) => match kind {
-      0 => it.open(0xffff_ffff, choices)
-      1..=3 => it.choose(item, modifier)
-      4..=6 => it.remove(item, modifier)
-      else => it.close(item)
-    })
+    match rng.below(8) {
+      0 => trial.open(0xffff_ffff, choices)
+      1..=3 => trial.choose(item, modifier)
+      4..=6 => trial.remove(item, modifier)
+      else => trial.close(item)
+    }
   }
 }
 
@@ -348,19 +360,18 @@ test "the table agrees with the model on long items" {
 test "the table agrees with the model on a large menu" (seed: u16, room: (Few, Few)) {
   var rng = random.new(seed)
   numbers = List.filled_by(60, _ => Modifier(rng.below(1 << 32)))
-  model = Model { groups: List.filled_by(40, _ => rng.sample(numbers, rng.between(2, 3))) }
-  var trial = Trial.of(model, Options { transitions: Int(room.0) + 1, spare_variations: room.1 })
+  groups = List.filled_by(40, _ => rng.sample(numbers, rng.between(2, 3)))
+  var trial = Trial(groups, Options { transitions: Int(room.0) + 1, spare_variations: room.1 })
   for _ in 0..60 {
     item = trial.pick(u8(rng.below(3)))
     choices = rng.sample(numbers, rng.between(5, 9))
     held = trial.model.open.get(item)?.modifiers.keys().first() else choices[0]
-    kind = rng.below(7)
-    trial.check((edit it) => match kind {
-      0 => it.open(0, choices)
-      1 | 2 => it.choose(item, choices[0])
-      3 | 4 => it.remove(item, held)
-      5 => it.swap(held, choices[0])
-      else => it.close(item)
-    })
+    match rng.below(7) {
+      0 => trial.open(0, choices)
+      1 | 2 => trial.choose(item, choices[0])
+      3 | 4 => trial.remove(item, held)
+      5 => trial.swap(held, choices[0])
+      else => trial.close(item)
+    }
   }
 }
