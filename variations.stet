@@ -1,9 +1,12 @@
 // Gives each dish and set of modifications one number, and queues the open items of each, so that a
 // kitchen can total identical items however they were entered, and serve the oldest first.
+//
+// This file has the calls, each with its promises as claims. terms.stet defines the words that
+// those use, and laws.stet says what's true of every table.
 
 pub module
 
-part laws, proofs/variations
+part terms, laws, src/table/editing, src/table/interning, src/table/reading, proofs/variations
 
 import json { Json }
 import ./src/digits
@@ -424,427 +427,4 @@ pub fn Table.stats(self) -> Stats {
 
   proof numbers_are_those_in_use(@items)
   Stats { open_items: @items.size, variations: @variations.size(), misses: @transitions.misses }
-}
-
-inline fn Table.apply(edit self, item: Item, change: Edit) -> Variation {
-  claim fails == not (old self).is_open(item)
-  claim if fails { identical(self, old self) }
-  claim if succeeds { @has_moved(old self, item, result) }
-  claim if (old self).order_for(item) is some(was) {
-    @order_for(item) is some(now) and leads_to(was, change, now, @menu)
-  }
-
-  claim @keeps_the_turns_of(old self)
-  claim @leaves_the_others(old self, item) and @variations.keeps_the_numbers_of(old @variations)
-  claim every other: Item {
-    if (old self).was_closed(other) { @was_closed(other) }
-  }
-
-  source = @slot_held_by(item) else fail NotOpen { item }
-  proof {
-    held_values_are_counted(@items, u64(item))
-    slots_are_sound(@variations)
-  }
-
-  target = @transitions.recall(source, change, @variations.records) else {
-    worked_out = @work_out(source, change)
-    @transitions.remember(source, change, worked_out, @variations.records)
-    worked_out
-  }
-
-  spec ready = @variations
-
-  // Whether it was remembered or worked out, the target is where the edit leads.
-  prove ready.is_filed(target)
-    and leads_to(ready.order_at(source), change, ready.order_at(target), @menu)
-  variation = move(edit @items, edit @queue, edit @variations, item, source, target)
-  proof rules_outlast_counting(ready, @variations, old @transitions.links, @menu)
-  proof new_link_is_right(ready, @variations, source, change, target, @menu)
-  proof others_are_left(old self, self, item)
-  variation
-}
-
-// Returns whether the item then has the stand-in. This is one move and not two edits, since the
-// variation in between would push out a spare.
-fn Table.swap_on(edit self, item: Item, gone: Modifier, stand_in: Modifier) -> Bool {
-  proved require @is_open(item)
-
-  claim @has_swapped(old self, item, gone, stand_in)
-  claim result == @has_modifier(item, stand_in)
-  claim @leaves_the_others(old self, item) and @follows_from(old self)
-
-  source = @items.at(slot_of(u64(item)))
-  proof {
-    held_values_are_counted(@items, u64(item))
-    slots_are_sound(@variations)
-  }
-
-  @variations.load(source, edit @scratch)
-  has_stand_in = @scratch.swap(@menu, gone, stand_in)
-  proof swaps_make_no_clash(@variations.order_at(source), gone, stand_in, @scratch.order(), @menu)
-  target = @intern_scratch()
-  spec ready = @variations
-  _ = move(edit @items, edit @queue, edit @variations, item, source, target)
-  proof rules_outlast_counting(ready, @variations, @transitions.links, @menu)
-  proof others_are_left(old self, self, item)
-  has_stand_in
-}
-
-// Takes an item from its variation's slot to another, and returns the variation that it has then.
-// It's given the table's parts, since a new transition is only right once its target is held.
-inline fn move(
-  edit items: Slots,
-  edit queue: Queue,
-  edit variations: Interner,
-  item: Item,
-  source: Slot,
-  target: Slot,
-) -> Variation {
-  proved require items.get(u64(item)) == source and queue_agrees(queue, items)
-  proved require variations.is_valid()
-    and variations.is_filed(source)
-    and variations.is_filed(target)
-  proved require variations.records[source].tally.waiting > 0
-
-  claim queue_agrees(queue, items)
-
-  items.set(slot_of(u64(item)), target)
-  queue.move(slot_of(u64(item)), source, target)
-  variations.release(source)
-  variations.hold(target)
-  variation = Variation(variations.number_at(target))
-  variations.trim()
-  variation
-}
-
-// These return the slot of a recipe, and store it if it's new. The caller then has to hold it.
-
-inline fn Table.intern_choices(edit self, dish: Dish, choices: [Modifier]) -> Slot {
-  claim @variations.has_only_stored(old @variations, result)
-  claim @variations.order_at(result).comes_from(dish, choices, @menu)
-
-  var short = Short.plain(dish)
-  for done, modifier in choices {
-    invariant short.is_right(@menu) and short.order().comes_from(dish, choices[..done], @menu)
-
-    groups = @filter.groups_of(modifier)
-    if not short.choose(modifier, groups, @menu) { return @intern_any_choices(dish, choices) }
-  }
-
-  proof choices_make_no_clash(short.order(), dish, choices, @menu)
-  @intern_short(short)
-}
-
-fn Table.intern_any_choices(edit self, dish: Dish, choices: [Modifier]) -> Slot {
-  claim @variations.has_only_stored(old @variations, result)
-  claim @variations.order_at(result).comes_from(dish, choices, @menu)
-
-  @scratch.enter(@menu, dish, choices)
-  proof choices_make_no_clash(@scratch.order(), dish, choices, @menu)
-  @intern_scratch()
-}
-
-// Finds where an edit leads by making it on a copy of the recipe.
-inline fn Table.work_out(edit self, source: Slot, change: Edit) -> Slot {
-  proved require @variations.is_filed(source)
-
-  claim @variations.has_only_stored(old @variations, result)
-  claim leads_to((old @variations).order_at(source), change, @variations.order_at(result), @menu)
-
-  record = @variations.records[source]
-  if size_of(record.row) > row_capacity { return @work_out_any(source, change) }
-
-  var short = Short.from_row(record.row, record.entry.hash, record.groups)
-  proof {
-    recipe_is_sound(@variations, source)
-    lanes_are_its_order(short)
-  }
-
-  spec before = short.order()
-  prove before == @variations.order_at(source) and short.is_right(@menu)
-  match change {
-    :choose(modifier) => {
-      groups = @filter.groups_of(modifier)
-      if not short.choose(modifier, groups, @menu) { return @work_out_any(source, change) }
-    }
-    :remove(modifier) => short.remove(modifier)
-  }
-
-  proof edits_make_no_clash(before, change, short.order(), @menu)
-  @intern_short(short)
-}
-
-fn Table.work_out_any(edit self, source: Slot, change: Edit) -> Slot {
-  proved require @variations.is_filed(source)
-
-  claim @variations.has_only_stored(old @variations, result)
-  claim leads_to((old @variations).order_at(source), change, @variations.order_at(result), @menu)
-
-  @variations.load(source, edit @scratch)
-  match change {
-    :choose(modifier) => @scratch.choose(modifier, @menu.rivals_of(modifier))
-    :remove(modifier) => @scratch.remove(modifier)
-  }
-
-  proof edits_make_no_clash(@variations.order_at(source), change, @scratch.order(), @menu)
-  @intern_scratch()
-}
-
-fn Table.intern_scratch(edit self) -> Slot {
-  proved require @scratch.is_valid() and @scratch.order().has_no_clash(@menu)
-
-  claim @variations.has_only_stored(old @variations, result)
-  claim @variations.order_at(result) == (old @scratch).order()
-
-  if @scratch.modifiers.size > row_capacity { return @variations.intern_long(@scratch) }
-  var short = Short.plain(@scratch.dish)
-  for done, modifier in @scratch.modifiers {
-    invariant short.is_right(@menu) and short.size == done and short.order().dish == @scratch.dish
-    invariant every other: Modifier { short.holds(other) == @scratch.modifiers[..done].has(other) }
-
-    proof joined_groups_include_both(short.groups, @filter.groups_of(modifier))
-    short.add(modifier, @filter.groups_of(modifier))
-  }
-
-  proof {
-    lanes_are_its_order(short)
-    same_set_same_list(short.order().modifiers, @scratch.modifiers)
-  }
-
-  @intern_short(short)
-}
-
-inline fn Table.intern_short(edit self, short: Short) -> Slot {
-  proved require short.is_right(@menu) and short.order().has_no_clash(@menu)
-
-  claim @variations.has_only_stored(old @variations, result)
-  claim @variations.order_at(result) == short.order()
-
-  @variations.intern_short(short)
-}
-
-fn Table.slot_held_by(self, item: Item) -> Slot? {
-  if @is_open(item) { @items.at(slot_of(u64(item))) } else { none }
-}
-
-// Returns the open items that have a modifier, oldest first.
-fn Table.items_with(self, modifier: Modifier) -> List<Item> {
-  claim every item: Item { result.has(item) == @has_modifier(item, modifier) }
-  claim @are_oldest_first(result)
-
-  totals = @totals()
-  var items = List<Item>()
-  for done, total in totals {
-    invariant every item: Item {
-      items.count_of(item)
-        == if @has_modifier(item, modifier) {
-          totals[..done].count(line => @variation_of(item) == line.variation)
-        } else {
-          0
-        }
-    }
-
-    if total.modifiers.has(modifier) { items.append(@items_of(total.variation)) }
-  }
-
-  prove every item: Item { items.count_of(item) == Int(@has_modifier(item, modifier)) } by {
-    no_open_item_is_lost(self, item)
-  }
-
-  items.sort_by_int(item => @queue.turn_of(slot_of(u64(item))))
-  prove every item: Item { items.count_of(item) == Int(@has_modifier(item, modifier)) }
-  proof sorted_items_are_oldest_first(self, items)
-  items
-}
-
-fn Table.oldest_of(self, variation: Variation) -> Item {
-  proved require @waiting_for(variation) > 0
-
-  claim @is_first_in_line(result, variation)
-
-  proof count_is_right(self, variation)
-  proof line_is_its_items(self, variation)
-  @item_at(@queue.oldest(slot_of(u64(variation))))
-}
-
-fn Table.item_at(self, slot: Slot) -> Item { Item(@items.number_at(slot)) }
-
-fn Table.variation_at(self, slot: Slot) -> Variation {
-  proved require slot < @variations.records.size
-
-  claim never panics
-
-  Variation(@variations.number_at(slot))
-}
-
-fn Table.total_at(self, slot: Slot) -> Total {
-  proved require slot < @variations.records.size and @variations.records[slot].tally.is_kept()
-
-  claim result.variation == @variation_at(slot) and @is_described_by(result)
-
-  @total_with(slot, @variations.modifiers_at(slot))
-}
-
-inline fn Table.total_with(self, slot: Slot, modifiers: [Modifier]) -> Total {
-  proved require slot < @variations.records.size and @variations.records[slot].tally.is_kept()
-  proved require modifiers == @variations.order_at(slot).modifiers
-
-  claim result.variation == @variation_at(slot) and @is_described_by(result)
-
-  proof {
-    recipe_is_sound(@variations, slot)
-    count_is_right(self, @variation_at(slot))
-  }
-
-  record = @variations.records[slot]
-  Total {
-    variation: @variation_at(slot),
-    dish: dish_of(record.row),
-    modifiers,
-    waiting: record.tally.waiting,
-  }
-}
-
-// Whether an item's number has been used up, so that it can't be given out again.
-pub spec fn Table.was_closed(self, item: Item) -> Bool { @items.has_expired(u64(item)) }
-
-// Whether a variation's number has been used up.
-pub spec fn Table.was_reclaimed(self, variation: Variation) -> Bool {
-  @variations.records.get(slot_of(u64(variation))) is some(record)
-    and generation_of(u64(variation)) < record.tally.generation
-}
-
-// The menu that the table was made with.
-pub spec fn Table.declared(self) -> Menu { @menu }
-
-pub spec fn Table.spare_limit(self) -> Int { @variations.spare_limit() }
-
-// The dish and modifiers that a number stands for, if the table has it.
-pub spec fn Table.meaning_of(self, variation: Variation) -> Order? {
-  if @variations.has(u64(variation)) { @variations.order_at(slot_of(u64(variation))) } else { none }
-}
-
-pub spec fn Table.order_for(self, item: Item) -> Order? { @meaning_of(try @variation_of(item)) }
-
-// Whether an item is open, and has this modifier.
-pub spec fn Table.has_modifier(self, item: Item, modifier: Modifier) -> Bool {
-  @order_for(item) is some(order) and order.modifiers.has(modifier)
-}
-
-// Each open item, once.
-pub spec fn Table.open_items(self) -> [Item] { @items.numbers().map(number => Item(number)) }
-
-pub spec fn Table.waiting_for(self, variation: Variation) -> Int {
-  opaque
-  @open_items().count(item => @variation_of(item) == variation)
-}
-
-// Whether one open item was opened before another. `open` claims that a new item is the youngest,
-// and Table claims that no call changes the order.
-pub spec fn Table.is_older(self, a: Item, b: Item) -> Bool { @turn_of(a) < @turn_of(b) }
-
-pub spec fn Table.turn_of(self, item: Item) -> Int { @queue.turn_at(slot_of(u64(item))) }
-
-pub spec fn Table.keeps_the_turns_of(self, before: Table) -> Bool {
-  every item: Item {
-    if before.is_open(item) { @turn_of(item) == before.turn_of(item) }
-  }
-}
-
-// Whether each of these is older than all that come after it, so none is there twice.
-pub spec fn Table.are_oldest_first(self, items: [Item]) -> Bool {
-  every j in 0..items.size {
-    every i in 0..j { @is_older(items[i], items[j]) }
-  }
-}
-
-// Whether an item has this variation, and is older than every other that has it.
-pub spec fn Table.is_first_in_line(self, item: Item, variation: Variation) -> Bool {
-  @variation_of(item) == variation and every other: Item {
-    if @variation_of(other) == variation and other != item { @is_older(item, other) }
-  }
-}
-
-// Whether these items have this variation, oldest first, and nobody who has it was passed over.
-pub spec fn Table.are_first_in_line(self, items: [Item], variation: Variation) -> Bool {
-  (every item in items { @variation_of(item) == variation })
-    and (every j in 0..items.size {
-      every i in 0..j { @is_older(items[i], items[j]) }
-    })
-    and every other: Item {
-      if @variation_of(other) == variation and not items.has(other) {
-        every item in items { @is_older(item, other) }
-      }
-    }
-}
-
-// Whether these items are closed, and each other is as open as it was, with the same variation,
-// dish and modifiers.
-pub spec fn Table.has_closed_just(self, before: Table, items: [Item]) -> Bool {
-  every item: Item {
-    if items.has(item) {
-      @was_closed(item)
-    } else {
-      @variation_of(item) == before.variation_of(item)
-        and @order_for(item) == before.order_for(item)
-    }
-  }
-}
-
-// The items that a swap's answer lists, in its order.
-pub spec fn items_in(answer: [Swapped]) -> [Item] { answer.map(swapped => swapped.item) }
-
-// Whether these items have had a swap, and each other is as open as it was, with the same
-// variation, dish and modifiers.
-pub spec fn Table.has_swapped_just(
-  self,
-  before: Table,
-  items: [Item],
-  gone: Modifier,
-  stand_in: Modifier,
-) -> Bool {
-  every item: Item {
-    if items.has(item) {
-      @has_swapped(before, item, gone, stand_in)
-    } else {
-      @variation_of(item) == before.variation_of(item)
-        and @order_for(item) == before.order_for(item)
-    }
-  }
-}
-
-pub spec fn Table.has_swapped(
-  self,
-  before: Table,
-  item: Item,
-  gone: Modifier,
-  stand_in: Modifier,
-) -> Bool {
-  before.order_for(item) is some(was)
-    and @order_for(item) is some(now)
-    and swaps_to(was, gone, stand_in, now, before.declared())
-}
-
-// Whether a line has its variation's dish and modifiers, and counts just the open items that have
-// it.
-pub spec fn Table.is_described_by(self, total: Total) -> Bool {
-  @meaning_of(total.variation) == Order { dish: total.dish, modifiers: total.modifiers }
-    and total.waiting == @waiting_for(total.variation)
-}
-
-// Whether an item now has this variation. If the table already had a number for the item's new
-// order, it's that one.
-pub spec fn Table.has_moved(self, before: Table, item: Item, variation: Variation) -> Bool {
-  @variation_of(item) == variation and every other: Variation {
-    if before.meaning_of(other) == @order_for(item) { other == variation }
-  }
-}
-
-// Whether each other item is as open as it was, with the same variation, dish and modifiers.
-pub spec fn Table.leaves_the_others(self, before: Table, item: Item) -> Bool {
-  every other: Item {
-    other == item
-      or (@variation_of(other) == before.variation_of(other)
-        and @order_for(other) == before.order_for(other))
-  }
 }

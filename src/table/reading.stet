@@ -1,0 +1,85 @@
+// Reads the table, and goes between the numbers that callers have and the slots that its parts use.
+
+part of variations
+
+fn Table.slot_held_by(self, item: Item) -> Slot? {
+  if @is_open(item) { @items.at(slot_of(u64(item))) } else { none }
+}
+
+fn Table.item_at(self, slot: Slot) -> Item { Item(@items.number_at(slot)) }
+
+fn Table.variation_at(self, slot: Slot) -> Variation {
+  proved require slot < @variations.records.size
+
+  claim never panics
+
+  Variation(@variations.number_at(slot))
+}
+
+fn Table.total_at(self, slot: Slot) -> Total {
+  proved require slot < @variations.records.size and @variations.records[slot].tally.is_kept()
+
+  claim result.variation == @variation_at(slot) and @is_described_by(result)
+
+  @total_with(slot, @variations.modifiers_at(slot))
+}
+
+inline fn Table.total_with(self, slot: Slot, modifiers: [Modifier]) -> Total {
+  proved require slot < @variations.records.size and @variations.records[slot].tally.is_kept()
+  proved require modifiers == @variations.order_at(slot).modifiers
+
+  claim result.variation == @variation_at(slot) and @is_described_by(result)
+
+  proof {
+    recipe_is_sound(@variations, slot)
+    count_is_right(self, @variation_at(slot))
+  }
+
+  record = @variations.records[slot]
+  Total {
+    variation: @variation_at(slot),
+    dish: dish_of(record.row),
+    modifiers,
+    waiting: record.tally.waiting,
+  }
+}
+
+fn Table.oldest_of(self, variation: Variation) -> Item {
+  proved require @waiting_for(variation) > 0
+
+  claim @is_first_in_line(result, variation)
+
+  proof count_is_right(self, variation)
+  proof line_is_its_items(self, variation)
+  @item_at(@queue.oldest(slot_of(u64(variation))))
+}
+
+// Returns the open items that have a modifier, oldest first.
+fn Table.items_with(self, modifier: Modifier) -> List<Item> {
+  claim every item: Item { result.has(item) == @has_modifier(item, modifier) }
+  claim @are_oldest_first(result)
+
+  totals = @totals()
+  var items = List<Item>()
+  for done, total in totals {
+    invariant every item: Item {
+      items.count_of(item)
+        == if @has_modifier(item, modifier) {
+          totals[..done].count(line => @variation_of(item) == line.variation)
+        } else {
+          0
+        }
+    }
+
+    if total.modifiers.has(modifier) { items.append(@items_of(total.variation)) }
+  }
+
+  prove every item: Item { items.count_of(item) == Int(@has_modifier(item, modifier)) } by {
+    no_open_item_is_lost(self, item)
+  }
+
+  items.sort_by_int(item => @queue.turn_of(slot_of(u64(item))))
+  prove every item: Item { items.count_of(item) == Int(@has_modifier(item, modifier)) }
+  proof sorted_items_are_oldest_first(self, items)
+  items
+}
