@@ -12,8 +12,8 @@ pub proof fn one_number_for_each_order(kitchen: Table, a: Variation, b: Variatio
   }
 
   if kitchen.meaning_of(a) is some(first) and kitchen.meaning_of(b) is some(second) {
-    recipe_is_sound(kitchen.variations, slot_of(u64(a)))
-    recipe_is_sound(kitchen.variations, slot_of(u64(b)))
+    recipe_is_sound(kitchen.variations, variation_slot(a))
+    recipe_is_sound(kitchen.variations, variation_slot(b))
     if every modifier: Modifier {
       first.modifiers.has(modifier) == second.modifiers.has(modifier)
     } {
@@ -29,7 +29,7 @@ pub proof fn no_variation_has_a_clash(kitchen: Table, variation: Variation) {
       every b in order.modifiers { not kitchen.declared().clash(a, b) }
     }
   } by {
-    recipe_is_sound(kitchen.variations, slot_of(u64(variation)))
+    recipe_is_sound(kitchen.variations, variation_slot(variation))
   }
 }
 
@@ -57,7 +57,7 @@ pub proof fn no_two_items_are_the_same_age(kitchen: Table, a: Item, b: Item) {
   }
 
   held_values_are_counted(kitchen.items, u64(a))
-  no_turn_is_shared(kitchen.queue, slot_of(u64(a)), slot_of(u64(b)))
+  no_turn_is_shared(kitchen.queue, item_slot(a), item_slot(b))
 }
 
 pub proof fn a_reclaimed_number_means_nothing(kitchen: Table, variation: Variation) {
@@ -74,9 +74,9 @@ pub proof fn spares_are_limited(kitchen: Table, spares: [Variation]) {
   claim spares.size <= kitchen.spare_limit()
 
   spec slots = kitchen.variations.spare_slots()
-  prove every spare in spares { slots.has(slot_of(u64(spare))) } by {
+  prove every spare in spares { slots.has(variation_slot(spare)) } by {
     count_is_right(kitchen, spare)
   }
 
-  pigeonhole(spares, spare => slot_of(u64(spare)), slots)
+  pigeonhole(spares, spare => variation_slot(spare), slots)
 }

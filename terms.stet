@@ -8,7 +8,7 @@ pub spec fn Table.was_closed(self, item: Item) -> Bool { @items.has_expired(u64(
 
 // Whether a variation's number has been used up.
 pub spec fn Table.was_reclaimed(self, variation: Variation) -> Bool {
-  @variations.records.get(slot_of(u64(variation))) is some(record)
+  @variations.records.get(variation_slot(variation)) is some(record)
     and generation_of(u64(variation)) < record.tally.generation
 }
 
@@ -19,7 +19,11 @@ pub spec fn Table.spare_limit(self) -> Int { @variations.spare_limit() }
 
 // The dish and modifiers that a number stands for, if the table has it.
 pub spec fn Table.meaning_of(self, variation: Variation) -> Order? {
-  if @variations.has(u64(variation)) { @variations.order_at(slot_of(u64(variation))) } else { none }
+  if @variations.has(u64(variation)) {
+    @variations.order_at(variation_slot(variation))
+  } else {
+    none
+  }
 }
 
 pub spec fn Table.order_for(self, item: Item) -> Order? { @meaning_of(try @variation_of(item)) }
@@ -41,7 +45,7 @@ pub spec fn Table.waiting_for(self, variation: Variation) -> Int {
 // and Table claims that no call changes the order.
 pub spec fn Table.is_older(self, a: Item, b: Item) -> Bool { @turn_of(a) < @turn_of(b) }
 
-pub spec fn Table.turn_of(self, item: Item) -> Int { @queue.turn_at(slot_of(u64(item))) }
+pub spec fn Table.turn_of(self, item: Item) -> Int { @queue.turn_at(item_slot(item)) }
 
 pub spec fn Table.keeps_the_turns_of(self, before: Table) -> Bool {
   every item: Item {

@@ -158,9 +158,9 @@ pub simd fn Table.open(edit self, dish: Dish, choices: [Modifier] = []) -> Item 
 
   slot = @intern_choices(dish, choices)
   @variations.hold(slot)
-  number = @items.insert(slot)
-  @queue.add(slot_of(number), slot)
-  Item(number)
+  item = Item(@items.insert(slot))
+  @queue.add(item_slot(item), slot)
+  item
 }
 
 // Adds a modifier to an open item, in place of any that are incompatible with it. Returns the
@@ -262,10 +262,10 @@ pub fn Table.close(edit self, item: Item) fails NotOpen {
   claim if fails { identical(self, old self) } else { @was_closed(item) }
   claim @leaves_the_others(old self, item)
 
-  slot = @slot_held_by(item) else fail NotOpen { item }
+  slot = @variation_slot_for(item) else fail NotOpen { item }
   proof held_values_are_counted(@items, u64(item))
-  @items.remove(slot_of(u64(item)))
-  @queue.remove(slot_of(u64(item)), slot)
+  @items.remove(item_slot(item))
+  @queue.remove(item_slot(item), slot)
   @variations.release(slot)
   @variations.trim()
   proof rules_outlast_counting(old @variations, @variations, @transitions.links, @menu)
@@ -313,7 +313,7 @@ pub fn Table.variation_of(self, item: Item) -> Variation? {
   claim if result is some(variation) { @meaning_of(variation) is not none }
 
   proof held_values_are_counted(@items, u64(item))
-  @variation_at(try @slot_held_by(item))
+  @variation_at(try @variation_slot_for(item))
 }
 
 // Returns the variation that `open` would give these choices, if the table has it.
@@ -335,7 +335,7 @@ pub fn Table.total(self, variation: Variation) -> Total? {
   claim (result is none) == (@meaning_of(variation) is none)
   claim if result is some(total) { total.variation == variation and @is_described_by(total) }
 
-  if @variations.has(u64(variation)) { @total_at(slot_of(u64(variation))) } else { none }
+  if @variations.has(u64(variation)) { @total_at(variation_slot(variation)) } else { none }
 }
 
 // Returns a line for each variation that has open items, in no particular order.
@@ -397,7 +397,7 @@ pub fn Table.screen(self, limit: Size = Size.largest()) -> List<Line> {
 
   var lines = @totals().map(total => Line { total, oldest: @oldest_of(total.variation) })
   prove @has_each_line_once(lines)
-  lines.sort_by_int(line => @queue.turn_of(slot_of(u64(line.oldest))))
+  lines.sort_by_int(line => @queue.turn_of(item_slot(line.oldest)))
   prove @has_each_line_once(lines)
   proof sorted_lines_pass_nobody_over(self, lines, min(limit, lines.size))
   lines.truncate(limit)
@@ -415,7 +415,7 @@ pub fn Table.items_of(self, variation: Variation, limit: Size = Size.largest()) 
   }
 
   if not @variations.has(u64(variation)) { return [] }
-  slots = @queue.list(slot_of(u64(variation)), limit)
+  slots = @queue.list(variation_slot(variation), limit)
   items = slots.map(slot => @item_at(slot))
   proof slots_in_line_are_items_in_line(self, variation, slots, items)
   proof listed_items_are_counted(self, variation, items)

@@ -91,7 +91,7 @@ proof fn others_are_left(before: Table, after: Table, item: Item) {
 }
 
 proof fn count_is_right(kitchen: Table, variation: Variation) {
-  spec slot = slot_of(u64(variation))
+  spec slot = variation_slot(variation)
   claim kitchen.waiting_for(variation)
     == if kitchen.variations.has(u64(variation)) {
       kitchen.variations.records[slot].tally.waiting
@@ -117,7 +117,7 @@ spec fn Table.has_listed(self, totals: [Total], length: Int, position: Int) -> B
 }
 
 spec fn lines_for(slot: Int, totals: [Total]) -> Int {
-  totals.count(total => slot_of(u64(total.variation)) == slot)
+  totals.count(total => variation_slot(total.variation) == slot)
 }
 
 proof fn waiting_slots_are_waiting_variations(kitchen: Table, totals: [Total]) {
@@ -133,7 +133,7 @@ proof fn waiting_slots_are_waiting_variations(kitchen: Table, totals: [Total]) {
     prove every total in totals {
       (total.variation == variation)
         == (kitchen.variations.has(u64(variation))
-          and slot_of(u64(total.variation)) == slot_of(u64(variation)))
+          and variation_slot(total.variation) == variation_slot(variation))
     }
   }
 }
@@ -146,9 +146,9 @@ proof fn one_variation_comes_from(kitchen: Table, entered: Order, dish: Dish, ch
       order == entered
     }
   } by {
-    recipe_is_sound(kitchen.variations, slot_of(u64(variation)))
+    recipe_is_sound(kitchen.variations, variation_slot(variation))
     same_set_same_list(
-      kitchen.variations.order_at(slot_of(u64(variation))).modifiers,
+      kitchen.variations.order_at(variation_slot(variation)).modifiers,
       entered.modifiers,
     )
   }
@@ -178,11 +178,11 @@ spec fn Table.follows_from(self, before: Table) -> Bool {
 proof fn line_is_its_items(kitchen: Table, variation: Variation) {
   require kitchen.variations.has(u64(variation))
 
-  spec line = slot_of(u64(variation))
+  spec line = variation_slot(variation)
   claim line != no_slot
   claim every item: Item {
     (kitchen.variation_of(item) == variation)
-      == (kitchen.is_open(item) and kitchen.queue.line_of(slot_of(u64(item))) == line)
+      == (kitchen.is_open(item) and kitchen.queue.line_of(item_slot(item)) == line)
   }
 
   claim every slot: Slot {
@@ -200,12 +200,12 @@ proof fn slots_in_line_are_items_in_line(
   items: [Item],
 ) {
   require kitchen.variations.has(u64(variation)),
-    kitchen.queue.starts_with(slot_of(u64(variation)), slots)
+    kitchen.queue.starts_with(variation_slot(variation), slots)
   require items.size == slots.size,
-    every i, item in items { kitchen.is_open(item) and slot_of(u64(item)) == slots[i] }
+    every i, item in items { kitchen.is_open(item) and item_slot(item) == slots[i] }
 
   claim every item: Item {
-    if kitchen.is_open(item) { items.has(item) == slots.has(slot_of(u64(item))) }
+    if kitchen.is_open(item) { items.has(item) == slots.has(item_slot(item)) }
   }
 
   claim kitchen.are_first_in_line(items, variation)

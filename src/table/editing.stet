@@ -16,7 +16,7 @@ inline fn Table.apply(edit self, item: Item, change: Edit) -> Variation {
     if (old self).was_closed(other) { @was_closed(other) }
   }
 
-  source = @slot_held_by(item) else fail NotOpen { item }
+  source = @variation_slot_for(item) else fail NotOpen { item }
   proof {
     held_values_are_counted(@items, u64(item))
     slots_are_sound(@variations)
@@ -49,7 +49,7 @@ fn Table.swap_on(edit self, item: Item, gone: Modifier, stand_in: Modifier) -> B
   claim result == @has_modifier(item, stand_in)
   claim @leaves_the_others(old self, item) and @follows_from(old self)
 
-  source = @items.at(slot_of(u64(item)))
+  source = @items.at(item_slot(item))
   proof {
     held_values_are_counted(@items, u64(item))
     slots_are_sound(@variations)
@@ -84,8 +84,8 @@ inline fn move(
 
   claim queue_agrees(queue, items)
 
-  items.set(slot_of(u64(item)), target)
-  queue.move(slot_of(u64(item)), source, target)
+  items.set(item_slot(item), target)
+  queue.move(item_slot(item), source, target)
   variations.release(source)
   variations.hold(target)
   variation = Variation(variations.number_at(target))

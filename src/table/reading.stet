@@ -2,8 +2,13 @@
 
 part of variations
 
-fn Table.slot_held_by(self, item: Item) -> Slot? {
-  if @is_open(item) { @items.at(slot_of(u64(item))) } else { none }
+// Items and variations each have their own series of slots.
+fn item_slot(item: Item) -> Slot { slot_of(u64(item)) }
+fn variation_slot(variation: Variation) -> Slot { slot_of(u64(variation)) }
+
+// Returns none if the item isn't open.
+fn Table.variation_slot_for(self, item: Item) -> Slot? {
+  if @is_open(item) { @items.at(item_slot(item)) } else { none }
 }
 
 fn Table.item_at(self, slot: Slot) -> Item { Item(@items.number_at(slot)) }
@@ -51,7 +56,7 @@ fn Table.oldest_of(self, variation: Variation) -> Item {
 
   proof count_is_right(self, variation)
   proof line_is_its_items(self, variation)
-  @item_at(@queue.oldest(slot_of(u64(variation))))
+  @item_at(@queue.oldest(variation_slot(variation)))
 }
 
 // Returns the open items that have a modifier, oldest first.
@@ -78,7 +83,7 @@ fn Table.items_with(self, modifier: Modifier) -> List<Item> {
     no_open_item_is_lost(self, item)
   }
 
-  items.sort_by_int(item => @queue.turn_of(slot_of(u64(item))))
+  items.sort_by_int(item => @queue.turn_of(item_slot(item)))
   prove every item: Item { items.count_of(item) == Int(@has_modifier(item, modifier)) }
   proof sorted_items_are_oldest_first(self, items)
   items
