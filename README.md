@@ -110,7 +110,7 @@ Raise both if `stats().misses` is a large share of your edits. Memory follows th
 is then reused: a service with rushes of 3,000 items and three million one-off orders in a row each
 ran in under 1 MB, as did 1,000 rushes of 10,000 items, each on a new line. A million different items
 open at once took about 120 MB. Positions are 32 bits, so a table panics at nearly four billion
-items, variations or stored modifiers. So that no number repeats, a place is given up after a billion
+items, variations or stored modifiers. So that no number repeats, a slot is retired after a billion
 or more uses, which costs under 100 bytes each time.
 
 Opening, editing or closing an item, and listing or serving a few, don't take time in proportion to a
@@ -213,7 +213,7 @@ proved to be in range is checked at run time, and panics if it's out of range.
 Only tested:
 - Calls end, and don't panic short of the limits above. The tests run a plain model of the spec
   beside tables so small that reclaiming and overwriting happen all the time (tests/model.tests),
-  and try places that are about to be given up, hash collisions, a million open items
+  and try slots that are about to be retired, hash collisions, a million open items
   (test/scale.stet), long lines (test/queue.stet) and the benchmark's service (test/service.stet).
 - A program that adds the package can be released. test/release.sh releases one that swaps, and
   slow/releases.sh tries the example above, each call alone, and all of them together. Run that after
@@ -224,7 +224,7 @@ Only tested:
   change.
 - A swap makes no variation that no item ends up with.
 - Serving leaves the same spares, and the same numbers to come, as closing those items in turn.
-- Places for items and variations are reused, so that memory follows the busiest moment.
+- Slots for items and variations are reused, so that memory follows the busiest moment.
 - Different variations seldom share a hash unless they're picked to, which keeps a search fast.
 - Spares are kept while there's room, and the one unused for longest goes first.
 - Edits do get remembered. A table that forgot them all would satisfy the proofs.

@@ -45,7 +45,7 @@ pub spec fn Table.waiting_for(self, variation: Variation) -> Int {
 // and Table claims that no call changes the order.
 pub spec fn Table.is_older(self, a: Item, b: Item) -> Bool { @turn_of(a) < @turn_of(b) }
 
-pub spec fn Table.turn_of(self, item: Item) -> Int { @queue.turn_at(item_slot(item)) }
+pub spec fn Table.turn_of(self, item: Item) -> Int { @queue.turn_of(item_slot(item)) }
 
 pub spec fn Table.keeps_the_turns_of(self, before: Table) -> Bool {
   every item: Item {

@@ -397,7 +397,7 @@ pub fn Table.screen(self, limit: Size = Size.largest()) -> List<Line> {
 
   var lines = @totals().map(total => Line { total, oldest: @oldest_of(total.variation) })
   prove @has_each_line_once(lines)
-  lines.sort_by_int(line => @queue.turn_of(item_slot(line.oldest)))
+  lines.sort_by_int(line => @queue.read_turn(item_slot(line.oldest)))
   prove @has_each_line_once(lines)
   proof sorted_lines_pass_nobody_over(self, lines, min(limit, lines.size))
   lines.truncate(limit)

@@ -6,7 +6,7 @@ import ./src/interner { add_worn_out_slots, index_size, overflow_size }
 import ./src/queue { guest_count, latecomer_count, line_count }
 import ./src/shelves { widest_shelf }
 import ./src/slots { cell_count }
-import ./src/transitions { place_count }
+import ./src/transitions { bin_count }
 import /test/helpers/diner { bacon, burger, diner_menu }
 import ./tests/helpers { total_for }
 
@@ -57,14 +57,14 @@ test "each of the table's lists stays within what the busiest moment needs" (see
     expect latecomer_count(kitchen.queue) <= open.size
     expect index_size(kitchen.variations) < slots
     expect overflow_size(kitchen.variations) <= 2 * slots * longest + slots + longest
-    expect place_count(kitchen.transitions) <= options.transitions
+    expect bin_count(kitchen.transitions) <= options.transitions
   }
 }
 
 // Each edit leads to a variation that's already kept, but none is ever made twice.
 test "one-off orders don't grow the table of transitions, however high its limit" {
   var kitchen = Table(diner_menu(), Options { transitions: 1 << 24, spare_variations: 1 })
-  at_first = place_count(kitchen.transitions)
+  at_first = bin_count(kitchen.transitions)
   is_sent_again = each(true, false)
   for n in 0..5000 {
     note = Modifier(100 + n)
@@ -73,5 +73,5 @@ test "one-off orders don't grow the table of transitions, however high its limit
     kitchen.close(item)
   }
 
-  expect place_count(kitchen.transitions) == at_first
+  expect bin_count(kitchen.transitions) == at_first
 }

@@ -18,13 +18,13 @@ const passed = 7
 // With no more than this on average, a bucket is seldom full.
 const slots_per_bucket = 3
 
-// Where a slot's entry is, as its bucket times 8 plus its lane, or `nowhere`.
-pub type Entry { pub readonly hash: u32, place: u32 }
+// The address is where a slot's entry is, as its bucket times 8 plus its lane, or else `nowhere`.
+pub type Entry { pub readonly hash: u32, address: u32 }
 
-pub fn Entry.new() -> Entry { Entry { hash: 0, place: nowhere } }
+pub fn Entry.new() -> Entry { Entry { hash: 0, address: nowhere } }
 
 const nowhere: u32 = passed
-const most_buckets = 1 << 29  // A place then just fits in 32 bits.
+const most_buckets = 1 << 29  // An address then just fits in 32 bits.
 
 // The number of buckets is a power of two. Slot 0 can't be in it.
 pub type Index {
@@ -109,10 +109,10 @@ pub inline fn Index.remove(edit self, slot: Slot, edit entry: Entry) {
 
   proof unfold @is_valid()
   spec before = self
-  (end, lane) = (Int(entry.place >> 3), entry.place & 7)
+  (end, lane) = (Int(entry.address >> 3), entry.address & 7)
   if lane == nowhere { return }
 
-  entry.place = nowhere
+  entry.address = nowhere
   @buckets[end][lane] = 0
   var at = @home(entry.hash)
   spec (home, size) = (at, @buckets.size)
@@ -159,7 +159,7 @@ inline fn Index.insert(edit self, slot: Slot, hash: u32) -> Entry {
     if lanes != 0 {
       lane = lanes.trailing_zeros()
       @buckets[at][lane] = (hash & ~@slot_bits) | slot
-      filed = Entry { hash, place: u32(at * 8 + lane) }
+      filed = Entry { hash, address: u32(at * 8 + lane) }
       @entries = proof_only(@entries.with_item_at(slot, filed))
       prove steps < size and filed.bucket() == at and filed.lane() == lane
       proof one_entry_changed(before.entries, slot, filed, size)
@@ -200,16 +200,17 @@ pub fn Index.make_room_for(edit self, edit records: [Record]) {
   @buckets = []  // The old ones are freed first.
   @buckets = List.filled(size, [0; 8])
   @slot_bits = u32(size * 8 - 1)
-  @entries = proof_only(records.map(record => Entry { hash: record.entry.hash, place: nowhere }))
+  @entries = proof_only(records.map(record => Entry { hash: record.entry.hash, address: nowhere }))
   for n in 0..records.size {
     invariant @is_valid() and @slot_bits == size * 8 - 1 and @entries.size == records.size
 
     invariant every i, now in records {
-      @entries[i] == if i < n { now.entry } else { Entry { hash: now.entry.hash, place: nowhere } }
+      @entries[i]
+        == if i < n { now.entry } else { Entry { hash: now.entry.hash, address: nowhere } }
     }
 
     edit entry = records[n].entry
-    if entry.place != nowhere { entry = @insert(u32(n), entry.hash) }
+    if entry.address != nowhere { entry = @insert(u32(n), entry.hash) }
   }
 }
 
@@ -236,7 +237,7 @@ fn Index.after(self, at: Int) -> Int {
   (at + 1) & (@buckets.size - 1)
 }
 
-pub spec fn Entry.is_filed(self) -> Bool { @place != nowhere }
+pub spec fn Entry.is_filed(self) -> Bool { @address != nowhere }
 
 pub spec fn Index.is_of(self, records: [Record]) -> Bool {
   @entries.size == records.size and every n, record in records { @entries[n] == record.entry }

@@ -250,7 +250,9 @@ fn Interner.compact(edit self) {
       and @shelves == before.shelves
       and @overflow == before.overflow
     invariant every i in n..@records.size { @records[i] == before.records[i] }
-    invariant every i in 0..n { has_moved(before.records[i], @overflow, @records[i], packed) }
+    invariant every i in 0..n {
+      is_repacked(before.records[i], @overflow, @records[i], packed)
+    }
 
     spec earlier = packed
     slot = u32(n)
@@ -263,8 +265,10 @@ fn Interner.compact(edit self) {
         and order_of(@records[n].row, packed) == before.order_at(n)
 
       // The prover can find this, but by a search that's too long to count on in a caller.
-      prove every i in 0..n { has_moved(before.records[i], @overflow, @records[i], packed) } by {
-        move_outlasts_growth(
+      prove every i in 0..n {
+        is_repacked(before.records[i], @overflow, @records[i], packed)
+      } by {
+        repacking_outlasts_growth(
           before.records[i],
           @overflow,
           @records[i],

@@ -109,33 +109,31 @@ pub fn Menu.rivals_of(self, modifier: Modifier) -> [Modifier] {
 }
 
 // Gives a modifier's groups in one load, which rules out most clashes without asking the menu.
-// Modifiers whose places collide get each other's groups as well.
-pub type GroupFilter { places: List<Groups> } where places.size > 0
+// Modifiers that share a bin get each other's groups as well.
+pub type GroupFilter { bins: List<Groups> } where bins.size > 0
 
 pub fn GroupFilter.new(menu: Menu) -> GroupFilter {
   claim result.covers(menu)
 
-  var filter = GroupFilter { places: List.filled(4 * menu.rules.size + 1, 0) }
+  var filter = GroupFilter { bins: List.filled(4 * menu.rules.size + 1, 0) }
   for modifier, rules in menu.rules {
     invariant every other: Modifier {
       _rest.has(other) or menu.covers(filter.groups_of(other), other)
     }
 
     proof joined_groups_include_both(filter.groups_of(modifier), rules.groups)
-    filter.places[filter.place_of(modifier)] |= rules.groups
+    filter.bins[filter.bin_of(modifier)] |= rules.groups
   }
 
   filter
 }
 
-pub inline fn GroupFilter.groups_of(self, modifier: Modifier) -> Groups {
-  @places[@place_of(modifier)]
-}
+pub inline fn GroupFilter.groups_of(self, modifier: Modifier) -> Groups { @bins[@bin_of(modifier)] }
 
-inline fn GroupFilter.place_of(self, modifier: Modifier) -> Int {
-  claim 0 <= result < @places.size
+inline fn GroupFilter.bin_of(self, modifier: Modifier) -> Int {
+  claim 0 <= result < @bins.size
 
-  Int((u64(modifier) *% 0x9e37_79b9_7f4a_7c15).mul_high(u64(@places.size)))
+  Int((u64(modifier) *% 0x9e37_79b9_7f4a_7c15).mul_high(u64(@bins.size)))
 }
 
 // Whether two modifiers have been declared incompatible.

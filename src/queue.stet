@@ -1,9 +1,9 @@
 // Keeps each variation's open items in the order that they were opened. Here an item is its slot,
 // and a line is its variation's slot.
 //
-// An item nearly always joins a line at the back, so a line is a linked list. Finding a place in
-// the middle of one would take a walk, so an item that's older than the last isn't linked. It's a
-// latecomer, and waits in a sorted map. Reading a line merges the two.
+// An item nearly always joins a line at the back, so a line is a linked list. Joining the middle of
+// one would take a walk, so an item that's older than the last isn't linked. It's a latecomer, and
+// waits in a sorted map. Reading a line merges the two.
 //
 // A line owns no memory, so a long one leaves nothing behind that another can't use.
 
@@ -15,14 +15,15 @@ import ./slots { Slot, no_slot, pick }
 // When an item was opened, counting from 1. At a billion items a second, it lasts for 292 years.
 pub type Turn = Int
 
-// An item's slot plus 1, which is where its place is.
+// An item's slot plus 1, which is where its node is.
 type Guest = u32
 
 // It's at both ends of every list. Its own links are written and never read, which saves a branch.
 const nobody: Guest = 0
 
-// A latecomer is marked by being ahead of itself.
-type Place {
+// An item's turn, and its neighbors in its line's list. A latecomer is marked by being ahead of
+// itself.
+type Node {
   turn: Turn = 0,
   ahead: Guest = nobody,
   behind: Guest = nobody,
@@ -32,25 +33,26 @@ type Place {
 type Ends { first: Guest = nobody, last: Guest = nobody }
 
 pub type Queue {
-  places: List<Place>,
+  nodes: List<Node>,
   lines: List<Ends>,
   latecomers: SortedMap<(Int, Turn), Guest>,  // By line, and then by turn.
   last_turn: Turn,
 }
-  claim turns_differ(@places, @last_turn)
-  claim lists_are_in_order(@places, @lines)
-  claim @latecomers.is_valid() and has_the_latecomers(@latecomers.entries(), @places)
+  claim turns_differ(@nodes, @last_turn)
+  claim lists_are_in_order(@nodes, @lines)
+  claim @latecomers.is_valid() and has_the_latecomers(@latecomers.entries(), @nodes)
 
 pub fn Queue.new() -> Queue {
   claim every item: Slot { result.line_of(item) == no_slot }
 
-  Queue { places: [Place {}], lines: [], latecomers: SortedMap.new(), last_turn: 0 }
+  Queue { nodes: [Node {}], lines: [], latecomers: SortedMap.new(), last_turn: 0 }
 }
 
-pub fn Queue.turn_of(self, item: Slot) -> Turn {
-  claim result == @turn_at(item)
+// This is `turn_of` for code to call. The slot has to have had an item.
+pub fn Queue.read_turn(self, item: Slot) -> Turn {
+  claim result == @turn_of(item)
 
-  @places[item + 1].turn
+  @nodes[item + 1].turn
 }
 
 // Gives a new item the next turn.
@@ -60,13 +62,13 @@ pub inline fn Queue.add(edit self, item: Slot, line: Slot) {
   claim @has_put(old self, item, line)
   claim every other: Slot {
     other == item
-      or (@turn_at(other) == (old self).turn_at(other) and @turn_at(other) < @turn_at(item))
+      or (@turn_of(other) == (old self).turn_of(other) and @turn_of(other) < @turn_of(item))
   }
 
   guest = item + 1
-  @places.grow_to(Int(guest) + 1, Place {})
+  @nodes.grow_to(Int(guest) + 1, Node {})
   @last_turn += 1
-  @places[guest].turn = @last_turn
+  @nodes[guest].turn = @last_turn
   @join(guest, line)
 }
 
@@ -95,7 +97,7 @@ pub fn Queue.oldest(self, line: Slot) -> Slot {
 
   claim @line_of(result) == line
   claim every item: Slot {
-    if @line_of(item) == line { @turn_at(result) <= @turn_at(item) }
+    if @line_of(item) == line { @turn_of(result) <= @turn_of(item) }
   }
 
   @older_of(@first_linked(line), @latecomer_after(line, 0)) - 1
@@ -116,17 +118,17 @@ pub fn Queue.list(self, line: Slot, limit: Size) -> List<Slot> {
   spec var reached: Turn = 0
   while items.size < limit {
     invariant items.size <= limit and reached >= 0 and @has_listed(line, items, reached)
-    invariant is_next(@places, linked, line, reached, false)
-    invariant is_next(@places, late, line, reached, true)
+    invariant is_next(@nodes, linked, line, reached, false)
+    invariant is_next(@nodes, late, line, reached, true)
 
     next = @older_of(linked, late)
     if next == nobody { break }
     items.push(next - 1)
-    spec reached = @places[next].turn
+    spec reached = @nodes[next].turn
     if next == linked {
-      linked = @places[linked].behind
+      linked = @nodes[linked].behind
     } else {
-      late = @latecomer_after(line, @places[late].turn)
+      late = @latecomer_after(line, @nodes[late].turn)
     }
   }
 
@@ -134,32 +136,32 @@ pub fn Queue.list(self, line: Slot, limit: Size) -> List<Slot> {
 }
 
 inline fn Queue.join(edit self, guest: Guest, line: Slot) {
-  proved require can_join(@places, guest) and line != no_slot
+  proved require can_join(@nodes, guest) and line != no_slot
 
-  claim only_line_changed(old @places, @places, guest, line)
+  claim only_line_changed(old @nodes, @nodes, guest, line)
 
   @lines.grow_to(Int(line) + 1, Ends {})
   Ends { first, last } = @lines[line]
-  turn = @places[guest].turn
-  if turn < @places[last].turn { return @join_late(guest, line) }
+  turn = @nodes[guest].turn
+  if turn < @nodes[last].turn { return @join_late(guest, line) }
 
-  @places[guest] = Place { turn, ahead: last, behind: nobody, line: proof_only(line) }
-  @places[last].behind = guest
+  @nodes[guest] = Node { turn, ahead: last, behind: nobody, line: proof_only(line) }
+  @nodes[last].behind = guest
   @lines[line] = Ends { first: pick(last == nobody, guest, first), last: guest }
 }
 
 inline fn Queue.leave(edit self, guest: Guest, line: Slot) {
-  proved require is_in(@places, guest, line)
+  proved require is_in(@nodes, guest, line)
 
-  claim only_line_changed(old @places, @places, guest, no_slot)
+  claim only_line_changed(old @nodes, @nodes, guest, no_slot)
 
-  Place { ahead, behind, .. } = @places[guest]
+  Node { ahead, behind, .. } = @nodes[guest]
   if ahead == guest { return @leave_late(guest, line) }
 
   Ends { first, last } = @lines[line]
-  @places[guest].line = proof_only(no_slot)
-  @places[ahead].behind = behind
-  @places[behind].ahead = ahead
+  @nodes[guest].line = proof_only(no_slot)
+  @nodes[ahead].behind = behind
+  @nodes[behind].ahead = ahead
   @lines[line] = Ends {
     first: pick(ahead == nobody, behind, first),
     last: pick(behind == nobody, ahead, last),
@@ -167,33 +169,33 @@ inline fn Queue.leave(edit self, guest: Guest, line: Slot) {
 }
 
 fn Queue.join_late(edit self, guest: Guest, line: Slot) {
-  proved require can_join(@places, guest) and line != no_slot
+  proved require can_join(@nodes, guest) and line != no_slot
 
-  claim only_line_changed(old @places, @places, guest, line)
+  claim only_line_changed(old @nodes, @nodes, guest, line)
 
-  @places[guest].line = proof_only(line)
-  @places[guest].ahead = guest
-  _ = @latecomers.put((Int(line), @places[guest].turn), guest)
+  @nodes[guest].line = proof_only(line)
+  @nodes[guest].ahead = guest
+  _ = @latecomers.put((Int(line), @nodes[guest].turn), guest)
 }
 
 fn Queue.leave_late(edit self, guest: Guest, line: Slot) {
-  proved require is_in(@places, guest, line) and is_late(@places, guest)
+  proved require is_in(@nodes, guest, line) and is_late(@nodes, guest)
 
-  claim only_line_changed(old @places, @places, guest, no_slot)
+  claim only_line_changed(old @nodes, @nodes, guest, no_slot)
 
-  @places[guest].line = proof_only(no_slot)
-  _ = @latecomers.remove((Int(line), @places[guest].turn))
+  @nodes[guest].line = proof_only(no_slot)
+  _ = @latecomers.remove((Int(line), @nodes[guest].turn))
 }
 
 fn Queue.first_linked(self, line: Slot) -> Guest {
-  claim is_next(@places, result, line, 0, false)
+  claim is_next(@nodes, result, line, 0, false)
 
   if line < @lines.size { @lines[line].first } else { nobody }
 }
 
 // Returns a line's oldest latecomer of those after a turn, or else nobody.
 fn Queue.latecomer_after(self, line: Slot, turn: Turn) -> Guest {
-  claim is_next(@places, result, line, turn, true)
+  claim is_next(@nodes, result, line, turn, true)
 
   var later = @latecomers.iter().greater_than((Int(line), turn))
   if later.next() is some(entry) and entry.key.0 == line { entry.value } else { nobody }
@@ -201,17 +203,17 @@ fn Queue.latecomer_after(self, line: Slot, turn: Turn) -> Guest {
 
 // Either may be nobody, and then it returns the other.
 fn Queue.older_of(self, a: Guest, b: Guest) -> Guest {
-  if b == nobody or (a != nobody and @places[a].turn < @places[b].turn) { a } else { b }
+  if b == nobody or (a != nobody and @nodes[a].turn < @nodes[b].turn) { a } else { b }
 }
 
 // The line that an item is waiting in, or else no_slot.
 pub spec fn Queue.line_of(self, item: Slot) -> Slot {
-  if item + 1 < @places.size { @places[item + 1].line } else { no_slot }
+  if item + 1 < @nodes.size { @nodes[item + 1].line } else { no_slot }
 }
 
 // The turn of the latest item to have had this slot, or else 0.
-pub spec fn Queue.turn_at(self, item: Slot) -> Turn {
-  if item + 1 < @places.size { @places[item + 1].turn } else { 0 }
+pub spec fn Queue.turn_of(self, item: Slot) -> Turn {
+  if item + 1 < @nodes.size { @nodes[item + 1].turn } else { 0 }
 }
 
 // Whether an item is now in this line, and every other is where it was.
@@ -222,22 +224,22 @@ pub spec fn Queue.has_put(self, before: Queue, item: Slot, line: Slot) -> Bool {
 }
 
 pub spec fn Queue.has_the_turns_of(self, before: Queue) -> Bool {
-  every item: Slot { @turn_at(item) == before.turn_at(item) }
+  every item: Slot { @turn_of(item) == before.turn_of(item) }
 }
 
 // Whether these are a line's items in turn, and any that's left out comes after them all.
 pub spec fn Queue.starts_with(self, line: Slot, items: [Slot]) -> Bool {
   (every item in items { @line_of(item) == line })
     and (every j in 0..items.size {
-      every i in 0..j { @turn_at(items[i]) < @turn_at(items[j]) }
+      every i in 0..j { @turn_of(items[i]) < @turn_of(items[j]) }
     })
     and every other: Slot {
       if @line_of(other) == line and not items.has(other) {
-        every item in items { @turn_at(item) < @turn_at(other) }
+        every item in items { @turn_of(item) < @turn_of(other) }
       }
     }
 }
 
 pub proof fn no_turn_is_shared(queue: Queue, a: Slot, b: Slot) {
-  claim if queue.line_of(a) != no_slot and a != b { queue.turn_at(a) != queue.turn_at(b) }
+  claim if queue.line_of(a) != no_slot and a != b { queue.turn_of(a) != queue.turn_of(b) }
 }

@@ -1,4 +1,4 @@
-// A list whose places are reused, but whose numbers never are. Items live in one, which is how an
+// A list whose slots are reused, but whose numbers never are. Items live in one, which is how an
 // old number is kept from meaning something new.
 
 // A number has its slot in the low 32 bits, and that slot's generation in the high 32.

@@ -1,1 +1,1 @@
-pub fn place_count(transitions: Transitions) -> Size { transitions.places.size }
+pub fn bin_count(transitions: Transitions) -> Size { transitions.bins.size }

@@ -1,4 +1,4 @@
-// Remembers where an edit of a variation leads. Each variation and edit has just one place in a
+// Remembers where an edit of a variation leads. Each variation and edit has just one bin in a
 // flat table, so a lookup is one probe, and a newer transition overwrites whatever was there.
 //
 // Most transitions soon die with one of their ends, so the table starts small. It grows toward its
@@ -20,20 +20,20 @@ const first_size = 1024
 
 // Edits that are never made again can look as if they need more room, so the variations set a limit
 // too. This is enough for a small menu, where every edit of every variation is worth remembering.
-const places_per_slot = 64
+const bins_per_slot = 64
 
 // What a transition stands for: an edit, and the numbers of the variations at both its ends.
 pub spec data Link { from: Number, change: Edit, to: Number }
 
 pub type Transitions {
-  places: List<Transition>,
+  bins: List<Transition>,
   pub readonly limit: Size,
   pub readonly misses: Int,
-  next_review: Int,  // The size is reviewed after as many misses as there are places.
+  next_review: Int,  // The size is reviewed after as many misses as there are bins.
   avoidable: Int,  // How many since the last review led to a variation that was already kept.
   pub readonly links: ProofOnly<List<Link>> = proof_only([]),  // All that it was ever told.
-} where places.size > 0
-  claim every place in @places { place.is_one_of(@links) }
+} where bins.size > 0
+  claim every bin in @bins { bin.is_one_of(@links) }
 
 pub fn Transitions.new(limit: Size) -> Transitions {
   require limit > 0
@@ -41,13 +41,7 @@ pub fn Transitions.new(limit: Size) -> Transitions {
   claim result.links.is_empty() and result.limit == limit and result.is_small_enough_for(0)
 
   size = min(first_size, limit)
-  Transitions {
-    places: List.filled(size, blank),
-    limit,
-    misses: 0,
-    next_review: size,
-    avoidable: 0,
-  }
+  Transitions { bins: List.filled(size, blank), limit, misses: 0, next_review: size, avoidable: 0 }
 }
 
 pub inline fn Transitions.recall(self, source: Slot, change: Edit, records: [Record]) -> Slot? {
@@ -64,7 +58,7 @@ pub inline fn Transitions.recall(self, source: Slot, change: Edit, records: [Rec
 
   // The three tests share a branch, since it's hard to predict which of them will fail.
   key = key_of(source, change)
-  found = @places[@place_of(key, change is :remove(_))]
+  found = @bins[@bin_of(key, change is :remove(_))]
   differences = (found.key ^ key)
     | u64(found.stamp ^ stamp_of(source, change, found.target, records))
     | u64(not records[found.target].tally.is_kept())
@@ -99,7 +93,7 @@ pub inline fn Transitions.remember(
   key = key_of(source, change)
   stamp = stamp_of(source, change, target, records)
   prove Transition { key, target, stamp }.is_made_from(link_of(source, change, target, records))
-  @places[@place_of(key, change is :remove(_))] = Transition { key, target, stamp }
+  @bins[@bin_of(key, change is :remove(_))] = Transition { key, target, stamp }
 
   @misses += 1
   @avoidable += Int(records[target].tally.is_kept())
@@ -109,31 +103,31 @@ pub inline fn Transitions.remember(
 fn Transitions.review(edit self, slot_count: Size) {
   claim if (old self).is_small_enough_for(slot_count) { @is_small_enough_for(slot_count) }
 
-  is_cramped = @avoidable > @places.size / 2 or slot_count > @places.size
-  most = min(@limit, places_per_slot * slot_count)
-  if is_cramped and @places.size < most { @grow_to(min(2 * @places.size, most)) }
-  @next_review = @misses + @places.size
+  is_cramped = @avoidable > @bins.size / 2 or slot_count > @bins.size
+  most = min(@limit, bins_per_slot * slot_count)
+  if is_cramped and @bins.size < most { @grow_to(min(2 * @bins.size, most)) }
+  @next_review = @misses + @bins.size
   @avoidable = 0
 }
 
 fn Transitions.grow_to(edit self, size: Size) {
   require size > 0
 
-  claim @places.size == size
+  claim @bins.size == size
 
-  for transition in replace(edit @places, List.filled(size, blank)) {
+  for transition in replace(edit @bins, List.filled(size, blank)) {
     if transition != blank {
-      @places[@place_of(transition.key, transition.stamp % 2 == 1)] = transition
+      @bins[@bin_of(transition.key, transition.stamp % 2 == 1)] = transition
     }
   }
 }
 
 // Slots and modifiers are often small and consecutive, and one multiplication would leave them in a
 // pattern. The last step scales the hash to any size of table, without a division.
-inline fn Transitions.place_of(self, key: u64, is_removal: Bool) -> Int {
+inline fn Transitions.bin_of(self, key: u64, is_removal: Bool) -> Int {
   mixed = key *% 0x9e37_79b9_7f4a_7c15
   hash = mixed *% (mixed.rotate_left(32) ^ u64(is_removal))
-  Int(hash.mul_high(u64(@places.size)))
+  Int(hash.mul_high(u64(@bins.size)))
 }
 
 inline fn key_of(source: Slot, change: Edit) -> u64 {
@@ -163,7 +157,7 @@ inline fn stamp_of(source: Slot, change: Edit, target: Slot, records: [Record]) 
 // Whether it's within its limit, and in proportion to the variations' slots, which follow the
 // busiest moment.
 pub spec fn Transitions.is_small_enough_for(self, slot_count: Int) -> Bool {
-  @places.size <= @limit and @places.size <= max(1024, 64 * slot_count)
+  @bins.size <= @limit and @bins.size <= max(1024, 64 * slot_count)
 }
 
 // Whether a stamp has room for the sum of any two generations.

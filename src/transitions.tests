@@ -8,7 +8,7 @@ fn Interner.plain(edit self, dish: Dish) -> Slot {
   slot
 }
 
-test "a transition isn't mistaken for another that shares its place" {
+test "a transition isn't mistaken for another that shares its bin" {
   var variations = Interner(0), transitions = Transitions(1)
   source = variations.plain(1)
   target = variations.plain(2)
@@ -41,24 +41,24 @@ test "a transition dies with either end, though the slot is used again" {
   expect edits.all(change => transitions.recall(source, change, variations.records) is none)
 }
 
-test "the edits of a small menu seldom share a place" {
-  var places = Set<Int>()
+test "the edits of a small menu seldom share a bin" {
+  var bins = Set<Int>()
   var transitions = Transitions(8192)
   transitions.grow_to(8192)
   for source in 1..=50 {
     for n in 0..10 {
       key = key_of(u32(source), :choose(Modifier(n)))
-      places.add(transitions.place_of(key, false))
-      places.add(transitions.place_of(key, true))
+      bins.add(transitions.bin_of(key, false))
+      bins.add(transitions.bin_of(key, true))
     }
   }
 
-  expect places.size >= 920  // 1,000 random places would give about 941.
+  expect bins.size >= 920  // 1,000 random bins would give about 941.
 }
 
 test "it grows up to its limit while it misses edits between kept variations" {
   var variations = Interner(0), transitions = Transitions(3000)
-  for n in 0..50 { _ = variations.plain(Dish(100 + n)) }  // Enough to be allowed 3,000 places.
+  for n in 0..50 { _ = variations.plain(Dish(100 + n)) }  // Enough to be allowed 3,000 bins.
   source = variations.plain(1)
   target = variations.plain(each(1, 2))
   if target != source { variations.release(target) }
@@ -67,7 +67,7 @@ test "it grows up to its limit while it misses edits between kept variations" {
     transitions.remember(source, :choose(Modifier(n)), target, variations.records)
   }
 
-  expect transitions.places.size == if target == source { 3000 } else { first_size }
+  expect transitions.bins.size == if target == source { 3000 } else { first_size }
 }
 
 test "it remembers the same edits after it has doubled" {

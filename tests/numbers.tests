@@ -33,7 +33,7 @@ test "dishes and modifiers can have any number" {
   expect total_for(kitchen, item).modifiers == [0, 0xffff_ffff]
 }
 
-test "closing an item twice doesn't close the one that took its place" {
+test "closing an item twice doesn't close the one that took its slot" {
   var kitchen = Table(diner_menu())
   served = kitchen.open(burger)
   kitchen.close(served)

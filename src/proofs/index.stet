@@ -1,7 +1,7 @@
 part of index
 
-spec fn Entry.bucket(self) -> Int { @place / 8 }
-spec fn Entry.lane(self) -> Int { @place % 8 }
+spec fn Entry.bucket(self) -> Int { @address / 8 }
+spec fn Entry.lane(self) -> Int { @address % 8 }
 
 spec fn is_bucket_count(size: Int) -> Bool {
   1 <= size <= most_buckets and (size & (size - 1)) == 0

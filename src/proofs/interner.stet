@@ -1,7 +1,7 @@
 part of interner
 
 // Whether a record has the same recipe in a new overflow array, unless it was a reclaimed one.
-spec fn has_moved(was: Record, overflow: [Modifier], now: Record, packed: [Modifier]) -> Bool {
+spec fn is_repacked(was: Record, overflow: [Modifier], now: Record, packed: [Modifier]) -> Bool {
   now.tally == was.tally
     and if now.entry.is_filed() {
       now.entry == was.entry
@@ -37,15 +37,15 @@ proof fn rows_outlast_growth(overflow: [Modifier], more: [Modifier]) {
   }
 }
 
-proof fn move_outlasts_growth(
+proof fn repacking_outlasts_growth(
   was: Record,
   overflow: [Modifier],
   now: Record,
   packed: [Modifier],
   more: [Modifier],
 ) {
-  require has_moved(was, overflow, now, packed)
-  claim has_moved(was, overflow, now, packed + more)
+  require is_repacked(was, overflow, now, packed)
+  claim is_repacked(was, overflow, now, packed + more)
 }
 
 proof fn overflow_may_grow(before: Interner, after: Interner, more: [Modifier]) {

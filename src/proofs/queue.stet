@@ -1,88 +1,88 @@
 part of queue
 
 // No turn is given twice, and whoever is waiting has had one.
-spec fn turns_differ(places: [Place], last_turn: Turn) -> Bool {
+spec fn turns_differ(nodes: [Node], last_turn: Turn) -> Bool {
   opaque
-  0 < places.size <= 1 << 32 and places[nobody].turn == 0 and every a, place in places {
-    0 <= place.turn <= last_turn
-      and (place.line == no_slot or place.turn > 0)
-      and every b, other in places { a == b or place.turn == 0 or place.turn != other.turn }
+  0 < nodes.size <= 1 << 32 and nodes[nobody].turn == 0 and every a, node in nodes {
+    0 <= node.turn <= last_turn
+      and (node.line == no_slot or node.turn > 0)
+      and every b, other in nodes { a == b or node.turn == 0 or node.turn != other.turn }
   }
 }
 
 // Each line's list goes through all its items but the latecomers, in turn.
-spec fn lists_are_in_order(places: [Place], lines: [Ends]) -> Bool {
+spec fn lists_are_in_order(nodes: [Node], lines: [Ends]) -> Bool {
   opaque
   (every line, ends in lines {
-    (ends.first == nobody or is_linked(places, ends.first, line))
-      and (ends.last == nobody or is_linked(places, ends.last, line))
+    (ends.first == nobody or is_linked(nodes, ends.first, line))
+      and (ends.last == nobody or is_linked(nodes, ends.last, line))
   })
-    and (every guest, place in places {
-      if is_linked(places, guest, place.line) {
-        place.line < lines.size
-          and (place.ahead == nobody) == (lines[place.line].first == guest)
-          and (place.behind == nobody) == (lines[place.line].last == guest)
-          and lines[place.line].first != nobody
-          and lines[place.line].last != nobody
-          and (place.ahead == nobody or is_before(places, place.ahead, guest))
-          and (place.behind == nobody or is_before(places, guest, place.behind))
+    and (every guest, node in nodes {
+      if is_linked(nodes, guest, node.line) {
+        node.line < lines.size
+          and (node.ahead == nobody) == (lines[node.line].first == guest)
+          and (node.behind == nobody) == (lines[node.line].last == guest)
+          and lines[node.line].first != nobody
+          and lines[node.line].last != nobody
+          and (node.ahead == nobody or is_before(nodes, node.ahead, guest))
+          and (node.behind == nobody or is_before(nodes, guest, node.behind))
       }
     })
-    and every a, earlier in places {
-      every b, later in places {
-        if is_before(places, a, b) {
-          nobody < earlier.behind < places.size
-            and places[earlier.behind].turn <= later.turn
-            and nobody < later.ahead < places.size
-            and places[later.ahead].turn >= earlier.turn
+    and every a, earlier in nodes {
+      every b, later in nodes {
+        if is_before(nodes, a, b) {
+          nobody < earlier.behind < nodes.size
+            and nodes[earlier.behind].turn <= later.turn
+            and nobody < later.ahead < nodes.size
+            and nodes[later.ahead].turn >= earlier.turn
         }
       }
     }
 }
 
 // The map has each latecomer under its line and turn, and nothing else.
-spec fn has_the_latecomers(entries: [sorted.Entry<(Int, Turn), Guest>], places: [Place]) -> Bool {
+spec fn has_the_latecomers(entries: [sorted.Entry<(Int, Turn), Guest>], nodes: [Node]) -> Bool {
   opaque
   (every entry in entries {
-    is_in(places, entry.value, entry.key.0)
-      and is_late(places, entry.value)
-      and places[entry.value].turn == entry.key.1
+    is_in(nodes, entry.value, entry.key.0)
+      and is_late(nodes, entry.value)
+      and nodes[entry.value].turn == entry.key.1
   })
-    and every guest, place in places {
-      if place.line != no_slot and is_late(places, guest) {
+    and every guest, node in nodes {
+      if node.line != no_slot and is_late(nodes, guest) {
         sorted.has_entry(entries, sorted.Entry {
-          key: (Int(place.line), place.turn),
-          value: place.ahead,
+          key: (Int(node.line), node.turn),
+          value: node.ahead,
         })
       }
     }
 }
 
-spec fn is_in(places: [Place], guest: Int, line: Int) -> Bool {
-  nobody < guest < places.size and line != no_slot and places[guest].line == line
+spec fn is_in(nodes: [Node], guest: Int, line: Int) -> Bool {
+  nobody < guest < nodes.size and line != no_slot and nodes[guest].line == line
 }
 
-spec fn is_late(places: [Place], guest: Int) -> Bool {
-  0 <= guest < places.size and places[guest].ahead == guest
+spec fn is_late(nodes: [Node], guest: Int) -> Bool {
+  0 <= guest < nodes.size and nodes[guest].ahead == guest
 }
 
-spec fn is_linked(places: [Place], guest: Int, line: Int) -> Bool {
-  is_in(places, guest, line) and not is_late(places, guest)
+spec fn is_linked(nodes: [Node], guest: Int, line: Int) -> Bool {
+  is_in(nodes, guest, line) and not is_late(nodes, guest)
 }
 
 // Whether two are linked in the same line, and the first is the older.
-spec fn is_before(places: [Place], a: Int, b: Int) -> Bool {
-  0 <= a < places.size
-    and is_linked(places, a, places[a].line)
-    and is_linked(places, b, places[a].line)
-    and places[a].turn < places[b].turn
+spec fn is_before(nodes: [Node], a: Int, b: Int) -> Bool {
+  0 <= a < nodes.size
+    and is_linked(nodes, a, nodes[a].line)
+    and is_linked(nodes, b, nodes[a].line)
+    and nodes[a].turn < nodes[b].turn
 }
 
-spec fn can_join(places: [Place], guest: Guest) -> Bool {
-  guest < places.size and places[guest].line == no_slot and places[guest].turn > 0
+spec fn can_join(nodes: [Node], guest: Guest) -> Bool {
+  guest < nodes.size and nodes[guest].line == no_slot and nodes[guest].turn > 0
 }
 
-spec fn only_line_changed(before: [Place], after: [Place], guest: Guest, line: Slot) -> Bool {
+spec fn only_line_changed(before: [Node], after: [Node], guest: Guest, line: Slot) -> Bool {
   after.size == before.size and every n, was in before {
     after[n].turn == was.turn and after[n].line == if n == guest { line } else { was.line }
   }
@@ -90,25 +90,23 @@ spec fn only_line_changed(before: [Place], after: [Place], guest: Guest, line: S
 
 // Whether this is the first after a turn among a line's latecomers, or else among its linked items.
 // It's nobody just when there's none.
-spec fn is_next(places: [Place], guest: Guest, line: Slot, turn: Turn, late: Bool) -> Bool {
+spec fn is_next(nodes: [Node], guest: Guest, line: Slot, turn: Turn, late: Bool) -> Bool {
   (guest == nobody
-      or (is_in(places, guest, line)
-        and is_late(places, guest) == late
-        and places[guest].turn > turn))
-    and every other, place in places {
-      if is_in(places, other, line) and is_late(places, other) == late and place.turn > turn {
-        guest != nobody and places[guest].turn <= place.turn
+      or (is_in(nodes, guest, line) and is_late(nodes, guest) == late and nodes[guest].turn > turn))
+    and every other, node in nodes {
+      if is_in(nodes, other, line) and is_late(nodes, other) == late and node.turn > turn {
+        guest != nobody and nodes[guest].turn <= node.turn
       }
     }
 }
 
 // Whether these are just a line's items up to a turn, in order.
 spec fn Queue.has_listed(self, line: Slot, items: [Slot], turn: Turn) -> Bool {
-  (every item in items { @line_of(item) == line and @turn_at(item) <= turn })
+  (every item in items { @line_of(item) == line and @turn_of(item) <= turn })
     and (every j in 0..items.size {
-      every i in 0..j { @turn_at(items[i]) < @turn_at(items[j]) }
+      every i in 0..j { @turn_of(items[i]) < @turn_of(items[j]) }
     })
     and every item: Slot {
-      if @line_of(item) == line and @turn_at(item) <= turn { items.has(item) }
+      if @line_of(item) == line and @turn_of(item) <= turn { items.has(item) }
     }
 }

@@ -83,7 +83,7 @@ fn Table.items_with(self, modifier: Modifier) -> List<Item> {
     no_open_item_is_lost(self, item)
   }
 
-  items.sort_by_int(item => @queue.turn_of(item_slot(item)))
+  items.sort_by_int(item => @queue.read_turn(item_slot(item)))
   prove every item: Item { items.count_of(item) == Int(@has_modifier(item, modifier)) }
   proof sorted_items_are_oldest_first(self, items)
   items
