@@ -21,8 +21,7 @@ import ./src/recipe { Edit, Recipe, is_ascending }
 import ./src/row { Short, dish_of, lanes_are_its_order, length_of, row_capacity, size_of, too_long }
 import ./src/shelves { shelf_is_exact }
 import ./src/slots {
-  Slot, Slots, generation_of, held_values_are_counted, no_slot, numbers_are_their_halves,
-  numbers_are_those_in_use, slot_of,
+  Slot, Slots, generation_of, held_values_are_counted, no_slot, numbers_are_those_in_use, slot_of,
 }
 import ./src/transitions { Link, Transitions, link_of }
 

@@ -8,8 +8,9 @@
 // ring by itself. Whether a count passes 0 can't be predicted, so each step always makes the same
 // writes, and only chooses between values.
 
+import ./branchless
 import ./record { Record }
-import ./slots { Slot, no_slot, pick }
+import ./slots { Slot, no_slot }
 
 const anchor = no_slot
 
@@ -66,8 +67,10 @@ pub inline fn Counts.hold(edit self, edit records: [Record], slot: Slot) {
   spec ring = @ring
   spec at = ring.find(slot) else 0
   before = records[slot].tally
-  @room += Int(before.waiting == 0) & Int(before.generation)
-  @newest_reclaimed = pick(@newest_reclaimed == slot, before.older, @newest_reclaimed)
+
+  // A spare that's used again leaves room for another. The `&` is an `and` with no branch.
+  @room += Int(before.waiting == 0) & Int(before.is_kept())
+  @newest_reclaimed = branchless.pick(@newest_reclaimed == slot, before.older, @newest_reclaimed)
   link(edit records, before.older, before.newer)
   records[slot].tally = Tally {
     generation: before.generation | 1,
@@ -107,7 +110,7 @@ pub inline fn Counts.release(edit self, edit records: [Record], slot: Slot) {
   records[slot].tally.waiting -= 1
   is_spare = records[slot].tally.waiting == 0
   @room -= Int(is_spare)
-  next = pick(is_spare, anchor, slot)
+  next = branchless.pick(is_spare, anchor, slot)
   link(edit records, records[next].tally.older, slot)
   link(edit records, slot, next)
   @ring = proof_only(if is_spare { @ring[..@ring.size - 1] + [slot, anchor] } else { @ring })
@@ -146,7 +149,7 @@ pub inline fn Counts.trim(edit self, edit records: [Record]) -> Slot? {
     return oldest
   }
 
-  @newest_reclaimed = pick(is_over, oldest, @newest_reclaimed)
+  @newest_reclaimed = branchless.pick(is_over, oldest, @newest_reclaimed)
   none
 }
 

@@ -13,7 +13,7 @@ import ./slots { Slot }
 type Bucket = [u32; 8]
 
 const entries_per_bucket = 7
-const passed = 7
+const passers_lane = 7  // The last lane, which counts the entries that have passed the bucket.
 
 // With no more than this on average, a bucket is seldom full.
 const slots_per_bucket = 3
@@ -23,7 +23,9 @@ pub type Entry { pub readonly hash: u32, address: u32 }
 
 pub fn Entry.new() -> Entry { Entry { hash: 0, address: nowhere } }
 
-const nowhere: u32 = passed
+// The address of an entry that isn't filed. It's the first bucket's last lane, where none can be.
+const nowhere: u32 = passers_lane
+
 const most_buckets = 1 << 29  // An address then just fits in 32 bits.
 
 // The number of buckets is a power of two. Slot 0 can't be in it.
@@ -83,7 +85,7 @@ pub inline fn Index.find(self, hash: u32, matches: fn(Slot) -> Bool) -> Slot? {
     proof lowest_lane(lanes)
     proof none_has_passed(self, at)
     left -= 1
-    if @buckets[at][passed] == 0 or left == 0 { return none }
+    if @buckets[at][passers_lane] == 0 or left == 0 { return none }
     at = @after(at)
   }
 }
@@ -109,9 +111,9 @@ pub inline fn Index.remove(edit self, slot: Slot, edit entry: Entry) {
 
   proof unfold @is_valid()
   spec before = self
-  (end, lane) = (Int(entry.address >> 3), entry.address & 7)
-  if lane == nowhere { return }
+  if entry.address == nowhere { return }
 
+  (end, lane) = (Int(entry.address >> 3), entry.address & 7)
   entry.address = nowhere
   @buckets[end][lane] = 0
   var at = @home(entry.hash)
@@ -119,11 +121,11 @@ pub inline fn Index.remove(edit self, slot: Slot, edit entry: Entry) {
   while at != end {
     invariant distance(home, at, size) <= distance(home, end, size)
     invariant every b in 0..size {
-      @buckets[b][passed]
-        == before.buckets[b][passed] - Int(distance(home, b, size) < distance(home, at, size))
+      @buckets[b][passers_lane]
+        == before.buckets[b][passers_lane] - Int(distance(home, b, size) < distance(home, at, size))
     }
 
-    @buckets[at][passed] -= 1
+    @buckets[at][passers_lane] -= 1
     at = @after(at)
   }
 
@@ -151,7 +153,8 @@ inline fn Index.insert(edit self, slot: Slot, hash: u32) -> Entry {
     // If it ever goes all the way around, every bucket is full and it never returns.
     invariant steps >= size
       or (steps == distance(home, at, size) and every b in 0..size {
-        @buckets[b][passed] == before.buckets[b][passed] + Int(distance(home, b, size) < steps)
+        @buckets[b][passers_lane]
+          == before.buckets[b][passers_lane] + Int(distance(home, b, size) < steps)
       })
 
     lanes = lanes_where(@buckets[at], entry => entry == 0)
@@ -168,7 +171,7 @@ inline fn Index.insert(edit self, slot: Slot, hash: u32) -> Entry {
     }
 
     spec steps += 1
-    @buckets[at][passed] += 1
+    @buckets[at][passers_lane] += 1
     at = @after(at)
   }
 }
@@ -270,5 +273,5 @@ pub spec fn Index.is_valid(self) -> Bool {
             and @entries[n].lane() == k)
       }
     })
-    and every b in 0..size { @buckets[b][passed] == passers(@entries, b, size) }
+    and every b in 0..size { @buckets[b][passers_lane] == passers(@entries, b, size) }
 }

@@ -18,7 +18,8 @@ test "it finds just the slots that are in it, through collisions, removals and g
       model.add(toggled)
     }
 
-    expect index.buckets.sum(bucket => bucket[..passed].count(entry => entry != 0)) == model.size
+    expect index.buckets.sum(bucket => bucket[..passers_lane].count(entry => entry != 0))
+      == model.size
     for n in 0..=40 {
       slot = u32(n)
       found = index.find(crowded_hash(slot), other => other == slot)
@@ -39,6 +40,6 @@ test "a steady turnover needs no more buckets" {
 test "a search ends even if entries have passed every bucket" {
   var index = Index.new(), records = List.filled(20, Record(0))
   index.make_room_for(edit records)
-  for edit bucket in index.buckets { bucket[passed] = 1 }
+  for edit bucket in index.buckets { bucket[passers_lane] = 1 }
   expect index.find(0, _ => false) is none
 }

@@ -10,7 +10,8 @@
 part proofs/queue
 
 import sorted { SortedMap }
-import ./slots { Slot, no_slot, pick }
+import ./branchless
+import ./slots { Slot, no_slot }
 
 // When an item was opened, counting from 1. At a billion items a second, it lasts for 292 years.
 pub type Turn = Int
@@ -147,7 +148,7 @@ inline fn Queue.join(edit self, guest: Guest, line: Slot) {
 
   @nodes[guest] = Node { turn, ahead: last, behind: nobody, line: proof_only(line) }
   @nodes[last].behind = guest
-  @lines[line] = Ends { first: pick(last == nobody, guest, first), last: guest }
+  @lines[line] = Ends { first: branchless.pick(last == nobody, guest, first), last: guest }
 }
 
 inline fn Queue.leave(edit self, guest: Guest, line: Slot) {
@@ -163,8 +164,8 @@ inline fn Queue.leave(edit self, guest: Guest, line: Slot) {
   @nodes[ahead].behind = behind
   @nodes[behind].ahead = ahead
   @lines[line] = Ends {
-    first: pick(ahead == nobody, behind, first),
-    last: pick(behind == nobody, ahead, last),
+    first: branchless.pick(ahead == nobody, behind, first),
+    last: branchless.pick(behind == nobody, ahead, last),
   }
 }
 

@@ -75,6 +75,8 @@ pub inline fn Short.from_row(row: Row, hash: u32, groups: Groups) -> Short {
   claim result.hash == hash and result.groups == groups
   claim if is_short(row) { result.is_valid() and result.order() == order_in(row) }
 
+  // The size's and the dish's lanes become padding. That's all ones, so one OR of the whole vector
+  // does it, and the row isn't taken apart.
   var modifiers = [padding; 8]
   for k in 0..8 {
     modifiers[k] = row[k] | if k < row_capacity { 0 } else { padding }
@@ -138,6 +140,9 @@ pub inline fn Short.add(edit self, modifier: Modifier, groups: Groups) {
     before[k] = if k == 0 { 0 } else { @modifiers[k - 1] }
   }
 
+  // This inserts it in order with no search, in all lanes at once. A lane that's less than the new
+  // modifier stays. The first that isn't gets the modifier, and each later one gets the lane before
+  // it. In each case, that's the middle one of the three values.
   for k in 0..8 { @modifiers[k] = min(max(before[k], modifier), @modifiers[k]) }
   @size += 1
   @hash +%= modifier_term(modifier)

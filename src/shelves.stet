@@ -4,9 +4,10 @@
 // An item is usually edited right after it's opened, and passes through variations that no screen
 // will see. So the latest item to come is loose: it's only shelved when another one comes.
 
+import ./branchless
 import ./record { Record }
 import ./row { Length, length_count, length_of, size_of }
-import ./slots { Slot, no_slot, pick }
+import ./slots { Slot, no_slot }
 
 // Only the first `size` slots are on the shelf. The rest are room to write in without a branch.
 type Shelf { slots: List<Slot> = [], size: u32 = 0 }
@@ -54,7 +55,7 @@ pub inline fn Shelves.add(edit self, edit records: [Record], slot: Slot) {
   if end < shelf.slots.size { shelf.slots[end] = previous } else { shelf.slots.push(previous) }
   is_first = record.tally.waiting == 1
   shelf.size = end + u32(is_first)
-  record.position = pick(is_first, end, record.position)
+  record.position = branchless.pick(is_first, end, record.position)
 }
 
 // Call this before a variation's count goes down.
@@ -73,7 +74,7 @@ pub inline fn Shelves.remove(edit self, edit records: [Record], slot: Slot) {
   edit shelf = @by_length[length_of(records[slot].row)]
   end = shelf.size - 1
   moved = shelf.slots[end]
-  gap = pick(is_last, records[slot].position, end)
+  gap = branchless.pick(is_last, records[slot].position, end)
   shelf.slots[gap] = moved
   shelf.size = end + u32(not is_last)
   records[moved].position = gap

@@ -8,14 +8,6 @@ pub type Slot = u32
 // No variation has this slot.
 pub const no_slot: Slot = 0
 
-// Chooses between slots without a branch. The compiler would make one for an `if` whose side is
-// read from memory.
-pub inline fn pick(condition: Bool, yes: u32, no: u32) -> u32 {
-  claim result == if condition { yes } else { no }
-
-  no ^ ((yes ^ no) & (0 -% u32(condition)))
-}
-
 // A slot's generation goes up when it's filled and when it's emptied, so it's odd while it's in
 // use. A vacant one's value is the next vacant slot.
 type Cell { generation: u32, value: u32 }
@@ -54,10 +46,6 @@ pub fn number_of(slot: Slot, generation: u32) -> Number {
   claim slot_of(result) == slot and generation_of(result) == generation
 
   (u64(generation) << 32) | u64(slot)
-}
-
-pub proof fn numbers_are_their_halves(number: Number) {
-  claim number == number_of(slot_of(number), generation_of(number))
 }
 
 pub fn Slots.new() -> Slots {

@@ -130,8 +130,9 @@ inline fn Transitions.bin_of(self, key: u64, is_removal: Bool) -> Int {
   Int(hash.mul_high(u64(@bins.size)))
 }
 
+// Packs the source and the modifier into one word, so that one comparison tests both.
 inline fn key_of(source: Slot, change: Edit) -> u64 {
-  claim slot_of(result) == source and generation_of(result) == u32(modifier_of(change))
+  claim u32.wrap(result) == source and result >> 32 == u32(modifier_of(change))
 
   match change {
     :choose(modifier) | :remove(modifier) => (u64(modifier) << 32) | u64(source)

@@ -73,7 +73,7 @@ proof fn bucket_shows_its_entries(index: Index, b: Int) {
 
 proof fn none_has_passed(index: Index, b: Int) {
   require index.is_valid(), 0 <= b < index.buckets.size
-  claim if index.buckets[b][passed] == 0 {
+  claim if index.buckets[b][passers_lane] == 0 {
     every entry in index.entries { not entry.has_passed(b, index.buckets.size) }
   }
 }
