@@ -23,7 +23,7 @@ inline fn Table.apply(edit self, item: Item, change: Edit) -> Variation {
   }
 
   target = @transitions.recall(source, change, @variations.records) else {
-    worked_out = @work_out(source, change)
+    worked_out = @intern_edit(source, change)
     @transitions.remember(source, change, worked_out, @variations.records)
     worked_out
   }

@@ -1,4 +1,9 @@
-// These return the slot of a recipe, and store it if it's new. The caller then has to hold it.
+// Works out what a new item's choices or an edit come to, and returns that recipe's slot. It's
+// stored if it's new, and the caller then has to hold it.
+//
+// Each of the two jobs is tried first on a Short, which is fast. If the recipe doesn't fit in a
+// row, even for a moment, the job is done again in the table's scratch Recipe, which takes any
+// length.
 
 part of variations
 
@@ -11,14 +16,16 @@ inline fn Table.intern_choices(edit self, dish: Dish, choices: [Modifier]) -> Sl
     invariant short.is_right(@menu) and short.order().comes_from(dish, choices[..done], @menu)
 
     groups = @filter.groups_of(modifier)
-    if not short.choose(modifier, groups, @menu) { return @intern_any_choices(dish, choices) }
+    if not short.choose(modifier, groups, @menu) {
+      return @intern_choices_of_any_length(dish, choices)
+    }
   }
 
   proof choices_make_no_clash(short.order(), dish, choices, @menu)
-  @intern_short(short)
+  @variations.intern_short(short)
 }
 
-fn Table.intern_any_choices(edit self, dish: Dish, choices: [Modifier]) -> Slot {
+fn Table.intern_choices_of_any_length(edit self, dish: Dish, choices: [Modifier]) -> Slot {
   claim @variations.has_only_stored(old @variations, result)
   claim @variations.order_at(result).comes_from(dish, choices, @menu)
 
@@ -27,15 +34,15 @@ fn Table.intern_any_choices(edit self, dish: Dish, choices: [Modifier]) -> Slot 
   @intern_scratch()
 }
 
-// Finds where an edit leads by making it on a copy of the recipe.
-inline fn Table.work_out(edit self, source: Slot, change: Edit) -> Slot {
+// The edit is made on a copy of the source's recipe.
+inline fn Table.intern_edit(edit self, source: Slot, change: Edit) -> Slot {
   proved require @variations.is_filed(source)
 
   claim @variations.has_only_stored(old @variations, result)
   claim leads_to((old @variations).order_at(source), change, @variations.order_at(result), @menu)
 
   record = @variations.records[source]
-  if size_of(record.row) > row_capacity { return @work_out_any(source, change) }
+  if size_of(record.row) > row_capacity { return @intern_edit_of_any_length(source, change) }
 
   var short = Short.from_row(record.row, record.entry.hash, record.groups)
   proof {
@@ -48,16 +55,18 @@ inline fn Table.work_out(edit self, source: Slot, change: Edit) -> Slot {
   match change {
     :choose(modifier) => {
       groups = @filter.groups_of(modifier)
-      if not short.choose(modifier, groups, @menu) { return @work_out_any(source, change) }
+      if not short.choose(modifier, groups, @menu) {
+        return @intern_edit_of_any_length(source, change)
+      }
     }
     :remove(modifier) => short.remove(modifier)
   }
 
   proof edits_make_no_clash(before, change, short.order(), @menu)
-  @intern_short(short)
+  @variations.intern_short(short)
 }
 
-fn Table.work_out_any(edit self, source: Slot, change: Edit) -> Slot {
+fn Table.intern_edit_of_any_length(edit self, source: Slot, change: Edit) -> Slot {
   proved require @variations.is_filed(source)
 
   claim @variations.has_only_stored(old @variations, result)
@@ -73,6 +82,7 @@ fn Table.work_out_any(edit self, source: Slot, change: Edit) -> Slot {
   @intern_scratch()
 }
 
+// A recipe that ends up fitting in a row is stored as one, so that it has just one stored form.
 fn Table.intern_scratch(edit self) -> Slot {
   proved require @scratch.is_valid() and @scratch.order().has_no_clash(@menu)
 
@@ -93,15 +103,6 @@ fn Table.intern_scratch(edit self) -> Slot {
     lanes_are_its_order(short)
     same_set_same_list(short.order().modifiers, @scratch.modifiers)
   }
-
-  @intern_short(short)
-}
-
-inline fn Table.intern_short(edit self, short: Short) -> Slot {
-  proved require short.is_right(@menu) and short.order().has_no_clash(@menu)
-
-  claim @variations.has_only_stored(old @variations, result)
-  claim @variations.order_at(result) == short.order()
 
   @variations.intern_short(short)
 }
