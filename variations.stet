@@ -106,28 +106,8 @@ pub type Table {
   claim are_right(@transitions.links, @variations, @menu)
   // However long it runs, remembered edits take memory in proportion to the variations.
   claim @transitions.is_small_enough_for(@variations.records.size)
-  // A closed item stays closed.
-  claim every pub method {
-    every item: Item {
-      if (old self).was_closed(item) { @was_closed(item) }
-    }
-  }
-  // An item keeps its turn for as long as it's open.
-  claim every pub method { @keeps_the_turns_of(old self) }
-  // A variation's number keeps its meaning until it's reclaimed, and then it stays reclaimed.
-  claim every pub method {
-    every variation: Variation {
-      before = (old self).meaning_of(variation)
-      (before is none or @meaning_of(variation) == before or @was_reclaimed(variation))
-        and (not (old self).was_reclaimed(variation) or @was_reclaimed(variation))
-    }
-  }
-  // It keeps the menu and the limits that it was made with.
-  claim every pub method {
-    identical(@declared(), (old self).declared())
-      and @spare_limit() == (old self).spare_limit()
-      and @transitions.limit == old @transitions.limit
-  }
+  // No call gives an old number a new meaning, or changes an item's turn, the menu or the limits.
+  claim every pub method { @follows_from(old self) }
 
 pub fn Table.new(take menu: Menu, options: Options = Options {}) -> Table {
   claim identical(result.declared(), menu) and result.spare_limit() == options.spare_variations

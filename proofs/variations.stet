@@ -81,11 +81,7 @@ proof fn others_are_left(before: Table, after: Table, item: Item) {
 
   claim after.leaves_the_others(before, item)
 
-  prove every other: Item {
-    other == item
-      or (after.variation_of(other) == before.variation_of(other)
-        and after.order_for(other) == before.order_for(other))
-  } by {
+  prove every other: Item { other == item or after.leaves_as_it_was(before, other) } by {
     held_values_are_counted(after.items, u64(other))
   }
 }
@@ -157,22 +153,6 @@ proof fn one_variation_comes_from(kitchen: Table, entered: Order, dish: Dish, ch
 // Each open item waits in its variation's line, and no other slot is in one.
 spec fn queue_agrees(queue: Queue, items: Slots) -> Bool {
   every slot: Slot { queue.line_of(slot) == (items.held_at(slot) else no_slot) }
-}
-
-// What Table claims of every call, for a call that makes several.
-spec fn Table.follows_from(self, before: Table) -> Bool {
-  @keeps_the_turns_of(before)
-    and (every item: Item {
-      if before.was_closed(item) { @was_closed(item) }
-    })
-    and (every variation: Variation {
-      meaning = before.meaning_of(variation)
-      (meaning is none or @meaning_of(variation) == meaning or @was_reclaimed(variation))
-        and (not before.was_reclaimed(variation) or @was_reclaimed(variation))
-    })
-    and identical(@declared(), before.declared())
-    and @spare_limit() == before.spare_limit()
-    and @transitions.limit == before.transitions.limit
 }
 
 proof fn line_is_its_items(kitchen: Table, variation: Variation) {

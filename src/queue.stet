@@ -228,17 +228,19 @@ pub spec fn Queue.has_the_turns_of(self, before: Queue) -> Bool {
   every item: Slot { @turn_of(item) == before.turn_of(item) }
 }
 
+pub spec fn Queue.are_in_turn(self, items: [Slot]) -> Bool {
+  every j in 0..items.size {
+    every i in 0..j { @turn_of(items[i]) < @turn_of(items[j]) }
+  }
+}
+
 // Whether these are a line's items in turn, and any that's left out comes after them all.
 pub spec fn Queue.starts_with(self, line: Slot, items: [Slot]) -> Bool {
-  (every item in items { @line_of(item) == line })
-    and (every j in 0..items.size {
-      every i in 0..j { @turn_of(items[i]) < @turn_of(items[j]) }
-    })
-    and every other: Slot {
-      if @line_of(other) == line and not items.has(other) {
-        every item in items { @turn_of(item) < @turn_of(other) }
-      }
+  (every item in items { @line_of(item) == line }) and @are_in_turn(items) and every other: Slot {
+    if @line_of(other) == line and not items.has(other) {
+      every item in items { @turn_of(item) < @turn_of(other) }
     }
+  }
 }
 
 pub proof fn no_turn_is_shared(queue: Queue, a: Slot, b: Slot) {

@@ -103,9 +103,7 @@ spec fn is_next(nodes: [Node], guest: Guest, line: Slot, turn: Turn, late: Bool)
 // Whether these are just a line's items up to a turn, in order.
 spec fn Queue.has_listed(self, line: Slot, items: [Slot], turn: Turn) -> Bool {
   (every item in items { @line_of(item) == line and @turn_of(item) <= turn })
-    and (every j in 0..items.size {
-      every i in 0..j { @turn_of(items[i]) < @turn_of(items[j]) }
-    })
+    and @are_in_turn(items)
     and every item: Slot {
       if @line_of(item) == line and @turn_of(item) <= turn { items.has(item) }
     }

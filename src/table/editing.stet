@@ -10,11 +10,7 @@ inline fn Table.apply(edit self, item: Item, change: Edit) -> Variation {
     @order_for(item) is some(now) and leads_to(was, change, now, @menu)
   }
 
-  claim @keeps_the_turns_of(old self)
-  claim @leaves_the_others(old self, item) and @variations.keeps_the_numbers_of(old @variations)
-  claim every other: Item {
-    if (old self).was_closed(other) { @was_closed(other) }
-  }
+  claim @leaves_the_others(old self, item) and @follows_from(old self)
 
   source = @variation_slot_for(item) else fail NotOpen { item }
   proof {
