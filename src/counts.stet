@@ -68,8 +68,9 @@ pub inline fn Counts.hold(edit self, edit records: [Record], slot: Slot) {
   spec at = ring.find(slot) else 0
   before = records[slot].tally
 
-  // A spare that's used again leaves room for another. The `&` is an `and` with no branch.
-  @room += Int(before.waiting == 0) & Int(before.is_kept())
+  // A spare that's used again leaves room for another. It has nobody waiting and an odd generation,
+  // and the `&` tests both with no branch. Calling `is_kept` here would add an instruction or two.
+  @room += Int(before.waiting == 0) & Int(before.generation)
   @newest_reclaimed = branchless.pick(@newest_reclaimed == slot, before.older, @newest_reclaimed)
   link(edit records, before.older, before.newer)
   records[slot].tally = Tally {
