@@ -139,6 +139,7 @@ pub simd fn Table.open(edit self, dish: Dish, choices: [Modifier] = []) -> Item 
   @variations.hold(slot)
   item = Item(@items.insert(slot))
   @queue.add(item_slot(item), slot)
+  proof others_are_left(old self, self, item)
   item
 }
 
@@ -242,12 +243,12 @@ pub fn Table.close(edit self, item: Item) fails NotOpen {
   claim @leaves_the_others(old self, item)
 
   slot = @variation_slot_for(item) else fail NotOpen { item }
-  proof held_values_are_counted(@items, u64(item))
   @items.remove(item_slot(item))
   @queue.remove(item_slot(item), slot)
   @variations.release(slot)
   @variations.trim()
   proof rules_outlast_counting(old @variations, @variations, @transitions.links, @menu)
+  proof others_are_left(old self, self, item)
 }
 
 // Closes that many of a variation's oldest items, and returns them, oldest first. If fewer are
@@ -291,7 +292,6 @@ pub fn Table.variation_of(self, item: Item) -> Variation? {
   claim (result is not none) == @is_open(item)
   claim if result is some(variation) { @meaning_of(variation) is not none }
 
-  proof held_values_are_counted(@items, u64(item))
   @variation_at(try @variation_slot_for(item))
 }
 

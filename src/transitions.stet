@@ -124,7 +124,11 @@ fn Transitions.grow_to(edit self, size: Size) {
 
 // Slots and modifiers are often small and consecutive, and one multiplication would leave them in a
 // pattern. The last step scales the hash to any size of table, without a division.
-inline fn Transitions.bin_of(self, key: u64, is_removal: Bool) -> Int {
+//
+// Marked `inline`, it left `recall` with a test that the bin is in range, which its claim removes.
+fn Transitions.bin_of(self, key: u64, is_removal: Bool) -> Int {
+  claim 0 <= result < @bins.size
+
   mixed = key *% 0x9e37_79b9_7f4a_7c15
   hash = mixed *% (mixed.rotate_left(32) ^ u64(is_removal))
   Int(hash.mul_high(u64(@bins.size)))

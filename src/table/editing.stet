@@ -1,4 +1,5 @@
-// Moves open items from one variation to another, for an edit or a swap.
+// Moves open items from one variation to another. An edit and a swap differ only in how they find
+// the target.
 
 part of variations
 
@@ -13,27 +14,13 @@ inline fn Table.apply(edit self, item: Item, change: Edit) -> Variation {
   claim @leaves_the_others(old self, item) and @follows_from(old self)
 
   source = @variation_slot_for(item) else fail NotOpen { item }
-  proof {
-    held_values_are_counted(@items, u64(item))
-    slots_are_sound(@variations)
-  }
-
-  target = @transitions.recall(source, change, @variations.records) else {
-    worked_out = @intern_edit(source, change)
-    @transitions.remember(source, change, worked_out, @variations.records)
-    worked_out
-  }
-
-  spec ready = @variations
+  recalled = @transitions.recall(source, change, @variations.records)
+  target = recalled else { @intern_edit(source, change) }
 
   // Whether it was remembered or worked out, the target is where the edit leads.
-  prove ready.is_filed(target)
-    and leads_to(ready.order_at(source), change, ready.order_at(target), @menu)
-  variation = move(edit @items, edit @queue, edit @variations, item, source, target)
-  proof rules_outlast_counting(ready, @variations, old @transitions.links, @menu)
-  proof new_link_is_right(ready, @variations, source, change, target, @menu)
-  proof others_are_left(old self, self, item)
-  variation
+  prove @variations.is_filed(target)
+    and leads_to(@variations.order_at(source), change, @variations.order_at(target), @menu)
+  @move(item, source, target, to_remember: if recalled is none { change } else { none })
 }
 
 // Returns whether the item then has the stand-in. This is one move and not two edits, since the
@@ -46,45 +33,55 @@ fn Table.swap_on(edit self, item: Item, gone: Modifier, stand_in: Modifier) -> B
   claim @leaves_the_others(old self, item) and @follows_from(old self)
 
   source = @items.at(item_slot(item))
+  prove @variation_slot_for(item) == source
+  @variations.load(source, edit @scratch)
+  has_stand_in = @scratch.swap(@menu, gone, stand_in)
+  proof swaps_make_no_clash(@variations.order_at(source), gone, stand_in, @scratch.order(), @menu)
+  target = @intern_scratch()
+  _ = @move(item, source, target, to_remember: none)
+  has_stand_in
+}
+
+// Takes an item from its variation's slot to another, and returns the variation that it has then.
+// An edit that leads there is remembered here too, since a new transition is only right once its
+// target is held, and Table's claims have to hold between one method and the next.
+inline fn Table.move(
+  edit self,
+  item: Item,
+  source: Slot,
+  target: Slot,
+  to_remember: Edit?,
+) -> Variation {
+  proved require @items.get(u64(item)) == source and @variations.is_filed(target)
+  proved require if to_remember is some(change) {
+    leads_to(@variations.order_at(source), change, @variations.order_at(target), @menu)
+  }
+
+  claim @has_moved(old self, item, result)
+  claim @order_for(item) == (old @variations).order_at(target)
+  claim @leaves_the_others(old self, item) and @follows_from(old self)
+
   proof {
     held_values_are_counted(@items, u64(item))
     slots_are_sound(@variations)
   }
 
-  @variations.load(source, edit @scratch)
-  has_stand_in = @scratch.swap(@menu, gone, stand_in)
-  proof swaps_make_no_clash(@variations.order_at(source), gone, stand_in, @scratch.order(), @menu)
-  target = @intern_scratch()
-  spec ready = @variations
-  _ = move(edit @items, edit @queue, edit @variations, item, source, target)
-  proof rules_outlast_counting(ready, @variations, @transitions.links, @menu)
+  if to_remember is some(change) {
+    @transitions.remember(source, change, target, @variations.records)
+  }
+
+  @items.set(item_slot(item), target)
+  @queue.move(item_slot(item), source, target)
+  @variations.release(source)
+  @variations.hold(target)
+  variation = Variation(@variations.number_at(target))
+  @variations.trim()
+
+  proof rules_outlast_counting(old @variations, @variations, old @transitions.links, @menu)
+  proof if to_remember is some(change) {
+    new_link_is_right(old @variations, @variations, source, change, target, @menu)
+  }
+
   proof others_are_left(old self, self, item)
-  has_stand_in
-}
-
-// Takes an item from its variation's slot to another, and returns the variation that it has then.
-// It's given the table's parts, since a new transition is only right once its target is held.
-inline fn move(
-  edit items: Slots,
-  edit queue: Queue,
-  edit variations: Interner,
-  item: Item,
-  source: Slot,
-  target: Slot,
-) -> Variation {
-  proved require items.get(u64(item)) == source and queue_agrees(queue, items)
-  proved require variations.is_valid()
-    and variations.is_filed(source)
-    and variations.is_filed(target)
-  proved require variations.records[source].tally.waiting > 0
-
-  claim queue_agrees(queue, items)
-
-  items.set(item_slot(item), target)
-  queue.move(item_slot(item), source, target)
-  variations.release(source)
-  variations.hold(target)
-  variation = Variation(variations.number_at(target))
-  variations.trim()
   variation
 }

@@ -8,6 +8,12 @@ fn variation_slot(variation: Variation) -> Slot { slot_of(u64(variation)) }
 
 // Returns none if the item isn't open.
 fn Table.variation_slot_for(self, item: Item) -> Slot? {
+  claim result == @items.get(u64(item))
+  claim if result is some(slot) {
+    @variations.is_filed(slot) and @variations.records[slot].tally.waiting > 0
+  }
+
+  proof held_values_are_counted(@items, u64(item))
   if @is_open(item) { @items.at(item_slot(item)) } else { none }
 }
 
