@@ -3,6 +3,9 @@
 
 part of variations
 
+import /src/order { swaps_to }
+import /src/slots { generation_of }
+
 // What a table holds.
 
 // The menu that the table was made with.
@@ -180,3 +183,10 @@ pub spec fn Table.has_swapped_just(
 
 // The items that a swap's answer lists, in its order.
 pub spec fn items_in(answer: [Swapped]) -> [Item] { answer.map(swapped => swapped.item) }
+
+// Whether a swap's answer says that an item has the stand-in exactly when it does.
+pub spec fn Table.tells_who_has(self, answer: [Swapped], stand_in: Modifier) -> Bool {
+  every swapped in answer {
+    swapped.has_stand_in == @has_modifier(swapped.item, stand_in)
+  }
+}

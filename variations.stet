@@ -10,20 +10,13 @@ part terms, laws, src/table/editing, src/table/interning, src/table/reading, pro
 
 import json { Json }
 import ./src/digits
-import ./src/interner { Interner, recipe_is_sound, slots_are_sound }
-import ./src/menu { GroupFilter, Groups, joined_groups_include_both }
-import ./src/order {
-  choices_make_no_clash, edits_make_no_clash, leads_to, same_set_same_list, swaps_make_no_clash,
-  swaps_to,
-}
-import ./src/queue { Queue, no_turn_is_shared }
-import ./src/recipe { Edit, Recipe, is_ascending }
-import ./src/row { Short, dish_of, lanes_are_its_order, length_of, row_capacity, size_of, too_long }
-import ./src/shelves { shelf_is_exact }
-import ./src/slots {
-  Slot, Slots, generation_of, held_values_are_counted, no_slot, numbers_are_those_in_use, slot_of,
-}
-import ./src/transitions { Link, Transitions, link_of }
+import ./src/interner { Interner }
+import ./src/menu { GroupFilter }
+import ./src/order
+import ./src/queue { Queue }
+import ./src/recipe { Recipe }
+import ./src/slots { Slots, numbers_are_those_in_use }
+import ./src/transitions { Transitions }
 
 pub type Dish = menu.Dish
 pub type Modifier = menu.Modifier
@@ -199,9 +192,7 @@ pub fn Table.swap(edit self, gone: Modifier, stand_in: Modifier) -> List<Swapped
   }
 
   // No guest is promised a stand-in that they aren't getting, or denied one that they are.
-  claim every swapped in result {
-    swapped.has_stand_in == @has_modifier(swapped.item, stand_in)
-  }
+  claim @tells_who_has(result, stand_in)
 
   // No guest loses their item or anything else that they asked for, or gets anything else.
   claim every item: Item {
@@ -216,24 +207,7 @@ pub fn Table.swap(edit self, gone: Modifier, stand_in: Modifier) -> List<Swapped
   claim every item: Item { gone == stand_in or not @has_modifier(item, gone) }
 
   if gone == stand_in { return [] }
-
-  changed = @items_with(gone)
-  var answer = List<Swapped>()
-  answer.reserve(changed.size)
-  for done, item in changed {
-    invariant @has_swapped_just(before, changed[..done], gone, stand_in) and @follows_from(before)
-    invariant done > 0 or identical(self, before)
-    invariant items_in(answer) == changed[..done]
-    invariant every swapped in answer {
-      swapped.has_stand_in == @has_modifier(swapped.item, stand_in)
-    }
-
-    prove every swapped in answer { swapped.item != item }
-    answer.push(Swapped { item, has_stand_in: @swap_on(item, gone, stand_in) })
-  }
-
-  prove items_in(answer) == changed
-  answer
+  @swap_each(@items_with(gone), gone, stand_in)
 }
 
 // Closes an item that has been served or canceled.
@@ -324,33 +298,7 @@ pub fn Table.totals(self) -> List<Total> {
     result.count(total => total.variation == variation) == Int(@waiting_for(variation) > 0)
   }
 
-  var totals = List<Total>()
-  totals.reserve(@variations.in_use())
-  proof slots_are_sound(@variations)
-  for size in 0..too_long {
-    invariant @has_listed(totals, size, 0)
-
-    proof shelf_is_exact(@variations.shelves, @variations.records, size)
-    for position, slot in @variations.shelves.shelved(size) {
-      invariant @has_listed(totals, size, position)
-
-      proof recipe_is_sound(@variations, slot)
-      totals.push(@total_with(slot, @variations.records[slot].row[..size]))
-    }
-  }
-
-  proof shelf_is_exact(@variations.shelves, @variations.records, too_long)
-  for position, slot in @variations.shelves.shelved(too_long) {
-    invariant @has_listed(totals, too_long, position)
-
-    totals.push(@total_at(slot))
-  }
-
-  prove @has_listed(totals, too_long + 1, 0)
-  if @variations.shelves.unshelved(@variations.records) is some(slot) {
-    totals.push(@total_at(slot))
-  }
-
+  totals = @read_shelves()
   proof waiting_slots_are_waiting_variations(self, totals)
   totals
 }
@@ -375,9 +323,9 @@ pub fn Table.screen(self, limit: Size = Size.largest()) -> List<Line> {
   }
 
   var lines = @totals().map(total => Line { total, oldest: @oldest_of(total.variation) })
-  prove @has_each_line_once(lines)
+  prove has_each_line_once(self, lines)
   lines.sort_by_int(line => @queue.read_turn(item_slot(line.oldest)))
-  prove @has_each_line_once(lines)
+  prove has_each_line_once(self, lines)
   proof sorted_lines_pass_nobody_over(self, lines, min(limit, lines.size))
   lines.truncate(limit)
   lines

@@ -1,4 +1,15 @@
+// How the table's parts agree, and the lemmas that lead from there to its promises. A caller needs
+// none of this.
+
 part of variations
+
+import /src/interner { recipe_is_sound }
+import /src/menu { Groups }
+import /src/order { leads_to, same_set_same_list }
+import /src/recipe { Edit, is_ascending }
+import /src/row { length_of, row_capacity }
+import /src/slots { Slot, held_values_are_counted, no_slot, slot_of }
+import /src/transitions { Link, link_of }
 
 // Each slot's count is the number of open items that hold it.
 spec fn counts_agree(variations: Interner, items: Slots) -> Bool {
@@ -103,13 +114,14 @@ proof fn count_is_right(kitchen: Table, variation: Variation) {
 }
 
 // Whether these are the lines of the shelved slots that come before a position on a shelf.
-spec fn Table.has_listed(self, totals: [Total], length: Int, position: Int) -> Bool {
-  (every total in totals { @is_described_by(total) }) and every n, record in @variations.records {
-    is_earlier = length_of(record.row) < length
-      or (length_of(record.row) == length and record.position < position)
-    lines_for(n, totals)
-      == Int(@variations.shelves.is_shelved(@variations.records, n) and is_earlier)
-  }
+spec fn has_listed(kitchen: Table, totals: [Total], length: Int, position: Int) -> Bool {
+  (every total in totals { kitchen.is_described_by(total) })
+    and every n, record in kitchen.variations.records {
+      is_earlier = length_of(record.row) < length
+        or (length_of(record.row) == length and record.position < position)
+      lines_for(n, totals)
+        == Int(kitchen.variations.shelves.is_shelved(kitchen.variations.records, n) and is_earlier)
+    }
 }
 
 spec fn lines_for(slot: Int, totals: [Total]) -> Int {
@@ -226,17 +238,19 @@ proof fn a_part_is_no_longer(part: [Item], whole: [Item]) {
   if every item in whole { part.has(item) } { pigeonhole(whole, item => item, part) }
 }
 
-spec fn Table.has_each_line_once(self, lines: [Line]) -> Bool {
+spec fn has_each_line_once(kitchen: Table, lines: [Line]) -> Bool {
   (every line in lines {
-    @is_described_by(line.total) and @is_first_in_line(line.oldest, line.total.variation)
+    kitchen.is_described_by(line.total)
+      and kitchen.is_first_in_line(line.oldest, line.total.variation)
   })
     and every variation: Variation {
-      lines.count(line => line.total.variation == variation) == Int(@waiting_for(variation) > 0)
+      lines.count(line => line.total.variation == variation)
+        == Int(kitchen.waiting_for(variation) > 0)
     }
 }
 
 proof fn sorted_lines_pass_nobody_over(kitchen: Table, lines: [Line], shown: Int) {
-  require kitchen.has_each_line_once(lines), 0 <= shown <= lines.size
+  require has_each_line_once(kitchen, lines), 0 <= shown <= lines.size
   require every j in 0..lines.size {
     every i in 0..j { not kitchen.is_older(lines[j].oldest, lines[i].oldest) }
   }

@@ -3,6 +3,11 @@
 
 part of variations
 
+import /src/interner { slots_are_sound }
+import /src/order { leads_to, swaps_make_no_clash }
+import /src/recipe { Edit }
+import /src/slots { Slot, held_values_are_counted }
+
 inline fn Table.apply(edit self, item: Item, change: Edit) -> Variation {
   claim fails == not (old self).is_open(item)
   claim if fails { identical(self, old self) }
@@ -21,6 +26,29 @@ inline fn Table.apply(edit self, item: Item, change: Edit) -> Variation {
   prove @variations.is_filed(target)
     and leads_to(@variations.order_at(source), change, @variations.order_at(target), @menu)
   @move(item, source, target, to_remember: if recalled is none { change } else { none })
+}
+
+fn Table.swap_each(edit self, items: [Item], gone: Modifier, stand_in: Modifier) -> List<Swapped> {
+  proved require @are_oldest_first(items) and every item in items { @is_open(item) }
+
+  spec before = old self
+  claim items_in(result) == items and @tells_who_has(result, stand_in)
+  claim @has_swapped_just(before, items, gone, stand_in) and @follows_from(before)
+  claim if items.is_empty() { identical(self, before) }
+
+  var answer = List<Swapped>()
+  answer.reserve(items.size)
+  for done, item in items {
+    invariant @has_swapped_just(before, items[..done], gone, stand_in) and @follows_from(before)
+    invariant done > 0 or identical(self, before)
+    invariant items_in(answer) == items[..done] and @tells_who_has(answer, stand_in)
+
+    prove every swapped in answer { swapped.item != item }
+    answer.push(Swapped { item, has_stand_in: @swap_on(item, gone, stand_in) })
+  }
+
+  prove items_in(answer) == items
+  answer
 }
 
 // Returns whether the item then has the stand-in. This is one move and not two edits, since the

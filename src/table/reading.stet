@@ -2,6 +2,11 @@
 
 part of variations
 
+import /src/interner { recipe_is_sound, slots_are_sound }
+import /src/row { dish_of, too_long }
+import /src/shelves { shelf_is_exact }
+import /src/slots { Slot, held_values_are_counted, slot_of }
+
 // Items and variations each have their own series of slots.
 fn item_slot(item: Item) -> Slot { slot_of(u64(item)) }
 fn variation_slot(variation: Variation) -> Slot { slot_of(u64(variation)) }
@@ -53,6 +58,44 @@ inline fn Table.total_with(self, slot: Slot, modifiers: [Modifier]) -> Total {
     modifiers,
     waiting: record.tally.waiting,
   }
+}
+
+// Returns the total of each slot that has open items. All the rows on one shelf are the same
+// length.
+inline fn Table.read_shelves(self) -> List<Total> {
+  claim every total in result { @is_described_by(total) }
+  claim every n, record in @variations.records {
+    lines_for(n, result) == Int(record.tally.waiting > 0)
+  }
+
+  var totals = List<Total>()
+  totals.reserve(@variations.in_use())
+  proof slots_are_sound(@variations)
+  for size in 0..too_long {
+    invariant has_listed(self, totals, size, 0)
+
+    proof shelf_is_exact(@variations.shelves, @variations.records, size)
+    for position, slot in @variations.shelves.shelved(size) {
+      invariant has_listed(self, totals, size, position)
+
+      proof recipe_is_sound(@variations, slot)
+      totals.push(@total_with(slot, @variations.records[slot].row[..size]))
+    }
+  }
+
+  proof shelf_is_exact(@variations.shelves, @variations.records, too_long)
+  for position, slot in @variations.shelves.shelved(too_long) {
+    invariant has_listed(self, totals, too_long, position)
+
+    totals.push(@total_at(slot))
+  }
+
+  prove has_listed(self, totals, too_long + 1, 0)
+  if @variations.shelves.unshelved(@variations.records) is some(slot) {
+    totals.push(@total_at(slot))
+  }
+
+  totals
 }
 
 fn Table.oldest_of(self, variation: Variation) -> Item {
