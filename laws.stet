@@ -2,11 +2,11 @@
 
 part of variations
 
-import /src/interner { recipe_is_sound }
-import /src/order { same_set_same_list }
-import /src/queue { no_turn_is_shared }
-import /src/recipe { is_ascending }
-import /src/slots { held_values_are_counted }
+import ./src/interner { recipe_is_sound }
+import ./src/order { same_set_same_list }
+import ./src/queue { no_turn_is_shared }
+import ./src/recipe { is_ascending }
+import ./src/slots { held_values_are_counted }
 
 // Two numbers that the table has are the same just when their dish and modifiers are.
 pub proof fn one_number_for_each_order(kitchen: Table, a: Variation, b: Variation) {

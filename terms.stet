@@ -3,8 +3,8 @@
 
 part of variations
 
-import /src/order { swaps_to }
-import /src/slots { generation_of }
+import ./src/order { swaps_to }
+import ./src/slots { generation_of }
 
 // What a table holds.
 

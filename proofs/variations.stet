@@ -3,13 +3,13 @@
 
 part of variations
 
-import /src/interner { recipe_is_sound }
-import /src/menu { Groups }
-import /src/order { leads_to, same_set_same_list }
-import /src/recipe { Edit, is_ascending }
-import /src/row { length_of, row_capacity }
-import /src/slots { Slot, held_values_are_counted, no_slot, slot_of }
-import /src/transitions { Link, link_of }
+import ../src/interner { recipe_is_sound }
+import ../src/menu { Groups }
+import ../src/order { leads_to, same_set_same_list }
+import ../src/recipe { Edit, is_ascending }
+import ../src/row { length_of, row_capacity }
+import ../src/slots { Slot, held_values_are_counted, no_slot, slot_of }
+import ../src/transitions { Link, link_of }
 
 // Each slot's count is the number of open items that hold it.
 spec fn counts_agree(variations: Interner, items: Slots) -> Bool {

@@ -3,10 +3,10 @@
 
 part of variations
 
-import /src/interner { slots_are_sound }
-import /src/order { leads_to, swaps_make_no_clash }
-import /src/recipe { Edit }
-import /src/slots { Slot, held_values_are_counted }
+import ../interner { slots_are_sound }
+import ../order { leads_to, swaps_make_no_clash }
+import ../recipe { Edit }
+import ../slots { Slot, held_values_are_counted }
 
 inline fn Table.apply(edit self, item: Item, change: Edit) -> Variation {
   claim fails == not (old self).is_open(item)

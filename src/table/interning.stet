@@ -7,12 +7,12 @@
 
 part of variations
 
-import /src/interner { recipe_is_sound }
-import /src/menu { joined_groups_include_both }
-import /src/order { choices_make_no_clash, edits_make_no_clash, leads_to, same_set_same_list }
-import /src/recipe { Edit }
-import /src/row { Short, lanes_are_its_order, row_capacity, size_of }
-import /src/slots { Slot }
+import ../interner { recipe_is_sound }
+import ../menu { joined_groups_include_both }
+import ../order { choices_make_no_clash, edits_make_no_clash, leads_to, same_set_same_list }
+import ../recipe { Edit }
+import ../row { Short, lanes_are_its_order, row_capacity, size_of }
+import ../slots { Slot }
 
 inline fn Table.intern_choices(edit self, dish: Dish, choices: [Modifier]) -> Slot {
   claim @variations.has_only_stored(old @variations, result)

@@ -2,10 +2,10 @@
 
 part of variations
 
-import /src/interner { recipe_is_sound, slots_are_sound }
-import /src/row { dish_of, too_long }
-import /src/shelves { shelf_is_exact }
-import /src/slots { Slot, held_values_are_counted, slot_of }
+import ../interner { recipe_is_sound, slots_are_sound }
+import ../row { dish_of, too_long }
+import ../shelves { shelf_is_exact }
+import ../slots { Slot, held_values_are_counted, slot_of }
 
 // Items and variations each have their own series of slots.
 fn item_slot(item: Item) -> Slot { slot_of(u64(item)) }
