@@ -52,7 +52,6 @@ pub proof fn no_open_item_is_lost(kitchen: Table, item: Item) {
     kitchen.waiting_for(variation) > 0 and not kitchen.was_reclaimed(variation)
   }
 
-  held_values_are_counted(kitchen.items, u64(item))
   if kitchen.variation_of(item) is some(variation) { count_is_right(kitchen, variation) }
 }
 

@@ -91,10 +91,6 @@ proof fn others_are_left(before: Table, after: Table, item: Item) {
   }
 
   claim after.leaves_the_others(before, item)
-
-  prove every other: Item { other == item or after.leaves_as_it_was(before, other) } by {
-    held_values_are_counted(after.items, u64(other))
-  }
 }
 
 proof fn count_is_right(kitchen: Table, variation: Variation) {
@@ -270,6 +266,7 @@ proof fn sorted_lines_pass_nobody_over(kitchen: Table, lines: [Line], shown: Int
   prove every j in 0..lines.size {
     every i in 0..j { kitchen.is_older(lines[i].oldest, lines[j].oldest) }
   } by {
+    // No variation has two lines, so these are two different items.
     spec variation = lines[i].total.variation
     count_join(lines[..j], lines[j..], line => line.total.variation == variation)
     no_two_items_are_the_same_age(kitchen, lines[i].oldest, lines[j].oldest)
