@@ -1,10 +1,16 @@
 # variations
-A Stet package that gives each dish and set of modifications one number, so that a kitchen screen
-can show "7 x Burger, no onion, extra cheese" however each burger was entered. It keeps the queue
-too, so that the guests who have waited longest are served first.
+This Stet package gives each dish and set of modifications one number, so that a kitchen screen can
+show "7 x Burger, no onion, extra cheese" however each burger was entered. It keeps the queue too, so
+that the guests who have waited longest are served first.
 
-Add it to your program with `stet add DIR kitchen/variations`, where DIR is this folder. Dishes and
-modifiers are your own 32-bit numbers, and their names stay with you.
+An *item* is one thing that was ordered, such as a single burger. A *variation* is a dish with a set
+of modifiers, and the open items that have it stand in its *line*. Dishes and modifiers are your own
+32-bit numbers, and their names stay with you.
+
+## Taking and serving orders
+Make a program with `stet new . tool empty` in an empty folder, and add the package with
+`stet add DIR kitchen/variations`, where DIR is this folder. Put this in src/main.stet, and run it with
+`stet run src/main.stet`.
 
 ```stet
 import kitchen/variations { Dish, Menu, Modifier, Table }
@@ -35,8 +41,16 @@ fn main() {
   orders.close(second)  // It was canceled.
 }
 ```
-That prints `2 x dish 1 with [1, 3]`, and `true`. demo/main.stet is a grill screen with names on it.
-To see it, run `stet build demo/main.stet -o tmp/demo && tmp/demo`.
+It prints this.
+```text
+2 x dish 1 with [1, 3]
+true
+```
+demo/main.stet is a grill screen with names on it. To see it, run
+`stet build demo/main.stet -o tmp/demo && tmp/demo` in this folder.
+
+## The calls
+variations.stet has each call in full, with what it promises.
 
 | Call | What it does |
 |-|-|
@@ -60,6 +74,7 @@ To see it, run `stet build demo/main.stet -o tmp/demo && tmp/demo`.
 `serve` closes none, and fails with `TooFew`, whose `waiting` says how many there are. A variation
 that's reclaimed or unknown has none. Serving zero always succeeds, and a limit of zero gives nothing.
 
+## What a caller has to know
 A table keeps the menu that it was made with, so declare every clash first.
 
 An item waits from when it's opened, even while it's still being entered. A till that shouldn't show
@@ -68,27 +83,68 @@ half-entered items collects the choices, and passes them all to `open`.
 An item is older than another if it was opened earlier, and an edit never changes that. A guest who
 changes their mind keeps their turn in the new line. An item's number says nothing about its age.
 
+### A screen's lines borrow from the table
+A line's modifiers are read straight from the table, and so are those that `total` and `totals` give.
+So you can't change the table while you hold a line, and serving inside `for line in orders.screen()`
+doesn't compile. Take the numbers that you need out of the lines first, and loop over those.
+```stet
+import kitchen/variations { Dish, Menu, Table }
+
+fn main() {
+  (burger, steak) = (Dish(1), Dish(2))
+  var orders = Table.new(Menu.new())
+  for dish in [steak, burger, burger] { _ = orders.open(dish) }
+
+  batches = orders.screen().map(line => (line.total.variation, line.total.dish, line.total.waiting))
+  for (variation, dish, waiting) in batches {
+    served = orders.serve(variation, waiting)
+    Console.print("Served {served.size} of dish {dish}")
+  }
+}
+```
+It prints this.
+```text
+Served 1 of dish 2
+Served 2 of dish 1
+```
+To keep a line's modifiers, or to pass them back to `open`, write `copy line.total.modifiers`.
+
+### A swapped item may not get the stand-in
 When the cheddar runs out, `orders.swap(cheddar, swiss)` changes every waiting item that has it, on
 any dish, and returns them so that waiters can tell those guests. Each keeps its number, its turn, its
 dish and its other modifiers. One that has both just loses the cheddar. If no item has cheddar, or the
 two are the same, the list is empty and nothing changes. It happens once, so later orders and edits
 can still have cheddar.
 
-**A swapped item may not get the stand-in.** If one of its other modifiers is incompatible with Swiss,
-it keeps that modifier, loses the cheddar, and goes without Swiss. It's still in the list, with
-`has_stand_in` false. Every other listed item has it true, even one that had Swiss already.
+If one of an item's other modifiers is incompatible with Swiss, it keeps that modifier, loses the
+cheddar, and goes without Swiss. It's still in the list, with `has_stand_in` false. Every other listed
+item has it true, even one that had Swiss already.
 ```stet
-for swapped in orders.swap(cheddar, swiss) {
-  cheese = if swapped.has_stand_in { "Swiss" } else { "no cheese" }
-  Console.print("Item {swapped.item} is getting {cheese}")
+import kitchen/variations { Dish, Menu, Modifier, Table }
+
+fn main() {
+  burger = Dish(1)
+  (cheddar, swiss, bacon) = (Modifier(1), Modifier(2), Modifier(3))
+
+  var menu = Menu.new()
+  menu.declare_incompatible([swiss, bacon])
+  var orders = Table.new(menu)
+  _ = orders.open(burger, [cheddar])
+  _ = orders.open(burger, [cheddar, bacon])
+
+  for swapped in orders.swap(cheddar, swiss) {
+    cheese = if swapped.has_stand_in { "Swiss" } else { "no cheese" }
+    Console.print("Item {swapped.item} is getting {cheese}")
+  }
 }
 ```
+It prints this.
+```text
+Item 4294967296 is getting Swiss
+Item 4294967297 is getting no cheese
+```
 
-Items and variations are numbered with all 64 bits, which a browser would round. So wherever one stands
-in JSON, it's written as a string of digits, such as `"4294967296"`, and a bare number is refused. Keep
-it a string in JavaScript. Printed as plain text it has no quotes. Dishes and modifiers are bare
-numbers everywhere.
-
+### A number belongs to one table
 A number only means something to the table that gave it, and nothing is saved across a restart. A new
 table gives out the same numbers again, so have tills and screens drop theirs when the server restarts,
 or they may close or serve someone else's item.
@@ -97,7 +153,13 @@ A copy of a table is another table, which shares just the numbers given before i
 each may give the same number to a different item or variation. So if you go back to a copy, as an undo
 would, have tills and screens drop every number that was given since it was made.
 
-## Memory and speed
+### Numbers are strings in JSON
+Items and variations are numbered with all 64 bits, which a browser would round. So wherever one stands
+in JSON, it's written as a string of digits, such as `"4294967296"`, and a bare number is refused. Keep
+it a string in JavaScript. Printed as plain text it has no quotes. Dishes and modifiers are bare
+numbers everywhere.
+
+### Unused variations are reclaimed
 A variation keeps its number while any item has it. After that it's a spare, and may be reclaimed.
 If it's then ordered again it gets a new number, and the old one finds nothing.
 
@@ -106,73 +168,40 @@ If it's then ordered again it gets a new number, and the old one finds nothing.
 | `spare_variations` | 1,024 | How many variations are kept that no item has. The one unused for longest goes first. |
 | `transitions` | 16,384 | The most that the table of remembered edits grows to, at 16 bytes each. It has to be at least 1. Past 1,024, the table also stops at about 64 for each variation kept at the busiest moment. |
 
-Raise both if `stats().misses` is a large share of your edits. Memory follows the busiest moment, and
-is then reused: a service with rushes of 3,000 items and three million one-off orders in a row each
-ran in under 1 MB, as did 1,000 rushes of 10,000 items, each on a new line. A million different items
-open at once took about 120 MB. Positions are 32 bits, so a table panics at nearly four billion
-items, variations or stored modifiers. So that no number repeats, a slot is retired after a billion
-or more uses, which costs under 100 bytes each time.
+Raise both if `stats().misses` is a large share of your edits.
 
-Opening, editing or closing an item, and listing or serving a few, don't take time in proportion to a
-line's length or to the whole table. **That holds on average over many calls, and not for orders that
-are picked to collide.** One opening took 20 ms on the way to a million lines, and after they were all
-closed, an occasional item of 20 modifiers still took 2 ms. Opening 65,536 orders that were picked to
-share a hash took 5.7 s, against 0.07 s on different dishes.
+## Limits
+The table is meant for a small kitchen server. bench/README.md has the times and sizes that were
+measured.
 
-`totals()` takes time in proportion to the lines that it returns, and their order changes as items
-come and go. `screen` sorts all the lines, whatever its limit, and looks at only the front of each.
-Calling `screen(1)` and serving that line until none is left took 6 s for 30,000 lines.
+- Memory follows the busiest moment, and is then reused. The one exception is that each item and
+  variation is kept in a slot, and so that no number repeats, a slot is retired after a billion or
+  more uses. That costs under 100 bytes each time.
+- Positions are 32 bits, so a table panics at nearly four billion items, variations or stored
+  modifiers.
+- Opening, editing or closing an item, and listing or serving a few, don't take time in proportion to
+  a line's length or to the whole table. **That holds on average over many calls, and not for orders
+  that are picked to collide.** One call can pay for growing or tidying the whole table, even after a
+  rush is over, and orders that share a hash are searched one by one.
+- An item that an edit or a swap puts ahead of younger ones is kept in a sorted map, at about 50 bytes
+  more. Moving, listing or closing it takes a search of that map, and reading a line takes one too.
+- `totals()` takes time in proportion to the lines that it returns, and their order changes as items
+  come and go.
+- `screen` sorts all the lines, whatever its limit, and looks at only the front of each. So
+  `screen(1)` costs as much as the whole screen.
+- `swap` reads every line's modifiers, and then sorts and moves only the items that it changes.
+- An item with more than six modifiers is slower to edit. Each spare keeps all its modifiers, so lower
+  `spare_variations` if items have thousands.
+- Incompatible groups are meant for up to some hundreds of modifiers, since a menu's memory grows with
+  the square of each group's size.
+- Your program's first `stet prove` or release checks some of this package's proofs again, which takes
+  about 30 seconds.
 
-The queue takes 16 bytes for each item and 8 for each variation. Joining the back of a line, or
-leaving it, takes the same few steps on average, however long it is. An item that an edit puts ahead of
-younger ones is kept in a sorted map instead, at about 50 bytes more. Moving, listing or closing it
-takes a search of that map, and reading a line takes one too.
-
-An item with up to six modifiers is edited as one vector. Longer ones work too, and are slower.
-Each spare keeps all its modifiers, so lower `spare_variations` if items have thousands. One item that
-was built up to 20,000 modifiers took 220 MB.
-
-Incompatible groups are meant for up to some hundreds of modifiers, since a menu's memory grows with the
-square of each group's size. A group of 1,000 takes 4 MB, and one of 10,000 takes 400 MB.
-
-These times are from a noisy machine. To get your own, run
-`stet build bench/service.stet -o tmp/service && tmp/service`. It's a busy service of 120 dishes and
-300 modifiers, with 300 to 3,000 items open. An item's time covers opening, editing and closing it,
-and its share of a screen that reads every total after each 50 items.
-
-| Argument | Load | An item | Before it kept the queue |
-|-|-|-:|-:|
-| | The service, with two modifiers an item on average | 250 ns | 210 ns |
-| `clashing` | Each dish's favorite modifiers clash | 270 ns | 235 ns |
-| `sparse` | The modifiers' numbers are far apart | 260 ns | 235 ns |
-| `cramped` | One transition, and no spares | 275 ns | 240 ns |
-| `long` | Eight more modifiers on every item | 1,570 ns | 1,480 ns |
-| `tiny` | A new table for every ten items | 585 ns | 565 ns |
-
-bench/main.stet times single calls, beside a plain Map.
-
-| Load | Edits remembered | A call | With a plain Map | `totals()` |
-|-|-:|-:|-:|-:|
-| 300 open, 20 dishes, 8 modifiers | 95% | 30 ns | 70 ns | 3 µs |
-| 300 open, 80 dishes, 40 modifiers | 11% | 45 ns | 90 ns | 4 µs |
-| 300 open, nearly all one-offs | 1% | 40 ns | 95 ns | 4 µs |
-| A million open, nearly all one-offs | 1% | 120 ns | 185 ns | 20 ms |
-
-bench/queue.stet times the queue. `screen()` takes 12 µs for 300 lines, and 150 ms for a million.
-
-| A line of 400,000 items | An edit into it | Listing 3 | Serving 1 |
-|-|-:|-:|-:|
-| They joined it in turn | 45 ns | 40 ns | 60 ns |
-| They joined it in a shuffled order | 600 ns | 300 ns | 230 ns |
-
-`swap` reads every line's modifiers, and then sorts and moves only the items that it changes. With
-200,000 of them in one line, it takes 100 ns for each, or 300 ns if they have 100 other modifiers. With
-500,000 that each have their own line, it takes 550 ns for each.
-
-## What's proved, and what's tested
+## What's proved
 These are proved for any menu, options and series of calls on one table. They don't protect you from
 a number that another table gave, even a copy of this one, or from one given before a restart. The
-claims are on `Table`'s methods, and in laws.stet, proved.stet and src/menu.stet.
+claims are in variations.stet, laws.stet, proved.stet and src/menu.stet, and terms.stet defines the
+words that they use.
 - **One number.** Two variations in a table have the same number exactly when they have the same
   dish and modifiers. So choices that don't clash give the same number in any order of entry, until
   that variation is reclaimed. `find` returns the number exactly when the table has it.
@@ -190,7 +219,7 @@ claims are on `Table`'s methods, and in laws.stet, proved.stet and src/menu.stet
 - **Reclaiming.** An open item's variation is never reclaimed. A number keeps its meaning until it's
   reclaimed, and then finds nothing ever again. No more spares are kept than the option allows.
 - **Remembered edits.** One never leads to a reclaimed variation, or to another that has taken its
-  place. No more are kept than the `transitions` option allows. Past 1,024, there are also at most 64
+  slot. No more are kept than the `transitions` option allows. Past 1,024, there are also at most 64
   for each variation that the table has made room for.
 - **Items' numbers.** One table never gives one twice, and a closed item is never open again in it.
   `choose`, `remove` and `close` fail exactly when `is_open` says no, and then change nothing.
@@ -210,16 +239,15 @@ The proofs say what a call has done once it returns. They don't show that it end
 panic, and they assume that comparing two variations always returns. An index or a sum that isn't
 proved to be in range is checked at run time, and panics if it's out of range.
 
-Only tested:
+## What's only tested
 - Calls end, and don't panic short of the limits above. The tests run a plain model of the spec
-  beside tables so small that reclaiming and overwriting happen all the time (tests/model.tests),
-  and try slots that are about to be retired, hash collisions, a million open items
-  (test/scale.stet), long lines (test/queue.stet) and the benchmark's service (test/service.stet).
-- A program that adds the package can be released. test/release.sh releases one that swaps, and
-  slow/releases.sh tries the example above, each call alone, and all of them together. Run that after
-  you change a proof, since one that only just passes here can fail in a caller.
+  beside tables so small that reclaiming and overwriting happen all the time. They also try slots that
+  are about to be retired, hash collisions, a million open items, long lines and a busy service.
+- A program that adds the package can be released. The tests release this page's examples, a program
+  for each call alone, and one that makes them all.
+- This page's examples print what it says.
 - JSON has items' and variations' numbers in quotes wherever they stand, so that a browser can't round
-  them, and refuses bare ones (tests/json.tests, which has a model of a browser).
+  them, and refuses bare ones. That's tested against a model of a browser.
 - Long lines stay fast on average, and a swap spends no time on the items of lines that it doesn't
   change.
 - A swap makes no variation that no item ends up with.
@@ -229,6 +257,3 @@ Only tested:
 - Spares are kept while there's room, and the one unused for longest goes first.
 - Edits do get remembered. A table that forgot them all would satisfy the proofs.
 - `stats().variations` and `stats().misses` count correctly.
-
-The times and sizes in this file were measured by hand. Your program's first `stet prove` or
-release checks some of this package's proofs again, which took about 30 seconds here.

@@ -1,7 +1,7 @@
 #!/bin/sh
 # A program can be released whichever of the package's calls it makes. Which ones it makes changes
-# how the package's proofs go, so this tries README.md's example, every call together, and each call
-# alone. Run it from the package's folder after a change to a proof. It takes about 5 minutes.
+# how the package's proofs go, so this tries README.md's examples, every call together, and each call
+# alone. Run it from the package's folder after a change to a proof. It takes 5 to 10 minutes.
 set -u
 . test/helpers/caller.sh
 
@@ -17,14 +17,14 @@ try() {
   fi
 }
 
-awk '/^```$/ { exit } copies { print } /^```stet$/ { copies = 1 }' README.md >"$scratch/example"
-printed='2 x dish 1 with [1, 3]
-true'
-try "README.md's example" "$printed" <"$scratch/example"
+for n in $(readme_examples); do
+  readme_block stet "$n" >"$scratch/example"
+  try "README.md's example $n" "$(readme_block text "$n")" <"$scratch/example"
+done
 
-sed '/^  orders.close(second)/i\
-  Console.print("{orders.swap(extra_cheese, 4).size}")' "$scratch/example" >"$scratch/swapping"
-try "README.md's example with a swap" "$printed
+readme_block stet 1 | sed '/^  orders.close(second)/i\
+  Console.print("{orders.swap(extra_cheese, 4).size}")' >"$scratch/swapping"
+try "README.md's first example with a swap" "$(readme_block text 1)
 1" <"$scratch/swapping"
 
 try 'every call' 'true true true
