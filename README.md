@@ -257,3 +257,8 @@ proved to be in range is checked at run time, and panics if it's out of range.
 - Spares are kept while there's room, and the one unused for longest goes first.
 - Edits do get remembered. A table that forgot them all would satisfy the proofs.
 - `stats().variations` and `stats().misses` count correctly.
+
+## Changing the package
+src/README.md says how the code is laid out and what its names mean, and tests/README.md says where
+each rule is tested. NOTES.md has the rules that any change has to keep. A change is ready when
+`stet prove --thorough` and `stet test --thorough --scripts` pass.
