@@ -177,7 +177,7 @@ measured.
 - Memory follows the busiest moment, and is then reused. The one exception is that each item and
   variation is kept in a slot, and so that no number repeats, a slot is retired after a billion or
   more uses. That costs under 100 bytes each time.
-- Positions are 32 bits, so a table panics at nearly four billion items, variations or stored
+- A table counts in 32 bits, so it panics at nearly four billion items, variations or stored
   modifiers.
 - Opening, editing or closing an item, and listing or serving a few, don't take time in proportion to
   a line's length or to the whole table. **That holds on average over many calls, and not for orders
@@ -243,8 +243,8 @@ proved to be in range is checked at run time, and panics if it's out of range.
 - Calls end, and don't panic short of the limits above. The tests run a plain model of the spec
   beside tables so small that reclaiming and overwriting happen all the time. They also try slots that
   are about to be retired, hash collisions, a million open items, long lines and a busy service.
-- A program that adds the package can be released. The tests release this page's examples, a program
-  for each call alone, and one that makes them all.
+- A program that adds the package can be released. test/release.sh releases one that swaps, and
+  slow/releases.sh tries this page's examples, each call alone, and all of them together.
 - This page's examples print what it says.
 - JSON has items' and variations' numbers in quotes wherever they stand, so that a browser can't round
   them, and refuses bare ones. That's tested against a model of a browser.
